@@ -1,0 +1,74 @@
+// Puts the panes in an order in which none shuts the crew out of an empty opening.
+import ./pane { Name, Pane }
+
+pub type Deadlock =
+  | never_set(pane: Name, opening: Name)  // The pane blocks an opening that has no pane.
+  | ring(List<Name>)  // Each pane blocks the next one's opening, and the last blocks the first's.
+
+Deadlock is Shown {
+  fn text(self) -> Text {
+    match self {
+      :never_set(pane, opening) => "pane {pane} blocks opening {opening}, which no pane is for"
+      :ring([pane]) => "pane {pane} blocks its own opening"
+      :ring(panes) => "no order works, since these panes block each other: {panes.join(", ")}"
+    }
+  }
+}
+
+spec fn fills(panes: [Pane], opening: Name) -> Bool {
+  any pane in panes { pane.opening.name == opening }
+}
+
+// Every opening that a pane blocks has been set by an earlier pane.
+pub spec fn keeps_access(order: [Pane]) -> Bool {
+  every at in 0..order.size {
+    every blocked in order[at].blocks {
+      any earlier in 0..at { order[earlier].opening.name == blocked }
+    }
+  }
+}
+
+// Each lift takes the first listed pane that is free to go, so the engineer's own order is kept
+// wherever the blocks allow it.
+pub fn sequence(panes: [Pane]) -> List<Pane> {
+  claim if succeeds { is_permutation(result, panes) and keeps_access(result) }
+
+  var waiting = copy panes, order = List<Pane>(), filled = Set<Name>()
+  while not waiting.is_empty() {
+    invariant is_permutation(order + waiting, panes), keeps_access(order)
+    invariant every opening in filled { fills(order, opening) }
+
+    next = waiting.find_where(pane => pane.blocks.all(blocked => filled.has(blocked)))
+      else fail find_deadlock(waiting, filled)
+    pane = waiting.remove(next)
+    filled.add(pane.opening.name)
+    order.push(pane)
+  }
+
+  order
+}
+
+// Finds the cause when every waiting pane blocks an empty opening, by following those blocks. That
+// leaves out the panes that are only held up by others.
+fn find_deadlock(waiting: [Pane], filled: Set<Name>) -> Deadlock {
+  var trail = List<Size>(), at: Size = 0
+  loop {
+    if trail.find(at) is some(start) { return :ring(trail[start..].map(i => waiting[i].name)) }
+    trail.push(at)
+    blocked = waiting[at].blocks.first_where(opening => not filled.has(opening))
+      else panic("a waiting pane blocks an empty opening")
+    at = waiting.find_where(pane => pane.opening.name == blocked)
+      else return :never_set(waiting[at].name, blocked)
+  }
+}
+
+// The rule from the crew's side: where no two panes share an opening, no pane that has been set is
+// in the way of a later lift.
+pub proof fn nobody_is_shut_out(order: [Pane], first: Size, later: Size) {
+  require keeps_access(order), first < later < order.size
+  require every b in 0..order.size {
+    every a in 0..b { order[a].opening.name != order[b].opening.name }
+  }
+
+  claim not order[first].blocks.has(order[later].opening.name)
+}
