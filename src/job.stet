@@ -1,0 +1,107 @@
+// Reads the engineer's job file.
+import json { Json }
+import ./chart { Chart, Row }
+import ./pane { Name, Opening, Pane }
+import ./site { Coordinate, Point }
+import ./units { PositiveWeight, Weight }
+
+pub type Job {
+  pub readonly crane: Point,
+  pub readonly chart: Chart,
+  pub readonly cell_range: PositiveWeight,
+  pub readonly panes: List<Pane>,
+}
+  // No two panes share a name or an opening.
+  claim are_distinct(@panes)
+
+pub spec fn are_distinct(panes: [Pane]) -> Bool {
+  every b in 0..panes.size {
+    every a in 0..b {
+      panes[a].name != panes[b].name and panes[a].opening.name != panes[b].opening.name
+    }
+  }
+}
+
+pub type JobError =
+  | repeated_opening(Name)
+  | repeated_pane(Name)
+  | unknown_opening(pane: Name, opening: Name)
+  | shared_opening(Name)
+
+JobError is Shown {
+  fn text(self) -> Text {
+    match self {
+      :repeated_opening(name) => "two openings are named {name}"
+      :repeated_pane(name) => "two panes are named {name}"
+      :unknown_opening(pane, opening) => "pane {pane} names opening {opening}, which isn't listed"
+      :shared_opening(name) => "two panes are for opening {name}"
+    }
+  }
+}
+
+data JobFile {
+  crane: Point,
+  chart: List<Row>,
+  cell_range_kg: PositiveWeight,
+  openings: List<OpeningEntry>,
+  panes: List<PaneEntry>,
+}
+
+data OpeningEntry { name: Name, x_m: Coordinate, y_m: Coordinate }
+
+data PaneEntry {
+  name: Name,
+  opening: Name,
+  weight_kg: PositiveWeight,
+  rigging_kg: Weight,
+  blocks: List<Name> = [],
+}
+
+JobFile is Json
+
+pub fn Job.parse(source: [u8]) -> Job {
+  // Unknown fields are refused, since a misspelled "blocks" would otherwise drop a constraint.
+  file = json.decode_strict<JobFile>(source)
+  chart = Chart(file.chart)
+  panes = match_panes(file.panes, places_by_name(file.openings))
+  Job { crane: file.crane, chart, cell_range: file.cell_range_kg, panes }
+}
+
+fn places_by_name(openings: [OpeningEntry]) -> Map<Name, Point> {
+  var places = Map<Name, Point>()
+  for opening in openings {
+    if places.has(opening.name) { fail JobError.repeated_opening(opening.name) }
+    places[opening.name] = Point { x_m: opening.x_m, y_m: opening.y_m }
+  }
+
+  places
+}
+
+fn match_panes(entries: [PaneEntry], places: Map<Name, Point>) -> List<Pane> {
+  claim if succeeds { are_distinct(result) }
+
+  var panes = List<Pane>(), names = Set<Name>(), filled = Set<Name>()
+  for entry in entries {
+    invariant are_distinct(panes)
+    invariant every pane in panes { names.has(pane.name) and filled.has(pane.opening.name) }
+
+    if names.has(entry.name) { fail JobError.repeated_pane(entry.name) }
+    if filled.has(entry.opening) { fail JobError.shared_opening(entry.opening) }
+    place = places.get(entry.opening) else fail JobError.unknown_opening(entry.name, entry.opening)
+    for blocked in entry.blocks {
+      if not places.has(blocked) { fail JobError.unknown_opening(entry.name, blocked) }
+    }
+
+    names.add(entry.name)
+    filled.add(entry.opening)
+    panes.push(Pane {
+      name: entry.name,
+      opening: Opening { name: entry.opening, place },
+      listed_weight: entry.weight_kg,
+      rigging: entry.rigging_kg,
+      blocks: entry.blocks,
+    })
+  }
+
+  panes
+}

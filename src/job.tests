@@ -1,0 +1,42 @@
+import ./examples { job_text, job_text_with }
+
+fn parse_with(original: Str, changed: Str) -> Job { Job.parse(job_text_with(original, changed)) }
+
+test "each pane is matched with its opening" {
+  job = Job.parse(job_text())
+  expect job.crane == Point { x_m: 0, y_m: 0 } and job.cell_range == 2000
+  expect job.chart.capacity_at(7) == 900
+  expect job.panes.size == 3
+  expect job.panes[1] == Pane {
+    name: "P2",
+    opening: Opening { name: "W2", place: Point { x_m: 4.5, y_m: 6 } },
+    listed_weight: 480,
+    rigging: 85,
+    blocks: ["W3"],
+  }
+}
+
+test "names that are repeated or unknown are refused" {
+  expect parse_with(`"name": "W2"`, `"name": "W1"`) fails JobError.repeated_opening("W1")
+  expect parse_with(`"name": "P2"`, `"name": "P1"`) fails JobError.repeated_pane("P1")
+  expect parse_with(`"opening": "W2"`, `"opening": "W1"`) fails JobError.shared_opening("W1")
+  expect parse_with(`"opening": "W2"`, `"opening": "W9"`) fails JobError.unknown_opening("P2", "W9")
+  expect parse_with(`["W3"]`, `["W9"]`) fails JobError.unknown_opening("P2", "W9")
+}
+
+test "a misspelled or missing field is refused" {
+  expect parse_with(`"blocks": ["W3"]`, `"block": ["W3"]`) fails json.Error { .. }
+  expect parse_with(`, "rigging_kg": 60`, "") fails json.Error { .. }
+}
+
+test "a weight is refused if it's out of range or would have to be rounded" {
+  weight = each("0", "-410", "410.05", "1e30", `"heavy"`)
+  expect parse_with("410", weight) fails json.Error { path: "panes[2].weight_kg", .. }
+}
+
+test "a damaged file never causes a panic" (position: u16, new_byte: u8?) {
+  var source = job_text().into_bytes()
+  at = Int(position) % source.size
+  if new_byte is some(byte) { source[at] = byte } else { source.truncate(at) }
+  _ = Job.parse(source) catch _ { return }
+}
