@@ -1,0 +1,63 @@
+// Weighs one pane, and starts again from the tare whenever that goes wrong.
+import tasks
+import ./crew { Crew }
+import ./load_cell { LoadCell, Session }
+import ./pane { Name }
+import ./units { PositiveWeight }
+
+// The crew ended the run before this pane had been weighed.
+pub data Stopped { pane: Name }
+
+Stopped is Shown {
+  fn text(self) -> Text { "stopped before pane {@pane} was weighed" }
+}
+
+// Something that another attempt may get past.
+type Setback { reason: Text }
+
+const no_answer = Setback { reason: "the cell gave no usable answer" }
+
+// There's no limit on attempts, since each waits for the crew, who can stop instead.
+pub fn weigh(session: Session, range: PositiveWeight, pane: Name) -> PositiveWeight {
+  claim if succeeds { weigh_once(pane: pane) returned result and result <= range }
+
+  loop {
+    // The isolation turns a crash of the library, or a broken guard on a reading, into a failure.
+    reason = {
+      return tasks.isolated(() => weigh_once(session, range, pane))
+    } catch e {
+      match e {
+        Setback(setback) => setback.reason
+        tasks.StopReport(_) => "the cell's library crashed, or read outside the cell's range"
+        Stopped(stopped) => fail stopped
+      }
+    }
+
+    Crew.tell("{pane} wasn't weighed: {reason}. Set it down and start again.")
+  }
+}
+
+// The rigging is tared out, so the reading is the pane's weight alone.
+pub fn weigh_once(session: Session, range: PositiveWeight, pane: Name) -> PositiveWeight {
+  claim before LoadCell.tare(_) { last Crew.ask(:hang_rigging(pane)) returned :done }
+  claim before LoadCell.read(_, _) {
+    last LoadCell.tare returned :ok and last Crew.ask(:raise_pane(pane)) returned :done
+  }
+
+  claim LoadCell.read.calls.size <= 1
+  claim if succeeds { LoadCell.read returned :ok(result) and result <= range }
+
+  if Crew.ask(:hang_rigging(pane)) is not :done { fail Stopped { pane } }
+  match session.tare() {
+    :ok => {}
+    :failed(problem) => fail Setback { reason: problem.message }
+    :timed_out | :canceled | :malformed => fail no_answer
+  }
+
+  if Crew.ask(:raise_pane(pane)) is not :done { fail Stopped { pane } }
+  match session.read(range) {
+    :ok(load) => PositiveWeight.of(load) else fail Setback { reason: "the cell read {load} kg" }
+    :failed(problem) => fail Setback { reason: problem.message }
+    :timed_out | :canceled | :malformed => fail no_answer
+  }
+}

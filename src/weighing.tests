@@ -1,0 +1,86 @@
+import glue
+import grants
+import sim
+import ./crew { Request }
+import ./units { Kg }
+
+type Mishap = tare_fails | read_crashes | read_fails | read_out_of_range | pane_not_raised
+
+// A crew and a cell that share a hook. Each attempt suffers the next mishap, until they run out.
+shared type Hook { mishaps: List<Mishap> = [], current: Mishap? = none, load: Kg = 0, zero: Kg = 0 }
+
+const garbled = glue.LibraryError { message: "garbled" }
+
+Hook is Crew {
+  fn ask(edit self, request: Request) -> Crew.ask {
+    match request {
+      :hang_rigging(_) => {
+        @current = @mishaps.pop()
+        @load = 85
+      }
+      :raise_pane(_) => if @current != :pane_not_raised { @load = 85 + 620 }
+    }
+
+    :done
+  }
+
+  fn tell(self, _message: Str) {}
+}
+
+Hook is LoadCell {
+  forward open
+
+  fn tare(edit self, _session: Session) -> LoadCell.tare {
+    if @current == :tare_fails { return :failed(garbled) }
+    @zero = @load
+    :ok
+  }
+
+  fn read(self, _session: Session, _range: PositiveWeight) -> LoadCell.read {
+    match @current {
+      some(:read_crashes) => panic("the link dropped")
+      some(:read_fails) => :failed(garbled)
+      some(:read_out_of_range) => :ok(2000.1)
+      else => :ok(@load - @zero)
+    }
+  }
+}
+
+fn open_session() -> Session { Session.open(grants.readable("testdata/steady"), 2000) }
+
+type Mishaps = List<Mishap> where it.size <= 20
+
+test "whatever goes wrong, each reading follows a tare of its own" (mishaps: Mishaps) {
+  sim.allow_panics(mishaps.count(mishap => mishap is :read_crashes | :read_out_of_range))
+  with Crew, LoadCell = Hook { mishaps } {
+    session = open_session()
+    expect weigh(session, 2000, "P1") == 620
+    expect weigh(session, 2000, "P2") == 620
+
+    expect Crew.tell.calls.size == mishaps.size
+    expect before LoadCell.read(_, _) { last LoadCell.tare returned :ok }
+    expect before LoadCell.read(_, _) {
+      after LoadCell.read(_, _) returned _ { LoadCell.tare returned :ok }
+    }
+  }
+}
+
+test "a reading that never comes is tried again" with Crew, LoadCell = Hook {} {
+  LoadCell.read.answer_next(each(:timed_out, :malformed))
+  expect weigh(open_session(), 2000, "P1") == 620
+  expect LoadCell.tare.calls.size == 2
+}
+
+test "the cell isn't read after a tare that never answered" with Crew, LoadCell = Hook {} {
+  LoadCell.tare.answer_next(each(:timed_out, :malformed))
+  expect weigh(open_session(), 2000, "P1") == 620
+  expect LoadCell.read.calls.size == 1
+  expect before LoadCell.read(_, _) { last LoadCell.tare returned :ok }
+}
+
+test "the crew can stop at either step" with Crew, LoadCell = Hook {} {
+  if each(false, true) { Crew.ask.answer_next(:done) }
+  Crew.ask.answer_next(:stopped)
+  expect weigh(open_session(), 2000, "P1") fails Stopped { pane: "P1" }
+  expect LoadCell.read never called
+}
