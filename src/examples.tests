@@ -1,4 +1,8 @@
-// The example job, for the other modules' tests.
+// The example job, and stand-ins for the crew and the cell, for the other modules' tests.
+import ./crew { Crew, Request }
+import ./load_cell { LoadCell }
+import ./units { Kg }
+
 const example_file: [u8] = embed "../example/job.json"
 
 pub fn job_text() -> Text { example_file.utf8() else panic("the example is UTF-8") }
@@ -6,4 +10,17 @@ pub fn job_text() -> Text { example_file.utf8() else panic("the example is UTF-8
 pub fn job_text_with(original: Str, changed: Str) -> Text {
   expect job_text().count(original) == 1
   job_text().replace(original, changed)
+}
+
+// A crew that does all that it's asked.
+pub data WillingCrew {}
+
+pub WillingCrew is Crew {
+  fn ask(self, _request: Request) -> Crew.ask { :done }
+  fn tell(self, _message: Str) {}
+}
+
+// Sets the cell's next readings. The real library still answers the tares.
+pub fn set_readings(readings: [Kg]) {
+  for reading in readings { LoadCell.read.answer_next(:ok(reading)) }
 }

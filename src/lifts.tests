@@ -1,0 +1,46 @@
+import grants
+import ./crew { Crew }
+import ./examples { WillingCrew, job_text, job_text_with, set_readings }
+import ./load_cell { LoadCell }
+
+with Crew = WillingCrew {}
+
+fn plan(text: Str, readings: [Kg]) -> List<Lift> {
+  set_readings(readings)
+  plan_lifts(Job.parse(text), Session.open(grants.readable("testdata/steady"), 2000))
+}
+
+test "the panes are weighed in lift order, and the margins come from what was measured" {
+  lifts = plan(job_text(), [412.5, 478, 621])
+  expect lifts.map(lift => "{lift.pane.name} {lift.reach} {lift.margin()}")
+    == ["P3 10.817 77.5", "P2 7.500 337.0", "P1 6.000 794.0"]
+  expect before LoadCell.read(_, _) {
+    LoadCell.tare.calls.size == LoadCell.read.calls.size + 1 and last LoadCell.tare returned :ok
+  }
+}
+
+test "a lift may use all of the capacity" {
+  expect plan(job_text(), [490, 815, 1415]).all(lift => lift.margin() == 0)
+}
+
+test "a pane that measures too heavy stops the job at once" {
+  expect plan(job_text(), [410, 815.1]) fails Overload {
+    pane: "P2",
+    basis: :measured,
+    load: 900.1,
+    reach: 7.5,
+    capacity: 900,
+  }
+
+  expect LoadCell.tare.calls.size == 2
+}
+
+test "a job that fails on paper is refused before anything is hooked" {
+  expect plan(job_text_with("620", "1415.1"), []) fails Overload { pane: "P1", basis: :listed, .. }
+  expect plan(job_text_with(`"x_m": 0, "y_m": 6`, `"x_m": 0.001, "y_m": 14`), []) fails OutOfReach {
+    pane: "P1",
+    reach: 14.001,
+  }
+
+  expect Crew.ask never called
+}
