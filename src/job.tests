@@ -34,6 +34,11 @@ test "a weight is refused if it's out of range or would have to be rounded" {
   expect parse_with("410", weight) fails json.Error { path: "panes[2].weight_kg", .. }
 }
 
+test "a name that can't be shown on one line is refused" {
+  name = each(`" "`, `"P3\nP4"`, `"P3\u001b[2J"`)
+  expect parse_with(`"P3"`, name) fails json.Error { path: "panes[2].name", .. }
+}
+
 test "a damaged file never causes a panic" (position: u16, new_byte: u8?) {
   var source = job_text().into_bytes()
   at = Int(position) % source.size

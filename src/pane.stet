@@ -2,7 +2,12 @@
 import ./site { Point }
 import ./units { PositiveWeight, Weight }
 
-pub type Name = Text where not it.is_blank(), "can't be blank"
+// Names are shown to the crew, so one mustn't be able to forge a line of a prompt or of the order.
+pub type Name = Text where is_printable(it), "must be one line of visible text"
+
+fn is_printable(text: Str) -> Bool {
+  not text.is_blank() and not text.chars.any(char => char.is_unsafe_to_print())
+}
 
 pub data Opening { name: Name, place: Point }
 

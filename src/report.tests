@@ -1,0 +1,31 @@
+import grants
+import ./crew { Crew }
+import ./examples { WillingCrew, job_text, set_readings }
+import ./job { Job }
+import ./lifts { plan_lifts }
+import ./load_cell { Session }
+import ./units { Kg }
+
+with Crew = WillingCrew {}
+
+fn report_lines(readings: [Kg]) -> List<Text> {
+  set_readings(readings)
+  session = Session.open(grants.readable("testdata/steady"), 2000)
+  format_lifts(plan_lifts(Job.parse(job_text()), session)).lines().map(line => "{line}")
+}
+
+test "each lift has a row, with its reach and margin" {
+  expect report_lines([412.5, 478, 621]) == [
+    "Lift  Pane  Opening  Reach m  Capacity kg  Measured kg  Rigging kg  Margin kg",
+    "   1  P3    W3        10.817        550.0        412.5        60.0       77.5",
+    "   2  P2    W2         7.500        900.0        478.0        85.0      337.0",
+    "   3  P1    W1         6.000       1500.0        621.0        85.0      794.0",
+  ]
+}
+
+test "a pane more than 5% from its listed weight is pointed out" {
+  expect report_lines([430.5, 504.1, 588.9])[4..] == [
+    "Check P2: it measured 504.1 kg, but is listed at 480.0 kg.",
+    "Check P1: it measured 588.9 kg, but is listed at 620.0 kg.",
+  ]
+}
