@@ -1,4 +1,5 @@
 // The people at the hook. Only they know what is hanging on it, so the tool waits for their word.
+import io
 import ./pane { Name }
 
 pub type Request =
@@ -8,4 +9,35 @@ pub type Request =
 pub port Crew {
   ask(request: Request) within forever -> done | stopped
   tell(message: Str)
+}
+
+// Reads replies from standard input. It talks on standard error, since standard output is for the
+// lift order.
+pub data Terminal {}
+
+pub Terminal is Crew {
+  // Each step has its own word, so that a key pressed twice can't tare a pane or weigh a bare hook.
+  fn ask(self, request: Request) -> Crew.ask {
+    (instruction, word) = match request {
+      :hang_rigging(pane) => ("{pane}: hang its rigging on the hook, with no pane.", "tare")
+      :raise_pane(pane) => ("{pane}: raise it just clear of the stillage.", "weigh")
+    }
+
+    loop {
+      io.print_error("{instruction} Then type {word}, or stop.")
+      reply = read_reply() else return :stopped
+      if reply.trim().equals_no_case_ascii(word) { return :done }
+      if reply.trim().equals_no_case_ascii("stop") { return :stopped }
+    }
+  }
+
+  fn tell(self, message: Str) { io.print_error(message) }
+}
+
+// Returns none if no more replies can come.
+fn read_reply() -> List<u8>? {
+  io.read_stdin_line(Size.largest()) catch e {
+    io.print_error("The reply couldn't be read: {e}")
+    none
+  }
 }

@@ -1,1 +1,79 @@
-fn main() {}
+// glazing JOB --cell FOLDER
+//
+// Orders a job's lifts, has the crew weigh each pane, and prints the order.
+import cli
+import grants
+import io
+import reopen
+import system
+import ./crew { Crew }
+import ./job { Job }
+import ./lifts { plan_lifts }
+import ./load_cell { LoadCell, Session }
+import ./order
+import ./report { format_lifts }
+import ./weighing
+
+// Every reading goes through the function that is proved to tare first.
+claim never uses LoadCell.read except [weighing.weigh_once]
+
+// Orders the lifts of glass panes, weighing each on the crane's load cell.
+data Options {
+  job: cli.File,   // the job, in JSON
+  cell: cli.File,  // the folder of the load cell's radio receiver
+}
+
+Options is cli.Cli { job as "JOB", cell as "--cell FOLDER" }
+
+table Problem | exit_code: u8 {
+  unsafe_job  | 1
+  bad_input   | 2
+  unfinished  | 3
+}
+
+data Failure { problem: Problem, message: Text }
+
+fn read_job(file: cli.File) -> Job {
+  source = io.read(file.path()) catch e { fail Failure { problem: :bad_input, message: "{e}" } }
+  Job.parse(source) catch e { fail Failure { problem: :bad_input, message: "{file}: {e}" } }
+}
+
+// The library's sandbox is fixed at the start, so no retry could reach a folder that's made later.
+fn check_receiver(folder: cli.File) {
+  found = io.stat(folder.path()) catch e { fail Failure { problem: :bad_input, message: "{e}" } }
+  if found?.kind != :folder {
+    fail Failure { problem: :bad_input, message: "{folder}: no such folder" }
+  }
+}
+
+fn run(options: Options) {
+  job = read_job(options.job)
+  check_receiver(options.cell)
+  session = reopen.after_crash(() => {
+    Session.open(grants.readable(options.cell.path()), job.cell_range)
+  })
+
+  planned = with Crew = crew.Terminal {} {
+    plan_lifts(job, session) catch e {
+      problem: Problem = match e {
+        order.Deadlock(_) | lifts.OutOfReach(_) | lifts.Overload(_) => :unsafe_job
+        weighing.Stopped(_) => :unfinished
+      }
+
+      fail Failure { problem, message: "{e}" }
+    }
+  }
+
+  io.write_stdout(format_lifts(planned)) catch e {
+    fail Failure { problem: :unfinished, message: "the lift order wasn't printed in full: {e}" }
+  }
+}
+
+fn main() -> u8 {
+  options = cli.read<Options>("glazing") catch e { return cli.report(e) }
+  run(options) catch failure {
+    return io.report(failure.problem.exit_code, "glazing: {system.unquoted_line(failure.message)}")
+  }
+
+  0
+}

@@ -1,0 +1,87 @@
+// These tests run the real main on a simulated machine, with the cell's readings set beforehand.
+import server/scenarios { CommandResult, run_command }
+import ./examples { job_text, job_text_with, set_readings }
+
+fn run_job(text: Str, replies: Str, check: fn(CommandResult)) {
+  scenarios.run(
+    main,
+    autostart: false,
+    files: [("job.json", text), ("testdata/steady/load", "")],
+    () => {
+      check(run_command("job.json --cell testdata/steady", input: replies))
+    },
+  )
+}
+
+const tare_prompt = "P3: hang its rigging on the hook, with no pane. Then type tare, or stop.\n"
+const weigh_prompt = "P3: raise it just clear of the stillage. Then type weigh, or stop.\n"
+
+test "a whole job is weighed and printed" with scenarios {
+  set_readings([412.5, 478, 621])
+  run_job(job_text(), "tare\nweigh\n".repeat(3), outcome => {
+    expect outcome.exit_code == 0 and outcome.stderr.starts_with(tare_prompt + weigh_prompt)
+    expect outcome.stdout.lines().map(line => line.words().get(1)) == ["Pane", "P3", "P2", "P1"]
+  })
+}
+
+test "only a step's own word moves the crew on" with scenarios {
+  run_job(job_text(), "\nweigh\n Tare \r\ntare\nstop\nweigh\n", outcome => {
+    expect outcome == CommandResult {
+      exit_code: 3,
+      stderr: tare_prompt.repeat(3)
+        + weigh_prompt.repeat(2)
+        + "glazing: stopped before pane P3 was weighed\n",
+    }
+  })
+}
+
+test "no order is printed if the replies end early" with scenarios {
+  set_readings([410])
+  run_job(job_text(), "tare\nweigh\n", outcome => {
+    expect outcome.exit_code == 3 and outcome.stdout == ""
+    expect outcome.stderr.ends_with("glazing: stopped before pane P2 was weighed\n")
+  })
+}
+
+test "no order is printed if a pane measures too heavy" with scenarios {
+  set_readings([490.1])
+  run_job(job_text(), "tare\nweigh\n", outcome => {
+    expect outcome == CommandResult {
+      exit_code: 1,
+      stderr: tare_prompt
+        + weigh_prompt
+        + "glazing: pane P3's measured weight plus rigging is "
+        + "550.1 kg, but the capacity at 10.817 m is 550.0 kg\n",
+    }
+  })
+}
+
+fn expect_refusal(text: Str, exit_code: u8, message: Str) {
+  run_job(text, "", outcome => {
+    expect outcome == CommandResult { exit_code, stderr: "glazing: {message}\n" }
+  })
+}
+
+test "a ring of blocks is explained before any prompt" with scenarios {
+  text = job_text_with(`60 }`, `60, "blocks": ["W2"] }`)
+  expect_refusal(text, 1, "no order works, since these panes block each other: P2, P3")
+}
+
+test "an opening past the chart is explained before any prompt" with scenarios {
+  text = job_text_with(`"x_m": 9`, `"x_m": 19`)
+  expect_refusal(text, 1, "pane P3 needs a reach of 19.925 m, which is past the load chart")
+}
+
+test "a mistake in the job file is explained before any prompt" with scenarios {
+  text = job_text_with(`["W3"]`, `["W4"]`)
+  expect_refusal(text, 2, "job.json: pane P2 names opening W4, which isn't listed")
+}
+
+test "a missing job or receiver is refused" with scenarios {
+  scenarios.run(main, autostart: false, files: [("job.json", job_text())], () => {
+    expect run_command("other.json --cell radio")
+      == CommandResult { exit_code: 2, stderr: "glazing: \"other.json\": no such file or folder\n" }
+    expect run_command("job.json --cell radio")
+      == CommandResult { exit_code: 2, stderr: "glazing: radio: no such folder\n" }
+  })
+}
