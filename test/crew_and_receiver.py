@@ -1,0 +1,119 @@
+#!/usr/bin/env python3
+"""Plays the crew and the radio receiver against the built program and the real C library."""
+import json
+import math
+import os
+import random
+import subprocess
+from pathlib import Path
+
+CHART = [(10, 1900), (20, 1500), (35, 1100), (60, 900)]
+CRASHED = "the cell's library crashed, or read outside the cell's range"
+
+
+class Run:
+    def __init__(self, openings, panes):
+        Path("job.json").write_text(json.dumps({
+            "crane": {"x_m": 3, "y_m": -4},
+            "chart": [{"radius_m": radius, "capacity_kg": kg} for radius, kg in CHART],
+            "cell_range_kg": 2000,
+            "openings": openings,
+            "panes": panes,
+        }))
+        Path("receiver").mkdir(exist_ok=True)
+        self.process = subprocess.Popen(
+            [os.environ["PROGRAM"], "job.json", "--cell", "receiver"], text=True, bufsize=1,
+            stdin=subprocess.PIPE, stdout=subprocess.PIPE, stderr=subprocess.PIPE)
+
+    def wait_for(self, words):
+        for line in self.process.stderr:
+            if words in line:
+                return line
+        raise AssertionError(f"the program ended before it said {words!r}")
+
+    def reply(self, word, load):
+        """Answers the next prompt with this on the cell, and returns the pane that it was for."""
+        prompt = self.wait_for("Then type")
+        assert f"Then type {word}," in prompt, prompt
+        Path("receiver/load").write_text(f"{load}\n")
+        self.process.stdin.write(f"{word}\n")
+        return prompt.split(":")[0]
+
+    def expect_setback(self, reason):
+        line = self.wait_for("wasn't weighed")
+        assert reason in line, line
+
+    def rows(self):
+        output, errors = self.process.communicate(timeout=60)
+        assert self.process.returncode == 0, errors
+        return [line.split() for line in output.splitlines()[1:]]
+
+
+def one_session_survives_every_mishap():
+    run = Run([{"name": "W", "x_m": 3, "y_m": 1}],
+              [{"name": "P", "opening": "W", "weight_kg": 620, "rigging_kg": 85}])
+    for _ in range(12):
+        run.reply("tare", "lost")
+        run.expect_setback(CRASHED)
+
+    for zero, gross, reason in [
+        (85, "lost", CRASHED),
+        (-1500, 500.1, CRASHED),  # The library passes this on, and the guard on readings stops it.
+        (85, 2000.1, "the load is outside the cell's range"),
+        (85, "7.0.5", "garbled"),
+        (85, "705\n706", "garbled"),
+        (85, "", "garbled"),
+        (85, 85, "the cell read 0.0 kg"),
+        (85, 84.75, "the cell read -0.2 kg"),
+    ]:
+        run.reply("tare", zero)
+        run.reply("weigh", gross)
+        run.expect_setback(reason)
+
+    run.reply("tare", "85.1\r")
+    run.reply("weigh", 705.101)  # The extra gram rounds the weight up.
+    assert run.rows() == [["1", "P", "W", "5.000", "1900.0", "620.1", "85.0", "1194.9"]]
+
+
+def a_large_facade_keeps_every_rule(count):
+    rng = random.Random(1)
+    openings = [{"name": f"W{n}", "x_m": rng.randint(-40, 40), "y_m": rng.randint(0, 30)}
+                for n in range(count)]
+    panes = [{"name": f"P{n}", "opening": f"W{n}", "weight_kg": rng.randint(300, 700),
+              "rigging_kg": rng.randint(0, 150),
+              "blocks": [f"W{other}" for other in rng.sample(range(n), min(n, 3))]}
+             for n in range(count)]
+    rng.shuffle(panes)
+    unset = {pane["name"]: pane for pane in panes}
+    places = {opening["name"]: opening for opening in openings}
+
+    run = Run(openings, panes)
+    measured = {}
+    while len(measured) < count:
+        zero = rng.randint(-20, 170)
+        name = run.reply("tare", zero)
+        assert name not in measured, "a weight was lost"
+        weight = unset[name]["weight_kg"] + rng.randint(-9, 9)
+        if rng.random() < 0.02:
+            run.reply("weigh", "lost")
+            run.expect_setback(CRASHED)
+        else:
+            assert run.reply("weigh", zero + weight) == name
+            measured[name] = weight
+
+    filled = set()
+    for _, name, opening, *numbers in run.rows():
+        pane = unset.pop(name)
+        assert opening == pane["opening"] and filled.issuperset(pane["blocks"])
+        filled.add(opening)
+
+        distance = math.hypot(places[opening]["x_m"] - 3, places[opening]["y_m"] + 4)
+        capacity = max(kg for radius, kg in CHART if radius >= distance)
+        weight, rigging = measured[name], pane["rigging_kg"]
+        assert [float(number) for number in numbers] == [
+            math.ceil(distance * 1000) / 1000, capacity, weight, rigging, capacity - weight - rigging]
+    assert not unset
+
+
+one_session_survives_every_mishap()
+a_large_facade_keeps_every_rule(2000)
