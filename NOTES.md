@@ -20,3 +20,19 @@
 5. No pane is set while an opening that it blocks is still empty.
 6. Every weight that a lift uses was read after a tare of its own, and is within the cell's range.
 7. A dropped link doesn't end the session, or lose the weights that were already taken.
+
+## Other rules
+- Each lift takes the first pane in the job file that is free to go.
+- The chart's rows may be in any order. A chart is refused if it's empty, repeats a radius, or
+  allows more at a longer reach.
+- A job is refused if it has an unknown field, a repeated name, two panes for one opening, or a
+  number with too many places. Nothing in it is rounded. No weight may be over a million tonnes.
+- An opening may have no pane, but then it's never set, so no pane may block it.
+- A lift may use all of the capacity. No allowance is added for wind or the hook block.
+- The rigging is tared out of the reading, and its listed weight is then added once.
+- The receiver's loads are taken to the nearest gram, and a pane's weight is rounded up to 0.1 kg.
+- A reading of zero or less is taken again, and so is one where the cell is silent for 10 seconds.
+  There's no limit on attempts. `stop`, or the end of input, ends the run.
+- A pane that measures too heavy ends the run at once. Weights aren't kept between runs.
+- A pane that measures more than 5% from its listed weight is still lifted, and is pointed out below
+  the table.

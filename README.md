@@ -1,3 +1,62 @@
 # Glazing Lift Sequencer
 
-Orders the lifts of a curtain wall's panes, and checks each against the crane's load chart.
+Orders the lifts of a curtain wall's panes so that none blocks an empty opening, weighs each pane on
+the crane's load cell, and prints every lift's reach and margin against the load chart.
+
+## Try it
+With a C compiler installed, this builds the program and runs a three-pane job. The script plays the
+crew and the radio receiver, and drops the link once, so expect a crash report on the way.
+
+    stet build
+    sh example/rehearse.sh tmp/main
+
+It ends with the lift order:
+
+    Lift  Pane  Opening  Reach m  Capacity kg  Measured kg  Rigging kg  Margin kg
+       1  P3    W3        10.817        550.0        412.5        60.0       77.5
+       2  P2    W2         7.500        900.0        478.0        85.0      337.0
+       3  P1    W1         6.000       1500.0        621.0        85.0      794.0
+
+## On site
+Run `tmp/main JOB --cell FOLDER`, and keep tmp/main.foreign beside the program.
+
+For each pane, the crew hangs its rigging and types `tare`, and then raises it just clear and types
+`weigh`. If the link drops or a reading is no good, that pane starts again from the tare. The order
+is printed once every pane has passed. Prompts go to standard error.
+
+It exits with 1 if the job can't be lifted safely, 2 for a mistake in the command or the job file,
+and 3 if the crew stopped or the output was lost.
+
+**JOB** is a JSON file like [example/job.json](example/job.json). Lengths are in metres, to three
+places, and weights in kilograms, to one.
+
+| Field | What it holds |
+|-|-|
+| `crane` | The centre of slew on the site plan, within 1,000 km of the plan's origin on each axis |
+| `chart` | The capacity at each radius |
+| `cell_range_kg` | The most that the load cell is stated to measure |
+| `openings` | Each opening's name, and its place on the same plan |
+| `panes` | Each pane's name, opening, weight and rigging, and the openings that it `blocks` once it's set |
+
+**FOLDER** belongs to the cell's radio receiver, which has to keep one line in FOLDER/load: the gross
+load in kilograms, or `lost` while the link is down. The C library in cell/ reads that. It's a
+stand-in that crashes on `lost`, and has never met a real cell. To use a maker's library, call it
+from src/load_cell.c.
+
+## What's proved
+These hold for any lifts that are planned from a job. Reading the job file and printing the table
+are only tested.
+- The capacity at a reach is that of the nearest chart row at or beyond it, and is never more than
+  the chart allows closer in. There's none past the last row.
+- A reach is the distance on the plan, rounded up to a millimetre.
+- Each lift's measured weight plus rigging is within the capacity at its opening's reach, and its
+  margin is exactly what's left.
+- Every pane is lifted once, and only after every opening that it blocks has been set.
+- Each lift's weight is a reading that was taken for its pane, after a successful tare of its own.
+  The tare follows the crew's word that the rigging is hung, and the reading their word that the
+  pane is raised. Taking their word from the keyboard is only tested.
+
+**Checked on every reading:** it's within the cell's stated range.
+
+**Only tested:** that a sound job is never refused, that the session and the earlier weights survive
+a crash of the library, and all of the C code.
