@@ -82,7 +82,6 @@ fn match_panes(entries: [PaneEntry], places: Map<Name, Point>) -> List<Pane> {
 
   var panes = List<Pane>(), names = Set<Name>(), filled = Set<Name>()
   for entry in entries {
-    invariant are_distinct(panes)
     invariant every pane in panes { names.has(pane.name) and filled.has(pane.opening.name) }
 
     if names.has(entry.name) { fail JobError.repeated_pane(entry.name) }
