@@ -14,7 +14,9 @@ import ./order
 import ./report { format_lifts }
 import ./weighing
 
-// Every reading goes through the function that is proved to tare first.
+// Every request, tare and reading goes through the function that is proved to keep them in order.
+claim never uses Crew.ask except [weighing.weigh_once]
+claim never uses LoadCell.tare except [weighing.weigh_once]
 claim never uses LoadCell.read except [weighing.weigh_once]
 
 // Orders the lifts of glass panes, weighing each on the crane's load cell.

@@ -1,6 +1,6 @@
 // Weighs one pane, and starts again from the tare whenever that goes wrong.
 import tasks
-import ./crew { Crew }
+import ./crew { Crew, Request }
 import ./load_cell { LoadCell, Session }
 import ./pane { Name }
 import ./units { PositiveWeight }
@@ -37,11 +37,27 @@ pub fn weigh(session: Session, range: PositiveWeight, pane: Name) -> PositiveWei
   }
 }
 
+// This is the last thing that the crew was asked to do, and they said that it's done.
+spec fn has_just_done(step: Request) -> Bool {
+  last Crew.ask(request) returned :done and request == step
+}
+
 // The rigging is tared out, so the reading is the pane's weight alone.
 pub fn weigh_once(session: Session, range: PositiveWeight, pane: Name) -> PositiveWeight {
-  claim before LoadCell.tare(_) { last Crew.ask(:hang_rigging(pane)) returned :done }
+  // The steps go in this order: hang the rigging, tare, raise the pane, read.
+  claim before LoadCell.tare(_) { has_just_done(:hang_rigging(pane)) }
+  claim before Crew.ask(request) {
+    request == :hang_rigging(pane)
+      or (request == :raise_pane(pane) and last LoadCell.tare returned :ok)
+  }
+
   claim before LoadCell.read(_, _) {
-    last LoadCell.tare returned :ok and last Crew.ask(:raise_pane(pane)) returned :done
+    last LoadCell.tare returned :ok and has_just_done(:raise_pane(pane))
+  }
+
+  // A pane is never tared away: once the crew has been told to raise one, there's no other tare.
+  claim before LoadCell.tare(_) {
+    every Crew.ask(request) returned _ { request is not :raise_pane(_) }
   }
 
   claim LoadCell.read.calls.size <= 1

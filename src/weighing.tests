@@ -1,7 +1,6 @@
 import glue
 import grants
 import sim
-import ./crew { Request }
 import ./units { Kg }
 
 type Mishap = tare_fails | read_crashes | read_fails | read_out_of_range | pane_not_raised
