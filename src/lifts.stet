@@ -1,6 +1,6 @@
 // Turns a job into lifts that have been ordered, weighed and checked against the chart.
 import ./job { Job }
-import ./load_cell { Session }
+import ./load_cell { LoadCell, Session }
 import ./order { keeps_access, sequence }
 import ./pane { Name, Pane }
 import ./site { reach }
@@ -71,8 +71,13 @@ pub fn plan_lifts(job: Job, session: Session) -> List<Lift> {
   }
 
   claim if succeeds {
-    every lift in result { weigh(pane: lift.pane.name) returned lift.weight }
+    every lift in result {
+      weigh(range: job.cell_range, pane: lift.pane.name) returned lift.weight
+    }
   }
+
+  // Each reading is checked against this job's own range.
+  claim before LoadCell.read(_, range) { range == job.cell_range }
 
   panes = sequence(job.panes)
 

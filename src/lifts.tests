@@ -1,7 +1,6 @@
 import grants
 import ./crew { Crew }
 import ./examples { WillingCrew, job_text, job_text_with, set_readings }
-import ./load_cell { LoadCell }
 
 with Crew = WillingCrew {}
 

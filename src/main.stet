@@ -49,6 +49,9 @@ fn check_receiver(folder: cli.File) {
 }
 
 fn run(options: Options) {
+  // The library checks the gross load, which only it can see, against the job's range.
+  claim before LoadCell.open(_, range) { last read_job returned job and range == job.cell_range }
+
   job = read_job(options.job)
   check_receiver(options.cell)
   session = reopen.after_crash(() => {

@@ -60,6 +60,11 @@ pub fn weigh_once(session: Session, range: PositiveWeight, pane: Name) -> Positi
     every Crew.ask(request) returned _ { request is not :raise_pane(_) }
   }
 
+  // No reading gets in from beyond either end of the range.
+  claim every LoadCell.read(_, _) returned answer {
+    if answer is :ok(load) { -range <= load <= range }
+  }
+
   claim LoadCell.read.calls.size <= 1
   claim if succeeds { LoadCell.read returned :ok(result) and result <= range }
 

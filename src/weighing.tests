@@ -3,7 +3,13 @@ import grants
 import sim
 import ./units { Kg }
 
-type Mishap = tare_fails | read_crashes | read_fails | read_out_of_range | pane_not_raised
+type Mishap =
+  | tare_fails
+  | read_crashes
+  | read_fails
+  | read_too_high
+  | read_too_low
+  | pane_not_raised
 
 // A crew and a cell that share a hook. Each attempt suffers the next mishap, until they run out.
 shared type Hook { mishaps: List<Mishap> = [], current: Mishap? = none, load: Kg = 0, zero: Kg = 0 }
@@ -35,11 +41,12 @@ Hook is LoadCell {
     :ok
   }
 
-  fn read(self, _session: Session, _range: PositiveWeight) -> LoadCell.read {
+  fn read(self, _session: Session, range: PositiveWeight) -> LoadCell.read {
     match @current {
       some(:read_crashes) => panic("the link dropped")
       some(:read_fails) => :failed(garbled)
-      some(:read_out_of_range) => :ok(2000.1)
+      some(:read_too_high) => :ok(range + 0.1)
+      some(:read_too_low) => :ok(-range - 0.1)
       else => :ok(@load - @zero)
     }
   }
@@ -50,7 +57,9 @@ fn open_session() -> Session { Session.open(grants.readable("testdata/steady"), 
 type Mishaps = List<Mishap> where it.size <= 20
 
 test "whatever goes wrong, each reading follows a tare of its own" (mishaps: Mishaps) {
-  sim.allow_panics(mishaps.count(mishap => mishap is :read_crashes | :read_out_of_range))
+  sim.allow_panics(
+    mishaps.count(mishap => mishap is :read_crashes | :read_too_high | :read_too_low)
+  )
   with Crew, LoadCell = Hook { mishaps } {
     session = open_session()
     expect weigh(session, 2000, "P1") == 620
@@ -62,6 +71,21 @@ test "whatever goes wrong, each reading follows a tare of its own" (mishaps: Mis
       after LoadCell.read(_, _) returned _ { LoadCell.tare returned :ok }
     }
   }
+}
+
+test "the guard stops a reading just past either end of the range" {
+  sim.allow_panics(1)
+  with Crew, LoadCell = Hook { mishaps: [each(:read_too_high, :read_too_low)] } {
+    expect weigh(open_session(), 700, "P1") == 620
+    expect Crew.tell.calls[0].args.message.contains("read outside the cell's range")
+  }
+}
+
+test "the guard passes a reading at either end of the range" with Crew, LoadCell = Hook {} {
+  LoadCell.read.answer_next(:ok(-620))
+  expect weigh(open_session(), 620, "P1") == 620
+  expect Crew.tell.calls.map(call => call.args.message)
+    == ["P1 wasn't weighed: the cell read -620.0 kg. Set it down and start again."]
 }
 
 test "a reading that never comes is tried again" with Crew, LoadCell = Hook {} {

@@ -12,11 +12,11 @@ CRASHED = "the cell's library crashed, or read outside the cell's range"
 
 
 class Run:
-    def __init__(self, openings, panes):
+    def __init__(self, openings, panes, cell_range=2000):
         Path("job.json").write_text(json.dumps({
             "crane": {"x_m": 3, "y_m": -4},
             "chart": [{"radius_m": radius, "capacity_kg": kg} for radius, kg in CHART],
-            "cell_range_kg": 2000,
+            "cell_range_kg": cell_range,
             "openings": openings,
             "panes": panes,
         }))
@@ -49,9 +49,13 @@ class Run:
         return [line.split() for line in output.splitlines()[1:]]
 
 
+def one_pane(**options):
+    return Run([{"name": "W", "x_m": 3, "y_m": 1}],
+               [{"name": "P", "opening": "W", "weight_kg": 620, "rigging_kg": 85}], **options)
+
+
 def one_session_survives_every_mishap():
-    run = Run([{"name": "W", "x_m": 3, "y_m": 1}],
-              [{"name": "P", "opening": "W", "weight_kg": 620, "rigging_kg": 85}])
+    run = one_pane()
     for _ in range(12):
         run.reply("tare", "lost")
         run.expect_setback(CRASHED)
@@ -73,6 +77,27 @@ def one_session_survives_every_mishap():
     run.reply("tare", "85.1\r")
     run.reply("weigh", 705.101)  # The extra gram rounds the weight up.
     assert run.rows() == [["1", "P", "W", "5.000", "1900.0", "620.1", "85.0", "1194.9"]]
+
+
+def the_range_is_the_jobs_own():
+    run = one_pane(cell_range=705)
+    for zero, gross, reason in [
+        # The guard stops a difference beyond the range. The library stops such a gross load, even
+        # once it has been opened again after a crash.
+        (-85, 620.1, CRASHED),
+        (85, -620.1, CRASHED),
+        (85, -620, "the cell read -705.0 kg"),
+        (85, "lost", CRASHED),
+        (85, 705.001, "the load is outside the cell's range"),
+        (-85, -705.001, "the load is outside the cell's range"),
+    ]:
+        run.reply("tare", zero)
+        run.reply("weigh", gross)
+        run.expect_setback(reason)
+
+    run.reply("tare", 85)
+    run.reply("weigh", 705)
+    assert run.rows() == [["1", "P", "W", "5.000", "1900.0", "620.0", "85.0", "1195.0"]]
 
 
 def a_large_facade_keeps_every_rule(count):
@@ -116,4 +141,5 @@ def a_large_facade_keeps_every_rule(count):
 
 
 one_session_survives_every_mishap()
+the_range_is_the_jobs_own()
 a_large_facade_keeps_every_rule(2000)
