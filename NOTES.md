@@ -33,6 +33,8 @@
 - The receiver's loads are taken to the nearest gram, and a pane's weight is rounded up to 0.1 kg.
 - A reading of zero or less is taken again, and so is one where the cell is silent for 10 seconds.
   There's no limit on attempts. `stop`, or the end of input, ends the run.
+- While a call that timed out is still running in the library, each tare is refused as busy, and
+  that call's late answer is never used. If it never ends, the crew can only stop and start again.
 - A pane that measures too heavy ends the run at once. Weights aren't kept between runs.
 - A pane that measures more than 5% from its listed weight is still lifted, and is pointed out below
   the table.

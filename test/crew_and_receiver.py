@@ -1,57 +1,9 @@
 #!/usr/bin/env python3
 """Plays the crew and the radio receiver against the built program and the real C library."""
-import json
 import math
-import os
 import random
-import subprocess
-from pathlib import Path
 
-CHART = [(10, 1900), (20, 1500), (35, 1100), (60, 900)]
-CRASHED = "the cell's library crashed, or read outside the cell's range"
-
-
-class Run:
-    def __init__(self, openings, panes, cell_range=2000):
-        Path("job.json").write_text(json.dumps({
-            "crane": {"x_m": 3, "y_m": -4},
-            "chart": [{"radius_m": radius, "capacity_kg": kg} for radius, kg in CHART],
-            "cell_range_kg": cell_range,
-            "openings": openings,
-            "panes": panes,
-        }))
-        Path("receiver").mkdir(exist_ok=True)
-        self.process = subprocess.Popen(
-            [os.environ["PROGRAM"], "job.json", "--cell", "receiver"], text=True, bufsize=1,
-            stdin=subprocess.PIPE, stdout=subprocess.PIPE, stderr=subprocess.PIPE)
-
-    def wait_for(self, words):
-        for line in self.process.stderr:
-            if words in line:
-                return line
-        raise AssertionError(f"the program ended before it said {words!r}")
-
-    def reply(self, word, load):
-        """Answers the next prompt with this on the cell, and returns the pane that it was for."""
-        prompt = self.wait_for("Then type")
-        assert f"Then type {word}," in prompt, prompt
-        Path("receiver/load").write_text(f"{load}\n")
-        self.process.stdin.write(f"{word}\n")
-        return prompt.split(":")[0]
-
-    def expect_setback(self, reason):
-        line = self.wait_for("wasn't weighed")
-        assert reason in line, line
-
-    def rows(self):
-        output, errors = self.process.communicate(timeout=60)
-        assert self.process.returncode == 0, errors
-        return [line.split() for line in output.splitlines()[1:]]
-
-
-def one_pane(**options):
-    return Run([{"name": "W", "x_m": 3, "y_m": 1}],
-               [{"name": "P", "opening": "W", "weight_kg": 620, "rigging_kg": 85}], **options)
+from harness import CHART, CRASHED, ONE_LIFT, Run, one_pane
 
 
 def one_session_survives_every_mishap():
@@ -97,7 +49,7 @@ def the_range_is_the_jobs_own():
 
     run.reply("tare", 85)
     run.reply("weigh", 705)
-    assert run.rows() == [["1", "P", "W", "5.000", "1900.0", "620.0", "85.0", "1195.0"]]
+    assert run.rows() == [ONE_LIFT]
 
 
 def a_large_facade_keeps_every_rule(count):

@@ -1,0 +1,66 @@
+"""Runs the built program for the scripts here, which play the crew and the radio receiver."""
+import json
+import os
+import subprocess
+import tempfile
+from pathlib import Path
+
+CHART = [(10, 1900), (20, 1500), (35, 1100), (60, 900)]
+CRASHED = "the cell's library crashed, or read outside the cell's range"
+
+# The row for one_pane(), if it measures what it's listed at.
+ONE_LIFT = ["1", "P", "W", "5.000", "1900.0", "620.0", "85.0", "1195.0"]
+
+
+class Run:
+    def __init__(self, openings, panes, cell_range=2000):
+        folder = Path(tempfile.mkdtemp(dir="."))
+        (folder / "job.json").write_text(json.dumps({
+            "crane": {"x_m": 3, "y_m": -4},
+            "chart": [{"radius_m": radius, "capacity_kg": kg} for radius, kg in CHART],
+            "cell_range_kg": cell_range,
+            "openings": openings,
+            "panes": panes,
+        }))
+        self.load_file = folder / "receiver/load"
+        self.load_file.parent.mkdir()
+        self.process = subprocess.Popen(
+            [os.environ["PROGRAM"], "job.json", "--cell", "receiver"], cwd=folder,
+            stdin=subprocess.PIPE, stdout=subprocess.PIPE, stderr=subprocess.PIPE,
+            text=True, bufsize=1)
+
+    def wait_for(self, *phrases):
+        """Returns the next line that has one of these, skipping others such as a crash report."""
+        for line in self.process.stderr:
+            if any(phrase in line for phrase in phrases):
+                return line
+        raise AssertionError(f"the program ended before it said one of {phrases}")
+
+    def reply(self, word, load):
+        """Answers the next prompt with this on the cell, and returns the pane that it was for."""
+        pane = self.expect_prompt(word)
+        self.load_file.write_text(f"{load}\n")
+        self.type(word)
+        return pane
+
+    def type(self, word):
+        self.process.stdin.write(f"{word}\n")
+
+    def expect_prompt(self, word):
+        prompt = self.wait_for("Then type", "wasn't weighed")
+        assert f"Then type {word}," in prompt, prompt
+        return prompt.split(":")[0]
+
+    def expect_setback(self, reason):
+        line = self.wait_for("Then type", "wasn't weighed")
+        assert reason in line, line
+
+    def rows(self):
+        output, errors = self.process.communicate(timeout=60)
+        assert self.process.returncode == 0, errors
+        return [line.split() for line in output.splitlines()[1:]]
+
+
+def one_pane(**options):
+    return Run([{"name": "W", "x_m": 3, "y_m": 1}],
+               [{"name": "P", "opening": "W", "weight_kg": 620, "rigging_kg": 85}], **options)

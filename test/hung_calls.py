@@ -1,0 +1,87 @@
+#!/usr/bin/env python3
+"""Makes the real C library hang, by having it open a named pipe in place of the load file."""
+import os
+import time
+from concurrent.futures import ThreadPoolExecutor
+
+from harness import CRASHED, ONE_LIFT, one_pane
+
+BUSY = "the cell is still busy with an earlier call"
+
+
+def hang(run, word):
+    """Answers the next prompt and lets its call time out. Returns the pipe that it's waiting on."""
+    run.expect_prompt(word)
+    run.load_file.unlink(missing_ok=True)
+    os.mkfifo(run.load_file)
+    start = time.monotonic()
+    run.type(word)
+    run.expect_setback("the cell gave no usable answer")
+    assert time.monotonic() - start >= 9.9, "the cell is allowed 10 seconds"
+    return run.load_file.rename(run.load_file.with_name("pipe"))
+
+
+def expect_busy(run):
+    """The receiver is working again, so only the hung call is a reason to refuse these tares."""
+    for _ in range(3):
+        run.reply("tare", 85)
+        run.expect_setback(BUSY)
+
+
+def weigh_once_free(run, meanwhile=(BUSY,)):
+    """Nothing outside the library shows when the hung call has ended, so the crew keeps trying."""
+    for _ in range(100):
+        run.reply("tare", 85)
+        line = run.wait_for("Then type", "wasn't weighed")
+        if not any(reason in line for reason in meanwhile):
+            break
+        time.sleep(0.1)
+
+    assert "Then type weigh," in line, line
+    run.load_file.write_text("705\n")
+    run.type("weigh")
+    assert run.rows() == [ONE_LIFT]
+
+
+def a_late_tare_is_never_the_zero():
+    run = one_pane()
+    pipe = hang(run, "tare")
+    expect_busy(run)
+    pipe.write_text("400\n")  # As if half of the pane were on the hook by now.
+    weigh_once_free(run)
+
+
+def a_late_reading_is_never_the_weight():
+    run = one_pane()
+    run.reply("tare", 85)
+    pipe = hang(run, "weigh")
+    expect_busy(run)
+    pipe.write_text("400\n")
+    weigh_once_free(run)
+
+
+def a_hang_that_ends_in_a_crash_leaves_the_session_working():
+    run = one_pane()
+    pipe = hang(run, "tare")
+    expect_busy(run)
+    pipe.write_text("lost\n")
+    weigh_once_free(run, meanwhile=[BUSY, CRASHED])  # A tare may be under way as it crashes.
+
+
+def the_crew_can_stop_during_a_hang():
+    run = one_pane()
+    hang(run, "tare")
+    output, errors = run.process.communicate("stop\n", timeout=60)
+    assert (run.process.returncode, output) == (3, ""), errors
+
+
+# Each waits out the real time limit, so they run side by side.
+cases = [
+    a_late_tare_is_never_the_zero,
+    a_late_reading_is_never_the_weight,
+    a_hang_that_ends_in_a_crash_leaves_the_session_working,
+    the_crew_can_stop_during_a_hang,
+]
+with ThreadPoolExecutor(len(cases)) as pool:
+    for outcome in [pool.submit(case) for case in cases]:
+        outcome.result()
