@@ -52,6 +52,21 @@ fn run(options: Options) {
   // The library checks the gross load, which only it can see, against the job's range.
   claim before LoadCell.open(_, range) { last read_job returned job and range == job.cell_range }
 
+  // Nothing is printed but the lifts that were planned for the job that was read.
+  claim never uses Stdout except [io.write_stdout]
+  claim before plan_lifts(job, _) {
+    last read_job(options.job) returned read and identical(job, read)
+  }
+
+  claim before io.write_stdout(text) {
+    io.write_stdout never called
+      and last plan_lifts returned planned
+      and text == format_lifts(planned).bytes
+  }
+
+  claim succeeds == (io.write_stdout returned _)
+  claim if io.write_stdout failed _ { fails Failure { problem: :unfinished, .. } }
+
   job = read_job(options.job)
   check_receiver(options.cell)
   session = reopen.after_crash(() => {
@@ -75,6 +90,10 @@ fn run(options: Options) {
 }
 
 fn main() -> u8 {
+  // Once the command line is accepted, 0 means that the whole order was printed.
+  claim if run called { (result == 0) == (io.write_stdout returned _) }
+  claim if io.write_stdout failed _ { result == 3 }
+
   options = cli.read<Options>("glazing") catch e { return cli.report(e) }
   run(options) catch failure {
     return io.report(failure.problem.exit_code, "glazing: {system.unquoted_line(failure.message)}")

@@ -1,16 +1,20 @@
 // These tests run the real main on a simulated machine, with the cell's readings set beforehand.
-import server/scenarios { CommandResult, run_command }
+import server/scenarios { CommandResult, run_command, start_command }
 import ./examples { job_text, job_text_with, set_readings }
 
-fn run_job(text: Str, replies: Str, check: fn(CommandResult)) {
+const arguments = "job.json --cell testdata/steady"
+
+fn on_site(text: Str, steps: fn()) {
   scenarios.run(
     main,
     autostart: false,
     files: [("job.json", text), ("testdata/steady/load", "")],
-    () => {
-      check(run_command("job.json --cell testdata/steady", input: replies))
-    },
+    () => steps(),
   )
+}
+
+fn run_job(text: Str, replies: Str, check: fn(CommandResult)) {
+  on_site(text, () => check(run_command(arguments, input: replies)))
 }
 
 const tare_prompt = "P3: hang its rigging on the hook, with no pane. Then type tare, or stop.\n"
@@ -21,6 +25,18 @@ test "a whole job is weighed and printed" with scenarios {
   run_job(job_text(), "tare\nweigh\n".repeat(3), outcome => {
     expect outcome.exit_code == 0 and outcome.stderr.starts_with(tare_prompt + weigh_prompt)
     expect outcome.stdout.lines().map(line => line.words().get(1)) == ["Pane", "P3", "P2", "P1"]
+  })
+}
+
+test "an order that can't be printed is an unfinished run" with scenarios {
+  set_readings([412.5, 478, 621])
+  on_site(job_text(), () => {
+    process = start_command(arguments)
+    process.close_output()
+    process.type_text("tare\nweigh\n".repeat(3))
+    expect process.wait_for_exit(10s) == 3
+    expect process.stderr().lines().last()
+      == "glazing: the lift order wasn't printed in full: \"standard output\": it's closed"
   })
 }
 

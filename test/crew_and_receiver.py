@@ -1,6 +1,7 @@
 #!/usr/bin/env python3
 """Plays the crew and the radio receiver against the built program and the real C library."""
 import math
+import os
 import random
 
 from harness import CHART, CRASHED, ONE_LIFT, Run, one_pane
@@ -52,6 +53,18 @@ def the_range_is_the_jobs_own():
     assert run.rows() == [ONE_LIFT]
 
 
+def an_order_that_is_lost_exits_with_3():
+    reader, writer = os.pipe()
+    os.close(reader)
+    with open(writer, "w") as closed_pipe, open(os.devnull) as read_only:
+        for output in [closed_pipe, read_only]:
+            run = one_pane(output=output)
+            run.reply("tare", 85)
+            run.reply("weigh", 705)
+            run.wait_for("glazing: the lift order wasn't printed in full")
+            assert run.process.wait(timeout=60) == 3
+
+
 def a_large_facade_keeps_every_rule(count):
     rng = random.Random(1)
     openings = [{"name": f"W{n}", "x_m": rng.randint(-40, 40), "y_m": rng.randint(0, 30)}
@@ -94,4 +107,5 @@ def a_large_facade_keeps_every_rule(count):
 
 one_session_survives_every_mishap()
 the_range_is_the_jobs_own()
+an_order_that_is_lost_exits_with_3()
 a_large_facade_keeps_every_rule(2000)

@@ -13,7 +13,7 @@ ONE_LIFT = ["1", "P", "W", "5.000", "1900.0", "620.0", "85.0", "1195.0"]
 
 
 class Run:
-    def __init__(self, openings, panes, cell_range=2000):
+    def __init__(self, openings, panes, cell_range=2000, output=subprocess.PIPE):
         folder = Path(tempfile.mkdtemp(dir="."))
         (folder / "job.json").write_text(json.dumps({
             "crane": {"x_m": 3, "y_m": -4},
@@ -26,7 +26,7 @@ class Run:
         self.load_file.parent.mkdir()
         self.process = subprocess.Popen(
             [os.environ["PROGRAM"], "job.json", "--cell", "receiver"], cwd=folder,
-            stdin=subprocess.PIPE, stdout=subprocess.PIPE, stderr=subprocess.PIPE,
+            stdin=subprocess.PIPE, stdout=output, stderr=subprocess.PIPE,
             text=True, bufsize=1)
 
     def wait_for(self, *phrases):
