@@ -59,7 +59,38 @@ data PaneEntry {
 
 JobFile is Json
 
+// The pane is just as its entry says, at the place that's listed for its opening.
+spec fn is_as_entered(pane: Pane, entry: PaneEntry) -> Bool {
+  pane.name == entry.name
+    and pane.opening.name == entry.opening
+    and pane.listed_weight == entry.weight_kg
+    and pane.rigging == entry.rigging_kg
+    and pane.blocks == entry.blocks
+}
+
+spec fn is_listed_at(entry: OpeningEntry, place: Point) -> Bool {
+  entry.x_m == place.x_m and entry.y_m == place.y_m
+}
+
+// Nothing that the engineer wrote has been dropped, added or changed.
+spec fn is_as_written(job: Job, file: JobFile) -> Bool {
+  job.crane == file.crane
+    and is_permutation(job.chart.rows, file.chart)
+    and job.cell_range == file.cell_range_kg
+    and job.panes.size == file.panes.size
+    and every at in 0..job.panes.size { is_as_entered(job.panes[at], file.panes[at]) }
+    and every pane in job.panes {
+      any entry in file.openings {
+        entry.name == pane.opening.name and is_listed_at(entry, pane.opening.place)
+      }
+    }
+}
+
 pub fn Job.parse(source: [u8]) -> Job {
+  claim if succeeds {
+    json.decode_strict<JobFile>(source) returns file and is_as_written(result, file)
+  }
+
   // Unknown fields are refused, since a misspelled "blocks" would otherwise drop a constraint.
   file = json.decode_strict<JobFile>(source)
   chart = Chart(file.chart)
@@ -68,6 +99,12 @@ pub fn Job.parse(source: [u8]) -> Job {
 }
 
 fn places_by_name(openings: [OpeningEntry]) -> Map<Name, Point> {
+  claim if succeeds {
+    every name, place in result {
+      any entry in openings { entry.name == name and is_listed_at(entry, place) }
+    }
+  }
+
   var places = Map<Name, Point>()
   for opening in openings {
     if places.has(opening.name) { fail JobError.repeated_opening(opening.name) }
@@ -79,6 +116,14 @@ fn places_by_name(openings: [OpeningEntry]) -> Map<Name, Point> {
 
 fn match_panes(entries: [PaneEntry], places: Map<Name, Point>) -> List<Pane> {
   claim if succeeds { are_distinct(result) }
+  claim if succeeds {
+    result.size == entries.size
+      and every at in 0..result.size { is_as_entered(result[at], entries[at]) }
+  }
+
+  claim if succeeds {
+    every pane in result { places.get(pane.opening.name) == pane.opening.place }
+  }
 
   var panes = List<Pane>(), names = Set<Name>(), filled = Set<Name>()
   for entry in entries {

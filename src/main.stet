@@ -36,6 +36,12 @@ table Problem | exit_code: u8 {
 data Failure { problem: Problem, message: Text }
 
 fn read_job(file: cli.File) -> Job {
+  claim if succeeds {
+    any io.read(path, _) returned source {
+      path == file.path() and Job.parse(source) returns job and identical(job, result)
+    }
+  }
+
   source = io.read(file.path()) catch e { fail Failure { problem: :bad_input, message: "{e}" } }
   Job.parse(source) catch e { fail Failure { problem: :bad_input, message: "{file}: {e}" } }
 }
