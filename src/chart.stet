@@ -25,9 +25,21 @@ ChartError is Shown {
   }
 }
 
+// There's at least one row, and of any two, one reaches further and allows no more.
+pub spec fn is_sound_chart(rows: [Row]) -> Bool {
+  rows.size > 0 and every a in 0..rows.size {
+    every b in 0..rows.size {
+      if a != b and rows[a].radius_m <= rows[b].radius_m {
+        rows[a].radius_m < rows[b].radius_m and rows[a].capacity_kg >= rows[b].capacity_kg
+      }
+    }
+  }
+}
+
 // The rows may come in any order. A chart that rises is refused, since taking the longer reach's
 // capacity would then overload the crane.
 pub fn Chart.new(rows: [Row]) -> Chart {
+  claim succeeds == is_sound_chart(rows)
   claim if succeeds { is_permutation(result.rows, rows) }
 
   if rows.is_empty() { fail ChartError.empty }

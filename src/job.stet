@@ -1,6 +1,6 @@
 // Reads the engineer's job file.
 import json { Json }
-import ./chart { Chart, Row }
+import ./chart { Chart, Row, is_sound_chart }
 import ./pane { Name, Opening, Pane }
 import ./site { Coordinate, Point }
 import ./units { PositiveWeight, Weight }
@@ -86,7 +86,36 @@ spec fn is_as_written(job: Job, file: JobFile) -> Bool {
     }
 }
 
+spec fn have_own_names(openings: [OpeningEntry]) -> Bool {
+  every b in 0..openings.size {
+    every a in 0..b { openings[a].name != openings[b].name }
+  }
+}
+
+spec fn have_own_names_and_openings(panes: [PaneEntry]) -> Bool {
+  every b in 0..panes.size {
+    every a in 0..b {
+      panes[a].name != panes[b].name and panes[a].opening != panes[b].opening
+    }
+  }
+}
+
+spec fn lists(openings: [OpeningEntry], name: Name) -> Bool {
+  any entry in openings { entry.name == name }
+}
+
+spec fn is_sound(file: JobFile) -> Bool {
+  is_sound_chart(file.chart)
+    and have_own_names(file.openings)
+    and have_own_names_and_openings(file.panes)
+    and every pane in file.panes {
+      lists(file.openings, pane.opening)
+        and every blocked in pane.blocks { lists(file.openings, blocked) }
+    }
+}
+
 pub fn Job.parse(source: [u8]) -> Job {
+  claim succeeds == (json.decode_strict<JobFile>(source) returns file and is_sound(file))
   claim if succeeds {
     json.decode_strict<JobFile>(source) returns file and is_as_written(result, file)
   }
@@ -99,6 +128,11 @@ pub fn Job.parse(source: [u8]) -> Job {
 }
 
 fn places_by_name(openings: [OpeningEntry]) -> Map<Name, Point> {
+  claim succeeds == have_own_names(openings)
+  claim if succeeds {
+    every entry in openings { result.has(entry.name) }
+  }
+
   claim if succeeds {
     every name, place in result {
       any entry in openings { entry.name == name and is_listed_at(entry, place) }
@@ -106,7 +140,11 @@ fn places_by_name(openings: [OpeningEntry]) -> Map<Name, Point> {
   }
 
   var places = Map<Name, Point>()
-  for opening in openings {
+  for at, opening in openings {
+    invariant every name, _ in places {
+      any earlier in 0..at { openings[earlier].name == name }
+    }
+
     if places.has(opening.name) { fail JobError.repeated_opening(opening.name) }
     places[opening.name] = Point { x_m: opening.x_m, y_m: opening.y_m }
   }
@@ -115,6 +153,11 @@ fn places_by_name(openings: [OpeningEntry]) -> Map<Name, Point> {
 }
 
 fn match_panes(entries: [PaneEntry], places: Map<Name, Point>) -> List<Pane> {
+  claim succeeds
+    == (have_own_names_and_openings(entries) and every entry in entries {
+      places.has(entry.opening) and every blocked in entry.blocks { places.has(blocked) }
+    })
+
   claim if succeeds { are_distinct(result) }
   claim if succeeds {
     result.size == entries.size
@@ -126,7 +169,20 @@ fn match_panes(entries: [PaneEntry], places: Map<Name, Point>) -> List<Pane> {
   }
 
   var panes = List<Pane>(), names = Set<Name>(), filled = Set<Name>()
-  for entry in entries {
+  for at, entry in entries {
+    invariant every name in names {
+      any earlier in 0..at { entries[earlier].name == name }
+    }
+
+    invariant every name in filled {
+      any earlier in 0..at { entries[earlier].opening == name }
+    }
+
+    invariant every earlier in 0..at {
+      names.has(entries[earlier].name) and filled.has(entries[earlier].opening)
+    }
+
+    invariant have_own_names_and_openings(entries[..at])
     invariant every pane in panes { names.has(pane.name) and filled.has(pane.opening.name) }
 
     if names.has(entry.name) { fail JobError.repeated_pane(entry.name) }

@@ -89,8 +89,15 @@ test "an opening past the chart is explained before any prompt" with scenarios {
 }
 
 test "a mistake in the job file is explained before any prompt" with scenarios {
-  text = job_text_with(`["W3"]`, `["W4"]`)
-  expect_refusal(text, 2, "job.json: pane P2 names opening W4, which isn't listed")
+  (original, changed, message) = each(
+    (`["W3"]`, `["W4"]`, "pane P2 names opening W4, which isn't listed"),
+    (`"name": "W2"`, `"name": "W1"`, "two openings are named W1"),
+    (`"name": "P2"`, `"name": "P1"`, "two panes are named P1"),
+    (`"opening": "W2"`, `"opening": "W1"`, "two panes are for opening W1"),
+    (`"radius_m": 10`, `"radius_m": 6`, "the load chart has two rows for 6.000 m"),
+    ("550", "900.1", "the load chart allows more at 14.000 m than at a shorter reach"),
+  )
+  expect_refusal(job_text_with(original, changed), 2, "job.json: {message}")
 }
 
 test "a missing job or receiver is refused" with scenarios {
