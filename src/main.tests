@@ -83,6 +83,16 @@ test "a ring of blocks is explained before any prompt" with scenarios {
   expect_refusal(text, 1, "no order works, since these panes block each other: P2, P3")
 }
 
+test "a pane that blocks its own opening is explained before any prompt" with scenarios {
+  expect_refusal(job_text_with(`["W3"]`, `["W2"]`), 1, "pane P2 blocks its own opening")
+}
+
+test "a block of an opening with no pane is explained before any prompt" with scenarios {
+  text = job_text_with(`["W3"]`, `["W4"]`)
+    .replace(`"openings": [`, `"openings": [{ "name": "W4", "x_m": 1, "y_m": 1 },`)
+  expect_refusal(text, 1, "pane P2 blocks opening W4, which no pane is for")
+}
+
 test "an opening past the chart is explained before any prompt" with scenarios {
   text = job_text_with(`"x_m": 9`, `"x_m": 19`)
   expect_refusal(text, 1, "pane P3 needs a reach of 19.925 m, which is past the load chart")

@@ -28,18 +28,32 @@ pub spec fn keeps_access(order: [Pane]) -> Bool {
   }
 }
 
+pub spec fn can_be_ordered(panes: [Pane]) -> Bool {
+  any order: List<Pane> { is_permutation(order, panes) and keeps_access(order) }
+}
+
 // Each lift takes the first listed pane that is free to go, so the engineer's own order is kept
 // wherever the blocks allow it.
 pub fn sequence(panes: [Pane]) -> List<Pane> {
   claim if succeeds { is_permutation(result, panes) and keeps_access(result) }
+  claim if fails { not can_be_ordered(panes) }
 
   var waiting = copy panes, order = List<Pane>(), filled = Set<Name>()
   while not waiting.is_empty() {
     invariant is_permutation(order + waiting, panes), keeps_access(order)
     invariant every opening in filled { fills(order, opening) }
+    invariant every pane in order { filled.has(pane.opening.name) }
 
-    next = waiting.find_where(pane => pane.blocks.all(blocked => filled.has(blocked)))
-      else fail find_deadlock(waiting, filled)
+    next = waiting.find_where(pane => pane.blocks.all(blocked => filled.has(blocked))) else {
+      prove every other: List<Pane> {
+        if is_permutation(other, panes) { not keeps_access(other) }
+      } by {
+        nothing_can_go_first(other, waiting, filled)
+      }
+
+      fail find_deadlock(waiting, filled)
+    }
+
     pane = waiting.remove(next)
     filled.add(pane.opening.name)
     order.push(pane)
@@ -59,6 +73,24 @@ fn find_deadlock(waiting: [Pane], filled: Set<Name>) -> Deadlock {
       else panic("a waiting pane blocks an empty opening")
     at = waiting.find_where(pane => pane.opening.name == blocked)
       else return :never_set(waiting[at].name, blocked)
+  }
+}
+
+// If each waiting pane blocks an opening that only a waiting pane could fill, then whichever of
+// them comes first in an order shuts the crew out.
+proof fn nothing_can_go_first(order: [Pane], waiting: [Pane], filled: Set<Name>) {
+  require waiting.size > 0 and order.has(waiting[0])
+  require every pane in waiting {
+    any blocked in pane.blocks { not filled.has(blocked) }
+  }
+
+  require every pane in order { waiting.has(pane) or filled.has(pane.opening.name) }
+
+  claim not keeps_access(order)
+
+  if order.find_where(pane => waiting.has(pane)) is some(first) {
+    prove every earlier in 0..first { filled.has(order[earlier].opening.name) }
+    prove any blocked in order[first].blocks { not filled.has(blocked) }
   }
 }
 

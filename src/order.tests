@@ -30,16 +30,28 @@ test "a pane can't block an opening that is never set" {
   expect sequence([pane_blocking("A", ["b"]), pane_blocking("B", ["z"])]) fails :never_set("B", "z")
 }
 
-// Tries every way of continuing an order, with no cleverness.
-fn can_finish(left: [Pane]) -> Bool {
-  if left.is_empty() { return true }
-  left.any(next => {
+// Tries every order, with the first listed panes first, and returns the first one that works.
+fn first_working_order(left: [Pane]) -> Text? {
+  if left.is_empty() { return "" }
+  for next in left {
     rest = left.filter(pane => pane.name != next.name)
-    rest.all(pane => not next.blocks.has(pane.opening.name)) and can_finish(rest)
-  })
+    if rest.any(pane => next.blocks.has(pane.opening.name)) { continue }
+    if first_working_order(rest) is some(others) { return next.name + others }
+  }
+
+  none
 }
 
-test "four panes are refused only if no order works, however they block each other" {
+fn is_ring(panes: [Pane], ring: [Name]) -> Bool {
+  for at, name in ring {
+    next_opening = ring[(at + 1) % ring.size].lower_ascii()
+    if not panes.any(pane => pane.name == name and pane.blocks.has(next_opening)) { return false }
+  }
+
+  not ring.is_empty() and Set.of(ring).size == ring.size
+}
+
+test "four panes get the first order that works or a true ring, however they block each other" {
   names: List<Name> = ["A", "B", "C", "D"]
   for pattern in 0..4096 {
     var panes = List<Pane>(), bits = pattern
@@ -53,7 +65,11 @@ test "four panes are refused only if no order works, however they block each oth
       panes.push(pane_blocking(name, blocks))
     }
 
-    is_ordered = (sequence(panes).size == 4) catch _ { false }
-    expect is_ordered == can_finish(panes)
+    order: Text? = order_of(panes) catch e {
+      expect e is :ring(ring) and is_ring(panes, ring)
+      none
+    }
+
+    expect order == first_working_order(panes)
   }
 }
