@@ -3,7 +3,7 @@ import ./job { Job }
 import ./load_cell { LoadCell, Session }
 import ./order { keeps_access, sequence }
 import ./pane { Name, Pane }
-import ./site { reach }
+import ./site { reach, squared_distance }
 import ./units { Kg, Metres, PositiveWeight }
 import ./weighing { weigh }
 
@@ -45,6 +45,24 @@ spec fn is_within_chart(job: Job, lift: Lift) -> Bool {
     and lift.weight + lift.pane.rigging <= lift.capacity
 }
 
+// The same rule from the crane's side, in terms of the plan and the chart's rows alone: some row
+// covers both the true distance and the load, and no row closer in forbids that load.
+pub proof fn the_crane_is_never_overloaded(job: Job, lift: Lift) {
+  require is_within_chart(job, lift)
+
+  claim any row in job.chart.rows {
+    row.radius_m.units * row.radius_m.units >= squared_distance(job.crane, lift.pane.opening.place)
+      and lift.weight + lift.pane.rigging <= row.capacity_kg
+  }
+
+  claim every row in job.chart.rows {
+    if row.radius_m.units * row.radius_m.units
+        <= squared_distance(job.crane, lift.pane.opening.place) {
+      lift.weight + lift.pane.rigging <= row.capacity_kg
+    }
+  }
+}
+
 fn check_lift(job: Job, pane: Pane, weight: PositiveWeight, basis: Basis) -> Lift {
   claim succeeds
     == (job.chart.capacity_at(reach(job.crane, pane.opening.place)) is some(allowed)
@@ -66,6 +84,16 @@ fn check_lift(job: Job, pane: Pane, weight: PositiveWeight, basis: Basis) -> Lif
 pub fn plan_lifts(job: Job, session: Session) -> List<Lift> {
   claim if succeeds { is_permutation(result.map(lift => lift.pane), job.panes) }
   claim if succeeds { keeps_access(result.map(lift => lift.pane)) }
+
+  // No pane that has been set is in the way of a later lift.
+  claim if succeeds {
+    every later in 0..result.size {
+      every first in 0..later {
+        not result[first].pane.blocks.has(result[later].pane.opening.name)
+      }
+    }
+  }
+
   claim if succeeds {
     every lift in result { is_within_chart(job, lift) }
   }
