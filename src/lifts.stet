@@ -1,7 +1,7 @@
 // Turns a job into lifts that have been ordered, weighed and checked against the chart.
 import ./job { Job }
 import ./load_cell { LoadCell, Session }
-import ./order { keeps_access, sequence }
+import ./order { can_be_ordered, keeps_access, sequence }
 import ./pane { Name, Pane }
 import ./site { reach, squared_distance }
 import ./units { Kg, Metres, PositiveWeight }
@@ -63,10 +63,17 @@ pub proof fn the_crane_is_never_overloaded(job: Job, lift: Lift) {
   }
 }
 
+spec fn can_carry(job: Job, pane: Pane, weight: PositiveWeight) -> Bool {
+  job.chart.capacity_at(reach(job.crane, pane.opening.place)) is some(allowed)
+    and weight + pane.rigging <= allowed
+}
+
+spec fn passes_on_paper(job: Job) -> Bool {
+  can_be_ordered(job.panes) and every pane in job.panes { can_carry(job, pane, pane.listed_weight) }
+}
+
 fn check_lift(job: Job, pane: Pane, weight: PositiveWeight, basis: Basis) -> Lift {
-  claim succeeds
-    == (job.chart.capacity_at(reach(job.crane, pane.opening.place)) is some(allowed)
-      and weight + pane.rigging <= allowed)
+  claim succeeds == can_carry(job, pane, weight)
   claim if succeeds {
     identical(result.pane, pane) and result.weight == weight and is_within_chart(job, result)
   }
@@ -107,9 +114,20 @@ pub fn plan_lifts(job: Job, session: Session) -> List<Lift> {
   // Each reading is checked against this job's own range.
   claim before LoadCell.read(_, range) { range == job.cell_range }
 
-  panes = sequence(job.panes)
-
   // A job that fails on paper is refused before the crew hooks anything.
+  claim before weigh(_, _, _) { passes_on_paper(job) }
+
+  // No weight is lost and taken again.
+  claim if succeeds { weigh.calls.size == result.size }
+
+  // Any other job is planned, unless the crew stops or a pane measures too heavy.
+  claim if fails and passes_on_paper(job) {
+    weigh failed _
+      or (last weigh(_, _, name) returned weight
+        and any pane in job.panes { pane.name == name and not can_carry(job, pane, weight) })
+  }
+
+  panes = sequence(job.panes)
   for pane in panes { _ = check_lift(job, pane, pane.listed_weight, :listed) }
 
   var lifts = List<Lift>()

@@ -21,6 +21,9 @@ const no_answer = Setback { reason: "the cell gave no usable answer" }
 pub fn weigh(session: Session, range: PositiveWeight, pane: Name) -> PositiveWeight {
   claim if succeeds { weigh_once(pane: pane) returned result and result <= range }
 
+  // Only the crew can make it give up.
+  claim if fails { weigh_once failed Stopped }
+
   loop {
     // The isolation turns a crash of the library, or a broken guard on a reading, into a failure.
     reason = {
@@ -65,6 +68,10 @@ pub fn weigh_once(session: Session, range: PositiveWeight, pane: Name) -> Positi
     if answer is :ok(load) { -range <= load <= range }
   }
 
+  claim (fails Stopped) == (last Crew.ask returned answer and answer != :done)
+
+  // A good reading is never thrown away.
+  claim succeeds == (last LoadCell.read returned :ok(load) and load > 0)
   claim LoadCell.read.calls.size <= 1
   claim if succeeds { LoadCell.read returned :ok(result) and result <= range }
 
