@@ -15,9 +15,17 @@ pub port Crew {
 // lift order.
 pub data Terminal {}
 
+spec fn word_for(request: Request) -> Str {
+  if request is :hang_rigging(_) { "tare" } else { "weigh" }
+}
+
 pub Terminal is Crew {
   // Each step has its own word, so that a key pressed twice can't tare a pane or weigh a bare hook.
   fn ask(self, request: Request) -> Crew.ask {
+    claim (result == :done)
+      == (last read_reply returned some(reply)
+        and reply.trim().equals_no_case_ascii(word_for(request)))
+
     (instruction, word) = match request {
       :hang_rigging(pane) => ("{pane}: hang its rigging on the hook, with no pane.", "tare")
       :raise_pane(pane) => ("{pane}: raise it just clear of the stillage.", "weigh")
@@ -36,6 +44,9 @@ pub Terminal is Crew {
 
 // Returns none if no more replies can come.
 fn read_reply() -> List<u8>? {
+  claim io.read_stdin_line.calls.size == 1
+  claim if result is some(reply) { io.read_stdin_line returned some(reply) }
+
   io.read_stdin_line(Size.largest()) catch e {
     io.print_error("The reply couldn't be read: {e}")
     none

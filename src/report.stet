@@ -8,7 +8,31 @@ const headings: List<Text> = [
   "Lift", "Pane", "Opening", "Reach m", "Capacity kg", "Measured kg", "Rigging kg", "Margin kg",
 ]
 
+// Each of the lift's figures is under its own heading.
+spec fn is_row_for(row: [Text], number: Int, lift: Lift) -> Bool {
+  row.size == headings.size and every column, heading in headings {
+    row[column] == match heading {
+      "Lift" => "{number}"
+      "Pane" => lift.pane.name
+      "Opening" => lift.pane.opening.name
+      "Reach m" => "{lift.reach}"
+      "Capacity kg" => "{lift.capacity}"
+      "Measured kg" => "{lift.weight}"
+      "Rigging kg" => "{lift.pane.rigging}"
+      else => "{lift.margin()}"
+    }
+  }
+}
+
 pub fn format_lifts(lifts: [Lift]) -> Text {
+  // The table has a row for each lift, in their order.
+  claim any unicode.format_table(rows, _) returned table {
+    result.starts_with(table)
+      and rows.size == lifts.size + 1
+      and rows[0] == headings
+      and every at in 0..lifts.size { is_row_for(rows[at + 1], at + 1, lifts[at]) }
+  }
+
   var rows: List<List<Text>> = [headings]
   for at, lift in lifts { rows.push(cells(at + 1, lift)) }
 
@@ -22,6 +46,8 @@ pub fn format_lifts(lifts: [Lift]) -> Text {
 }
 
 fn cells(number: Int, lift: Lift) -> List<Text> {
+  claim is_row_for(result, number, lift)
+
   [
     "{number}",
     lift.pane.name,
