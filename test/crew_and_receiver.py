@@ -1,8 +1,10 @@
 #!/usr/bin/env python3
 """Plays the crew and the radio receiver against the built program and the real C library."""
+import itertools
 import math
 import os
 import random
+from decimal import ROUND_CEILING, Decimal
 
 from harness import CHART, CRASHED, ONE_LIFT, Run, one_pane
 
@@ -20,6 +22,11 @@ def one_session_survives_every_mishap():
         (85, "7.0.5", "garbled"),
         (85, "705\n706", "garbled"),
         (85, "", "garbled"),
+        (85, "0x2C1", "garbled"),
+        (85, "7e2", "garbled"),
+        (85, "705 lb", "garbled"),
+        (85, "70\x005", "garbled"),
+        (85, "0" * 61 + "705", "garbled"),  # Cut off at the library's buffer, this would be 70.
         (85, 85, "the cell read 0.0 kg"),
         (85, 84.75, "the cell read -0.2 kg"),
     ]:
@@ -51,6 +58,23 @@ def the_range_is_the_jobs_own():
     run.reply("tare", 85)
     run.reply("weigh", 705)
     assert run.rows() == [ONE_LIFT]
+
+
+def loads_go_to_the_nearest_gram_and_weights_round_up():
+    zeros = ["-0.3", "0", "85.0004", "85.0006", "85.099"]
+    grosses = ["704.9994", "705", "705.0004", "705.0006", "705.0014", "705.099", "+705.1", "705.1996"]
+    pairs = list(itertools.product(zeros, grosses))
+    run = Run([{"name": f"W{n}", "x_m": 3, "y_m": 1} for n in range(len(pairs))],
+              [{"name": f"P{n}", "opening": f"W{n}", "weight_kg": 620, "rigging_kg": 85}
+               for n in range(len(pairs))])
+    for zero, gross in pairs:
+        run.reply("tare", zero)
+        run.reply("weigh", gross)
+
+    rows = run.rows()
+    for n, (zero, gross) in enumerate(pairs):
+        net = round(Decimal(gross), 3) - round(Decimal(zero), 3)
+        assert Decimal(rows[n][5]) == net.quantize(Decimal("0.1"), ROUND_CEILING), (zero, gross)
 
 
 def an_order_that_is_lost_exits_with_3():
@@ -107,5 +131,6 @@ def a_large_facade_keeps_every_rule(count):
 
 one_session_survives_every_mishap()
 the_range_is_the_jobs_own()
+loads_go_to_the_nearest_gram_and_weights_round_up()
 an_order_that_is_lost_exits_with_3()
 a_large_facade_keeps_every_rule(2000)
