@@ -24,7 +24,8 @@ test "names that are repeated or unknown are refused" {
   expect parse_with(`["W3"]`, `["W9"]`) fails JobError.unknown_opening("P2", "W9")
 }
 
-test "a misspelled or missing field is refused" {
+test "a misspelled, repeated or missing field is refused" {
+  expect parse_with(`["W3"]`, `["W3"], "blocks": []`) fails json.Error { .. }
   expect parse_with(`"blocks": ["W3"]`, `"block": ["W3"]`) fails json.Error { .. }
   expect parse_with(`, "rigging_kg": 60`, "") fails json.Error { .. }
 }
@@ -34,8 +35,29 @@ test "a weight is refused if it's out of range or would have to be rounded" {
   expect parse_with("410", weight) fails json.Error { path: "panes[2].weight_kg", .. }
 }
 
+test "a negative rigging weight, which would hide an overload, is refused" {
+  expect parse_with(`60 }`, `0 }`).panes[2].rigging == 0
+  expect parse_with(`60 }`, `-0.1 }`) fails json.Error { path: "panes[2].rigging_kg", .. }
+}
+
+test "any other number is refused just past its limits, and is never rounded" {
+  (original, changed, field) = each(
+    (`"radius_m": 6`, `"radius_m": 0`, "chart[0].radius_m"),
+    (`"radius_m": 6`, `"radius_m": 5.9999`, "chart[0].radius_m"),
+    ("550", "0", "chart[2].capacity_kg"),
+    ("550", "549.99", "chart[2].capacity_kg"),
+    ("2000", "0", "cell_range_kg"),
+    ("2000", "1000000000.1", "cell_range_kg"),
+    (`60 }`, `1000000000.1 }`, "panes[2].rigging_kg"),
+    (`"x_m": 9`, `"x_m": 9.0001`, "openings[2].x_m"),
+    (`"x_m": 9`, `"x_m": 1000000.001`, "openings[2].x_m"),
+    (`"y_m": 0`, `"y_m": -1000000.001`, "crane.y_m"),
+  )
+  expect parse_with(original, changed) fails json.Error { path: field, .. }
+}
+
 test "a name that can't be shown on one line is refused" {
-  name = each(`" "`, `"P3\nP4"`, `"P3\u001b[2J"`)
+  name = each(`" "`, `"P3\nP4"`, `"P3\u001b[2J"`, `"P3\u009b2J"`, `"P\u202e31"`)
   expect parse_with(`"P3"`, name) fails json.Error { path: "panes[2].name", .. }
 }
 

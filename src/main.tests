@@ -41,11 +41,11 @@ test "an order that can't be printed is an unfinished run" with scenarios {
 }
 
 test "only a step's own word moves the crew on" with scenarios {
-  run_job(job_text(), "\nweigh\n Tare \r\ntare\nstop\nweigh\n", outcome => {
+  run_job(job_text(), "\nweigh\n Tare \r\ntare\nstopper\n STOP\nweigh\n", outcome => {
     expect outcome == CommandResult {
       exit_code: 3,
       stderr: tare_prompt.repeat(3)
-        + weigh_prompt.repeat(2)
+        + weigh_prompt.repeat(3)
         + "glazing: stopped before pane P3 was weighed\n",
     }
   })
@@ -110,11 +110,15 @@ test "a mistake in the job file is explained before any prompt" with scenarios {
   expect_refusal(job_text_with(original, changed), 2, "job.json: {message}")
 }
 
-test "a missing job or receiver is refused" with scenarios {
+test "a mistake in the command, or a missing job or receiver, is refused" with scenarios {
   scenarios.run(main, autostart: false, files: [("job.json", job_text())], () => {
     expect run_command("other.json --cell radio")
       == CommandResult { exit_code: 2, stderr: "glazing: \"other.json\": no such file or folder\n" }
     expect run_command("job.json --cell radio")
       == CommandResult { exit_code: 2, stderr: "glazing: radio: no such folder\n" }
+    expect run_command("job.json --cell job.json")
+      == CommandResult { exit_code: 2, stderr: "glazing: job.json: no such folder\n" }
+    expect run_command("job.json")
+      == CommandResult { exit_code: 2, stderr: "glazing: --cell is needed (see --help)\n" }
   })
 }

@@ -29,3 +29,7 @@ test "a pane more than 5% from its listed weight is pointed out" {
     "Check P1: it measured 588.9 kg, but is listed at 620.0 kg.",
   ]
 }
+
+test "a pane exactly 5% from its listed weight isn't pointed out" {
+  expect report_lines([389.5, 504, 589]).size == 4
+}

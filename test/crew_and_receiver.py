@@ -89,6 +89,14 @@ def an_order_that_is_lost_exits_with_3():
             assert run.process.wait(timeout=60) == 3
 
 
+def replies_that_cannot_be_read_end_the_run():
+    with open(os.devnull, "w") as write_only:
+        run = one_pane(replies=write_only)
+    run.wait_for("The reply couldn't be read")
+    assert run.process.stderr.readline() == "glazing: stopped before pane P was weighed\n"
+    assert run.process.wait(timeout=60) == 3
+
+
 def a_large_facade_keeps_every_rule(count):
     rng = random.Random(1)
     openings = [{"name": f"W{n}", "x_m": rng.randint(-40, 40), "y_m": rng.randint(0, 30)}
@@ -133,4 +141,5 @@ one_session_survives_every_mishap()
 the_range_is_the_jobs_own()
 loads_go_to_the_nearest_gram_and_weights_round_up()
 an_order_that_is_lost_exits_with_3()
+replies_that_cannot_be_read_end_the_run()
 a_large_facade_keeps_every_rule(2000)

@@ -1,9 +1,9 @@
 """Runs the built program for the scripts here, which play the crew and the radio receiver."""
 import json
 import os
-import subprocess
 import tempfile
 from pathlib import Path
+from subprocess import PIPE, Popen
 
 CHART = [(10, 1900), (20, 1500), (35, 1100), (60, 900)]
 CRASHED = "the cell's library crashed, or read outside the cell's range"
@@ -13,7 +13,7 @@ ONE_LIFT = ["1", "P", "W", "5.000", "1900.0", "620.0", "85.0", "1195.0"]
 
 
 class Run:
-    def __init__(self, openings, panes, cell_range=2000, output=subprocess.PIPE):
+    def __init__(self, openings, panes, cell_range=2000, replies=PIPE, output=PIPE):
         folder = Path(tempfile.mkdtemp(dir="."))
         (folder / "job.json").write_text(json.dumps({
             "crane": {"x_m": 3, "y_m": -4},
@@ -24,10 +24,9 @@ class Run:
         }))
         self.load_file = folder / "receiver/load"
         self.load_file.parent.mkdir()
-        self.process = subprocess.Popen(
+        self.process = Popen(
             [os.environ["PROGRAM"], "job.json", "--cell", "receiver"], cwd=folder,
-            stdin=subprocess.PIPE, stdout=output, stderr=subprocess.PIPE,
-            text=True, bufsize=1)
+            stdin=replies, stdout=output, stderr=PIPE, text=True, bufsize=1)
 
     def wait_for(self, *phrases):
         """Returns the next line that has one of these, skipping others such as a crash report."""
