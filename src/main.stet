@@ -19,6 +19,9 @@ claim never uses Crew.ask except [weighing.weigh_once]
 claim never uses LoadCell.tare except [weighing.weigh_once]
 claim never uses LoadCell.read except [weighing.weigh_once]
 
+// Standard output gets only the lift order, or the help.
+claim never uses Stdout except [run, cli.read, cli.report]
+
 // Orders the lifts of glass panes, weighing each on the crane's load cell.
 data Options {
   job: cli.File,   // the job, in JSON
