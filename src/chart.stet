@@ -51,8 +51,9 @@ pub fn Chart.new(rows: [Row]) -> Chart {
     if far.capacity_kg > near.capacity_kg { fail ChartError.rises(far.radius_m) }
   }
 
-  // A rule about every two rows doesn't depend on their order.
   prove is_sound_chart(sorted)
+
+  // A rule about every two rows doesn't depend on their order.
   proof permutation_all_pairs(sorted, rows, (a, b) => {
     a.radius_m > b.radius_m or (a.radius_m < b.radius_m and a.capacity_kg >= b.capacity_kg)
   })

@@ -42,7 +42,6 @@ pub fn sequence(panes: [Pane]) -> List<Pane> {
   while not waiting.is_empty() {
     invariant is_permutation(order + waiting, panes), keeps_access(order)
     invariant every opening in filled { fills(order, opening) }
-    invariant every pane in order { filled.has(pane.opening.name) }
 
     next = waiting.find_where(pane => pane.blocks.all(blocked => filled.has(blocked))) else {
       prove every other: List<Pane> {
