@@ -44,19 +44,49 @@ stand-in that crashes on `lost`, and has never met a real cell. To use a maker's
 from src/load_cell.c.
 
 ## What's proved
-These hold for any lifts that are planned from a job. Reading the job file and printing the table
-are only tested.
+**The job**
+- The crane, chart, cell range and panes are just what the job file says, and each pane has its
+  opening's listed place. A file that decodes is refused only for a chart that's empty, repeats a
+  radius or rises, a repeated name, two panes for one opening, or an opening that isn't listed.
+
+**The crane**
 - The capacity at a reach is that of the nearest chart row at or beyond it, and is never more than
   the chart allows closer in. There's none past the last row.
 - A reach is the distance on the plan, rounded up to a millimetre.
 - Each lift's measured weight plus rigging is within the capacity at its opening's reach, and its
   margin is exactly what's left.
-- Every pane is lifted once, and only after every opening that it blocks has been set.
+
+**The order**
+- Every pane is lifted once, and only after every opening that it blocks has been set. So no pane is
+  in the way of a later lift.
+- The crew isn't asked to hook anything unless some order works and every listed weight fits the
+  chart. Planning such a job fails only if the crew stops, or a pane measures too heavy.
+
+**The weighing**
 - Each lift's weight is a reading that was taken for its pane, after a successful tare of its own.
-  The tare follows the crew's word that the rigging is hung, and the reading their word that the
-  pane is raised. Taking their word from the keyboard is only tested.
+- An attempt goes in this order: the crew says that the rigging is hung, the cell is tared, they're
+  asked to raise the pane and say that they have, and the cell is read. It never tares once they've
+  been asked to raise the pane.
+- At the keyboard, a step counts as done only on its own word.
 
-**Checked on every reading:** it's within the cell's stated range.
+**The output**
+- The table has a row for each planned lift, in order, with each figure under its own heading. It's
+  written once, after every pane has passed.
+- A run with a job exits with 0 only if all of that was written, and with 3 if the write failed.
 
-**Only tested:** that a sound job is never refused, that the session and the earlier weights survive
-a crash of the library, and all of the C code.
+The proofs stop at the crew's word and at the C library's answers, since they can't know what is on
+the hook or what it weighs. Nor do they show that a run ends, or that it never panics.
+
+**Checked on every reading:** it's no further from zero, either way, than the job's `cell_range_kg`.
+It's proved that this check has both ends, and that it and the C library are given the job's range.
+
+**Only tested**
+- All of the C code: its rounding, its range check on the gross load, and its refusal to tare while
+  an earlier call hangs.
+- That the session and the earlier weights survive a crash of the library, and that the late answer
+  of a call that timed out is never used.
+- That `stop` or the end of input ends the run.
+- That the job file's unknown fields, unprintable names and numbers beyond their limits are refused.
+- That each lift takes the first pane that's free to go, and that a reported ring of blocks is real.
+- The wording of prompts and refusals, the other exit codes, the table's spacing, and the warnings
+  below it.

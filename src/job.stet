@@ -59,7 +59,6 @@ data PaneEntry {
 
 JobFile is Json
 
-// The pane is just as its entry says, at the place that's listed for its opening.
 spec fn is_as_entered(pane: Pane, entry: PaneEntry) -> Bool {
   pane.name == entry.name
     and pane.opening.name == entry.opening
