@@ -37,7 +37,7 @@
 - A reading of zero or less is taken again, and so is one where the cell is silent for 10 seconds.
   There's no limit on attempts. `stop`, or the end of input, ends the run.
 - While a call that timed out is still running in the library, each tare is refused as busy, and
-  that call's late answer is never used. If the crew stops meanwhile, exiting takes up to 10 seconds.
+  that call's late answer is never used. If the crew stops meanwhile, the exit waits up to 10 s.
 - A pane that measures too heavy ends the run at once. Weights aren't kept between runs.
 - A pane that measures more than 5% from its listed weight is still lifted, and is pointed out below
   the table.

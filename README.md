@@ -85,7 +85,8 @@ It's proved that this check has both ends, and that it and the C library are giv
   an earlier call hangs.
 - That the session and the earlier weights survive a crash of the library, and that the late answer
   of a call that timed out is never used.
-- That `stop` or the end of input ends the run.
+- That the command takes a sound job to its end, and that `stop` or the end of input ends
+  it early.
 - That the job file's unknown fields, unprintable names and numbers beyond their limits are refused.
 - That each lift takes the first pane that's free to go, and that a reported ring of blocks is real.
 - The wording of prompts and refusals, the other exit codes, the table's spacing, and the warnings

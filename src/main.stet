@@ -100,7 +100,7 @@ fn run(options: Options) {
 
 fn main() -> u8 {
   // Once the command line is accepted, 0 means that the whole order was printed.
-  claim if run called { (result == 0) == (io.write_stdout returned _) }
+  claim cli.read<Options> failed _ or (result == 0) == (io.write_stdout returned _)
   claim if io.write_stdout failed _ { result == 3 }
 
   options = cli.read<Options>("glazing") catch e { return cli.report(e) }

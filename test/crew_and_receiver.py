@@ -62,7 +62,8 @@ def the_range_is_the_jobs_own():
 
 def loads_go_to_the_nearest_gram_and_weights_round_up():
     zeros = ["-0.3", "0", "85.0004", "85.0006", "85.099"]
-    grosses = ["704.9994", "705", "705.0004", "705.0006", "705.0014", "705.099", "+705.1", "705.1996"]
+    grosses = ["704.9994", "705", "705.0004", "705.0006", "705.0014", "705.099", "+705.1",
+               "705.1996"]
     pairs = list(itertools.product(zeros, grosses))
     run = Run([{"name": f"W{n}", "x_m": 3, "y_m": 1} for n in range(len(pairs))],
               [{"name": f"P{n}", "opening": f"W{n}", "weight_kg": 620, "rigging_kg": 85}
