@@ -4,6 +4,7 @@ import itertools
 import math
 import os
 import random
+import shutil
 from decimal import ROUND_CEILING, Decimal
 
 from harness import CHART, CRASHED, ONE_LIFT, Run, one_pane
@@ -37,6 +38,22 @@ def one_session_survives_every_mishap():
     run.reply("tare", "85.1\r")
     run.reply("weigh", 705.101)  # The extra gram rounds the weight up.
     assert run.rows() == [["1", "P", "W", "5.000", "1900.0", "620.1", "85.0", "1194.9"]]
+
+
+def a_receiver_may_make_its_folder_again_after_a_dropped_link():
+    run = one_pane()
+    run.reply("tare", "lost")
+    run.expect_setback(CRASHED)
+
+    shutil.rmtree(run.load_file.parent)
+    run.expect_prompt("tare")
+    run.type("tare")
+    run.expect_setback("the receiver's load file can't be opened")
+
+    run.load_file.parent.mkdir()
+    run.reply("tare", 85)
+    run.reply("weigh", 705)
+    assert run.rows() == [ONE_LIFT]
 
 
 def the_range_is_the_jobs_own():
@@ -139,6 +156,7 @@ def a_large_facade_keeps_every_rule(count):
 
 
 one_session_survives_every_mishap()
+a_receiver_may_make_its_folder_again_after_a_dropped_link()
 the_range_is_the_jobs_own()
 loads_go_to_the_nearest_gram_and_weights_round_up()
 an_order_that_is_lost_exits_with_3()

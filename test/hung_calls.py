@@ -68,6 +68,19 @@ def a_hang_that_ends_in_a_crash_leaves_the_session_working():
     weigh_once_free(run, meanwhile=[BUSY, CRASHED])  # A tare may be under way as it crashes.
 
 
+def a_call_that_never_ends_costs_one_more_tare(word):
+    run = one_pane()
+    if word == "weigh":
+        run.reply("tare", 85)
+    hang(run, word)
+
+    run.reply("tare", 85)
+    run.expect_setback(BUSY)
+    run.reply("tare", 85)
+    run.reply("weigh", 705)
+    assert run.rows() == [ONE_LIFT]
+
+
 def the_crew_can_stop_during_a_hang():
     run = one_pane()
     hang(run, "tare")
@@ -80,6 +93,8 @@ cases = [
     a_late_tare_is_never_the_zero,
     a_late_reading_is_never_the_weight,
     a_hang_that_ends_in_a_crash_leaves_the_session_working,
+    lambda: a_call_that_never_ends_costs_one_more_tare("tare"),
+    lambda: a_call_that_never_ends_costs_one_more_tare("weigh"),
     the_crew_can_stop_during_a_hang,
 ]
 with ThreadPoolExecutor(len(cases)) as pool:
