@@ -54,10 +54,19 @@ class Run:
         line = self.wait_for("Then type", "wasn't weighed")
         assert reason in line, line
 
+    def library_processes(self):
+        """Returns the id of the process that this run has the C library in, if it has one now."""
+        return [child for helper in children(self.process.pid) for child in children(helper)]
+
     def rows(self):
         output, errors = self.process.communicate(timeout=60)
         assert self.process.returncode == 0, errors
         return [line.split() for line in output.splitlines()[1:]]
+
+
+def children(parent):
+    listed = Path(f"/proc/{parent}/task/{parent}/children").read_text()
+    return [int(child) for child in listed.split()]
 
 
 def one_pane(**options):
