@@ -10,8 +10,6 @@
   overloads the crane is refused before anything is hooked. So both weights have to fit the chart.
 - **Where are the panes picked up?** The spec gives no such place, so only the reach to each opening
   is checked, and not the reach to the stillage or along the way.
-- **Can the library hang for good?** The spec only says that it can crash. While a call hangs, no
-  pane can be weighed, so if it never ends the crew has to stop, and the weights so far are lost.
 
 ## Rules that must always hold
 1. The crane is never given more capacity than its chart allows. Between two rows it gets that of
@@ -22,7 +20,8 @@
 5. No pane is set while an opening that it blocks is still empty.
 6. Every weight that a lift uses was read after a tare of its own, and is within the cell's range.
    That tare was finished before the crew was asked to raise the pane.
-7. A dropped link doesn't end the session, or lose the weights that were already taken.
+7. A dropped link, a hung call or a missing receiver doesn't end the session, or lose the weights
+   that were already taken. Once the receiver works again, at most one more attempt fails.
 
 ## Other rules
 - Each lift takes the first pane in the job file that is free to go.
@@ -36,8 +35,10 @@
 - The receiver's loads are taken to the nearest gram, and a pane's weight is rounded up to 0.1 kg.
 - A reading of zero or less is taken again, and so is one where the cell is silent for 10 seconds.
   There's no limit on attempts. `stop`, or the end of input, ends the run.
-- While a call that timed out is still running in the library, each tare is refused as busy, and
-  that call's late answer is never used. If the crew stops meanwhile, the exit waits up to 10 s.
+- The late answer of a call that timed out is never used. If it's still running at the next tare,
+  that tare is refused as busy. If the crew stops instead, the exit waits up to 10 s.
+- The library is restarted when it's busy, or can't open the receiver's file. That prints the same
+  kind of report as a crash.
 - A pane that measures too heavy ends the run at once. Weights aren't kept between runs.
 - A pane that measures more than 5% from its listed weight is still lifted, and is pointed out below
   the table.

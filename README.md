@@ -83,8 +83,8 @@ It's proved that this check has both ends, and that it and the C library are giv
 **Only tested**
 - All of the C code: its rounding, its range check on the gross load, and its refusal to tare while
   an earlier call hangs.
-- That the session and the earlier weights survive a crash of the library, and that the late answer
-  of a call that timed out is never used.
+- That the session and the earlier weights survive a crash or a hang of the library, or the loss of
+  the receiver's folder, and that the late answer of a call that timed out is never used.
 - That the command takes a sound job to its end, and that `stop` or the end of input ends
   it early.
 - That the job file's unknown fields, unprintable names and numbers beyond their limits are refused.

@@ -20,13 +20,11 @@ struct Session {
   atomic_bool is_busy;
 };
 
-static StetOutcome fail_as_busy(void) { return stet_fail("the cell is still busy with an earlier call"); }
-
 static StetOutcome fail_with_status(CellStatus status) {
   switch (status) {
-    case CELL_NO_RECEIVER: return stet_fail("the receiver's load file can't be opened");
-    case CELL_GARBLED: return stet_fail("the receiver's reading is garbled");
-    case CELL_OUT_OF_RANGE: return stet_fail("the load is outside the cell's range");
+    case CELL_NO_RECEIVER: return fail_with_Fault(Fault_no_receiver);
+    case CELL_GARBLED: return fail_with_Fault(Fault_garbled);
+    case CELL_OUT_OF_RANGE: return fail_with_Fault(Fault_out_of_range);
     case CELL_OK: break;
   }
   abort();
@@ -44,7 +42,7 @@ static Session *load_cell_Session_open(Text receiver, Kg range) {
 }
 
 static StetOutcome load_cell_Session_tare(Session *self, StetOutcome ok(void)) {
-  if (atomic_exchange(&self->is_busy, true)) return fail_as_busy();
+  if (atomic_exchange(&self->is_busy, true)) return fail_with_Fault(Fault_busy);
   CellStatus status = cell_tare(self->cell);
   self->is_tared = status == CELL_OK;
   atomic_store(&self->is_busy, false);
@@ -55,17 +53,20 @@ static StetOutcome load_cell_Session_tare(Session *self, StetOutcome ok(void)) {
 static StetOutcome load_cell_Session_read(Session *self, Kg range, StetOutcome ok(Kg result)) {
   (void)range;  // Stet checks the result against it.
 
-  if (atomic_exchange(&self->is_busy, true)) return fail_as_busy();
+  if (atomic_exchange(&self->is_busy, true)) return fail_with_Fault(Fault_busy);
   bool was_tared = self->is_tared;
   self->is_tared = false;
   int64_t grams = 0;
   CellStatus status = cell_read(self->cell, &grams);
   atomic_store(&self->is_busy, false);
 
-  if (!was_tared) return stet_fail("the cell hasn't been tared");
+  if (!was_tared) return fail_with_Fault(Fault_untared);
   if (status != CELL_OK) return fail_with_status(status);
   return ok((Kg){.units = grams / GRAMS_PER_UNIT + (grams % GRAMS_PER_UNIT > 0)});
 }
+
+// Unlike exit, this runs none of the library's own cleanup, which could wait for a hung call.
+static void load_cell_end_process(void) { _Exit(EXIT_SUCCESS); }
 
 static void load_cell_free_Session(Session *self) {
   cell_close(self->cell);

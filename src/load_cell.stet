@@ -1,18 +1,30 @@
 // The hook's load cell. load_cell.c answers the port, using the library in cell/.
-import glue
 import grants
 import ./units { Kg, PositiveWeight }
 
 pub foreign type Session
+
+// Two faults can last as long as the library's process does. A call that hangs may never end, and
+// the sandbox only lets a process into the receiver's folder that was there when it started.
+pub table Fault | needs_restart: Bool | message: Str {
+  busy          | true                | "the cell is still busy with an earlier call"
+  no_receiver   | true                | "the receiver's load file can't be opened"
+  garbled       | false               | "the receiver's reading is garbled"
+  out_of_range  | false               | "the load is outside the cell's range"
+  untared       | false               | "the cell hasn't been tared"
+}
 
 // `tare` and `read` panic if the library crashes, as it can when the radio link drops.
 pub port LoadCell {
   // `receiver` is the radio receiver's folder, and `range` is the most that the cell can measure.
   Session.open(receiver: grants.Readable, range: PositiveWeight) -> Session
 
-  Session.tare(self) within 10s -> ok | failed(glue.LibraryError)
+  Session.tare(self) within 10s -> ok | failed(Fault)
 
   // Returns the load that has been added since the tare, rounded up. Each reading uses up its tare.
-  Session.read(self, range: PositiveWeight) within 10s -> ok(Kg) | failed(glue.LibraryError)
+  Session.read(self, range: PositiveWeight) within 10s -> ok(Kg) | failed(Fault)
     guarded claim if result is :ok(load) { -range <= load <= range }
+
+  // Ends the library's process, and so panics as in a crash. The next call starts a new one.
+  end_process() within 10s
 }

@@ -1,19 +1,17 @@
 // These tests call the real C code. Each folder in testdata/ is a receiver with a fixed load.
 // A real crash would end the test that caused it, so that is left to the scripts in test/.
 
-const untared = glue.LibraryError { message: "the cell hasn't been tared" }
-
 test "each reading needs a tare of its own, and is measured from it" {
   session = Session.open(grants.readable("testdata/steady"), 2000)
-  expect session.read(2000) == :failed(untared)
+  expect session.read(2000) == :failed(:untared)
   expect session.tare() == :ok
   expect session.read(2000) == :ok(0)
-  expect session.read(2000) == :failed(untared)
+  expect session.read(2000) == :failed(:untared)
 }
 
 fn tare_problem(session: Session) -> Text {
   :failed(problem) = session.tare() else return "none"
-  expect session.read(2000) == :failed(untared)
+  expect session.read(2000) == :failed(:untared)
   problem.message
 }
 

@@ -49,7 +49,7 @@ fn read_job(file: cli.File) -> Job {
   Job.parse(source) catch e { fail Failure { problem: :bad_input, message: "{file}: {e}" } }
 }
 
-// The library's sandbox is fixed at the start, so no retry could reach a folder that's made later.
+// A mistyped folder would otherwise only show once the crew had hung the first rigging.
 fn check_receiver(folder: cli.File) {
   found = io.stat(folder.path()) catch e { fail Failure { problem: :bad_input, message: "{e}" } }
   if found?.kind != :folder {

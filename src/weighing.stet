@@ -1,7 +1,7 @@
 // Weighs one pane, and starts again from the tare whenever that goes wrong.
 import tasks
 import ./crew { Crew, Request }
-import ./load_cell { LoadCell, Session }
+import ./load_cell { Fault, LoadCell, Session }
 import ./pane { Name }
 import ./units { PositiveWeight }
 
@@ -13,7 +13,11 @@ Stopped is Shown {
 }
 
 // Something that another attempt may get past.
-type Setback { reason: Text }
+type Setback { reason: Text, needs_restart: Bool = false }
+
+fn Setback.of_fault(fault: Fault) -> Setback {
+  Setback { reason: fault.message, needs_restart: fault.needs_restart }
+}
 
 const no_answer = Setback { reason: "the cell gave no usable answer" }
 
@@ -30,7 +34,10 @@ pub fn weigh(session: Session, range: PositiveWeight, pane: Name) -> PositiveWei
       return tasks.isolated(() => weigh_once(session, range, pane))
     } catch e {
       match e {
-        Setback(setback) => setback.reason
+        Setback(setback) => {
+          if setback.needs_restart { restart_library() }
+          setback.reason
+        }
         tasks.StopReport(_) => "the cell's library crashed, or read outside the cell's range"
         Stopped(stopped) => fail stopped
       }
@@ -38,6 +45,12 @@ pub fn weigh(session: Session, range: PositiveWeight, pane: Name) -> PositiveWei
 
     Crew.tell("{pane} wasn't weighed: {reason}. Set it down and start again.")
   }
+}
+
+// The next tare starts the library again and reopens the session, as it does after a crash. If the
+// process doesn't end, that tare meets the same fault, and this is tried again.
+fn restart_library() {
+  _ = tasks.isolated(() => LoadCell.end_process()) catch _ { return }
 }
 
 // This is the last thing that the crew was asked to do, and they said that it's done.
@@ -78,14 +91,14 @@ pub fn weigh_once(session: Session, range: PositiveWeight, pane: Name) -> Positi
   if Crew.ask(:hang_rigging(pane)) is not :done { fail Stopped { pane } }
   match session.tare() {
     :ok => {}
-    :failed(problem) => fail Setback { reason: problem.message }
+    :failed(fault) => fail Setback.of_fault(fault)
     :timed_out | :canceled | :malformed => fail no_answer
   }
 
   if Crew.ask(:raise_pane(pane)) is not :done { fail Stopped { pane } }
   match session.read(range) {
     :ok(load) => PositiveWeight.of(load) else fail Setback { reason: "the cell read {load} kg" }
-    :failed(problem) => fail Setback { reason: problem.message }
+    :failed(fault) => fail Setback.of_fault(fault)
     :timed_out | :canceled | :malformed => fail no_answer
   }
 }

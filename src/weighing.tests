@@ -1,4 +1,3 @@
-import glue
 import grants
 import sim
 import ./units { Kg }
@@ -13,8 +12,6 @@ type Mishap =
 
 // A crew and a cell that share a hook. Each attempt suffers the next mishap, until they run out.
 shared type Hook { mishaps: List<Mishap> = [], current: Mishap? = none, load: Kg = 0, zero: Kg = 0 }
-
-const garbled = glue.LibraryError { message: "garbled" }
 
 Hook is Crew {
   fn ask(edit self, request: Request) -> Crew.ask {
@@ -35,8 +32,10 @@ Hook is Crew {
 Hook is LoadCell {
   forward open
 
+  fn end_process(self) -> LoadCell.end_process { :ok }
+
   fn tare(edit self, _session: Session) -> LoadCell.tare {
-    if @current == :tare_fails { return :failed(garbled) }
+    if @current == :tare_fails { return :failed(:garbled) }
     @zero = @load
     :ok
   }
@@ -44,7 +43,7 @@ Hook is LoadCell {
   fn read(self, _session: Session, range: PositiveWeight) -> LoadCell.read {
     match @current {
       some(:read_crashes) => panic("the link dropped")
-      some(:read_fails) => :failed(garbled)
+      some(:read_fails) => :failed(:garbled)
       some(:read_too_high) => :ok(range + 0.1)
       some(:read_too_low) => :ok(-range - 0.1)
       else => :ok(@load - @zero)
@@ -99,6 +98,18 @@ test "the cell isn't read after a tare that never answered" with Crew, LoadCell 
   expect weigh(open_session(), 2000, "P1") == 620
   expect LoadCell.read.calls.size == 1
   expect before LoadCell.read(_, _) { last LoadCell.tare returned :ok }
+}
+
+test "the library is restarted only for a fault that may last" with Crew, LoadCell = Hook {} {
+  fault = each(Fault.all)
+  if each(false, true) {
+    LoadCell.tare.answer_next(:failed(fault))
+  } else {
+    LoadCell.read.answer_next(:failed(fault))
+  }
+
+  expect weigh(open_session(), 2000, "P1") == 620
+  expect LoadCell.end_process.calls.size == if fault is :busy | :no_receiver { 1 } else { 0 }
 }
 
 test "the crew can stop at either step" with Crew, LoadCell = Hook {} {

@@ -1,5 +1,6 @@
 #!/usr/bin/env python3
 """Makes the real C library hang, by having it open a named pipe in place of the load file."""
+import errno
 import os
 import time
 from concurrent.futures import ThreadPoolExecutor
@@ -21,21 +22,22 @@ def hang(run, word):
     return run.load_file.rename(run.load_file.with_name("pipe"))
 
 
-def expect_busy(run):
-    """The receiver is working again, so only the hung call is a reason to refuse these tares."""
-    for _ in range(3):
-        run.reply("tare", 85)
-        run.expect_setback(BUSY)
+def has_reader(pipe):
+    try:
+        os.close(os.open(pipe, os.O_WRONLY | os.O_NONBLOCK))
+    except OSError as error:
+        assert error.errno == errno.ENXIO, error
+        return False
+    return True
 
 
 def weigh_once_free(run, meanwhile=(BUSY,)):
-    """Nothing outside the library shows when the hung call has ended, so the crew keeps trying."""
-    for _ in range(100):
+    """The hung call may not quite have ended by the first tare, so the crew may need a second."""
+    for _ in range(2):
         run.reply("tare", 85)
         line = run.wait_for("Then type", "wasn't weighed")
         if not any(reason in line for reason in meanwhile):
             break
-        time.sleep(0.1)
 
     assert "Then type weigh," in line, line
     run.load_file.write_text("705\n")
@@ -46,7 +48,6 @@ def weigh_once_free(run, meanwhile=(BUSY,)):
 def a_late_tare_is_never_the_zero():
     run = one_pane()
     pipe = hang(run, "tare")
-    expect_busy(run)
     pipe.write_text("400\n")  # As if half of the pane were on the hook by now.
     weigh_once_free(run)
 
@@ -55,7 +56,6 @@ def a_late_reading_is_never_the_weight():
     run = one_pane()
     run.reply("tare", 85)
     pipe = hang(run, "weigh")
-    expect_busy(run)
     pipe.write_text("400\n")
     weigh_once_free(run)
 
@@ -63,7 +63,6 @@ def a_late_reading_is_never_the_weight():
 def a_hang_that_ends_in_a_crash_leaves_the_session_working():
     run = one_pane()
     pipe = hang(run, "tare")
-    expect_busy(run)
     pipe.write_text("lost\n")
     weigh_once_free(run, meanwhile=[BUSY, CRASHED])  # A tare may be under way as it crashes.
 
@@ -72,10 +71,13 @@ def a_call_that_never_ends_costs_one_more_tare(word):
     run = one_pane()
     if word == "weigh":
         run.reply("tare", 85)
-    hang(run, word)
+    pipe = hang(run, word)
 
+    # The receiver is working again, so only the hung call is a reason to refuse this tare.
     run.reply("tare", 85)
     run.expect_setback(BUSY)
+    assert not has_reader(pipe), "the hung call could still answer"
+
     run.reply("tare", 85)
     run.reply("weigh", 705)
     assert run.rows() == [ONE_LIFT]
