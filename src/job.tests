@@ -24,6 +24,25 @@ test "names that are repeated or unknown are refused" {
   expect parse_with(`["W3"]`, `["W9"]`) fails JobError.unknown_opening("P2", "W9")
 }
 
+test "a name is repeated if it only differs in ways that the crew can't see" {
+  (first, second) = each(
+    ("A1", "A1 "),
+    ("A1", " A1"),
+    ("A1", "A1\u{a0}"),
+    ("A1", "A\u{200b}1"),
+    ("A1", "\u{feff}A1"),
+    ("Bay 1", "Bay\u{a0}1"),
+    ("Bay 1", "Bay  1"),
+    ("Fa\u{e7}ade", "Fac\u{327}ade"),
+  )
+  expect Job.parse(
+    job_text().replace("P1", first).replace("P2", second)
+  ) fails JobError.repeated_pane(second)
+  expect Job.parse(
+    job_text().replace("W1", first).replace("W2", second)
+  ) fails JobError.repeated_opening(second)
+}
+
 test "a misspelled, repeated or missing field is refused" {
   expect parse_with(`["W3"]`, `["W3"], "blocks": []`) fails json.Error { .. }
   expect parse_with(`"blocks": ["W3"]`, `"block": ["W3"]`) fails json.Error { .. }
@@ -59,6 +78,11 @@ test "any other number is refused just past its limits, and is never rounded" {
 test "a name that can't be shown on one line is refused" {
   name = each(`" "`, `"P3\nP4"`, `"P3\u001b[2J"`, `"P3\u009b2J"`, `"P\u202e31"`)
   expect parse_with(`"P3"`, name) fails json.Error { path: "panes[2].name", .. }
+}
+
+test "a name with nothing to see is refused" {
+  name = each("\u{ad}", "\u{3164}", "\u{fe0f} \u{200b}")
+  expect parse_with("P3", name) fails json.Error { path: "panes[2].name", .. }
 }
 
 test "a damaged file never causes a panic" (position: u16, new_byte: u8?) {
