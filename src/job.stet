@@ -1,7 +1,7 @@
 // Reads the engineer's job file.
 import json { Json }
 import ./chart { Chart, Row, is_sound_chart }
-import ./pane { Name, Opening, Pane }
+import ./pane { Name, Opening, Pane, appearance }
 import ./site { Coordinate, Point }
 import ./units { PositiveWeight, Weight }
 
@@ -11,13 +11,16 @@ pub type Job {
   pub readonly cell_range: PositiveWeight,
   pub readonly panes: List<Pane>,
 }
-  // No two panes share a name or an opening.
+  // The crew can tell any two panes apart by their names, and by those of their openings.
   claim are_distinct(@panes)
+
+spec fn look_different(a: Name, b: Name) -> Bool { appearance(a) != appearance(b) }
 
 pub spec fn are_distinct(panes: [Pane]) -> Bool {
   every b in 0..panes.size {
     every a in 0..b {
-      panes[a].name != panes[b].name and panes[a].opening.name != panes[b].opening.name
+      look_different(panes[a].name, panes[b].name)
+        and look_different(panes[a].opening.name, panes[b].opening.name)
     }
   }
 }

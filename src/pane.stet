@@ -1,4 +1,5 @@
 // A pane of glass, and the opening that it's for.
+import unicode
 import ./site { Point }
 import ./units { PositiveWeight, Weight }
 
@@ -7,6 +8,17 @@ pub type Name = Text where is_printable(it), "must be one line of visible text"
 
 fn is_printable(text: Str) -> Bool {
   not text.is_blank() and not text.chars.any(char => char.is_unsafe_to_print())
+}
+
+// What the crew can see of a name. They can't count on seeing a space at either end, the width of a
+// gap, an invisible character, or whether an accent was typed apart from its letter.
+pub fn appearance(name: Str) -> Text {
+  var visible = ""
+  for char in name.chars {
+    if not unicode.is_default_ignorable(char) { visible.push_char(char) }
+  }
+
+  unicode.nfc(unicode.words(visible).join(" "))
 }
 
 pub data Opening { name: Name, place: Point }
