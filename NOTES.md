@@ -29,6 +29,9 @@
   allows more at a longer reach.
 - A job is refused if it has an unknown field, a repeated name, two panes for one opening, or a
   number with too many places. Nothing in it is rounded. No weight may be over a million tonnes.
+- A name is repeated if it only differs in its spaces at either end, the width of a gap, invisible
+  characters or how an accent was typed. Case counts, and so do look-alike letters of another
+  alphabet. A pane has to spell an opening's name exactly as it's listed.
 - An opening may have no pane, but then it's never set, so no pane may block it.
 - A lift may use all of the capacity. No allowance is added for wind or the hook block.
 - The rigging is tared out of the reading, and its listed weight is then added once.

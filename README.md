@@ -48,6 +48,8 @@ from src/load_cell.c.
 - The crane, chart, cell range and panes are just what the job file says, and each pane has its
   opening's listed place. A file that decodes is refused only for a chart that's empty, repeats a
   radius or rises, a repeated name, two panes for one opening, or an opening that isn't listed.
+- No two panes, or their openings, have the same name once stray spaces and invisible characters
+  are left out. Leaving those out is only tested.
 
 **The crane**
 - The capacity at a reach is that of the nearest chart row at or beyond it, and is never more than

@@ -90,14 +90,15 @@ spec fn is_as_written(job: Job, file: JobFile) -> Bool {
 
 spec fn have_own_names(openings: [OpeningEntry]) -> Bool {
   every b in 0..openings.size {
-    every a in 0..b { openings[a].name != openings[b].name }
+    every a in 0..b { look_different(openings[a].name, openings[b].name) }
   }
 }
 
 spec fn have_own_names_and_openings(panes: [PaneEntry]) -> Bool {
   every b in 0..panes.size {
     every a in 0..b {
-      panes[a].name != panes[b].name and panes[a].opening != panes[b].opening
+      look_different(panes[a].name, panes[b].name)
+        and look_different(panes[a].opening, panes[b].opening)
     }
   }
 }
@@ -141,13 +142,15 @@ fn places_by_name(openings: [OpeningEntry]) -> Map<Name, Point> {
     }
   }
 
-  var places = Map<Name, Point>()
+  var places = Map<Name, Point>(), names = Set<Text>()
   for at, opening in openings {
-    invariant every name, _ in places {
-      any earlier in 0..at { openings[earlier].name == name }
+    invariant every name in names {
+      any earlier in 0..at { appearance(openings[earlier].name) == name }
     }
 
-    if places.has(opening.name) { fail JobError.repeated_opening(opening.name) }
+    invariant every earlier in 0..at { names.has(appearance(openings[earlier].name)) }
+
+    if not names.add(appearance(opening.name)) { fail JobError.repeated_opening(opening.name) }
     places[opening.name] = Point { x_m: opening.x_m, y_m: opening.y_m }
   }
 
@@ -170,32 +173,35 @@ fn match_panes(entries: [PaneEntry], places: Map<Name, Point>) -> List<Pane> {
     every pane in result { places.get(pane.opening.name) == pane.opening.place }
   }
 
-  var panes = List<Pane>(), names = Set<Name>(), filled = Set<Name>()
+  var panes = List<Pane>(), names = Set<Text>(), filled = Set<Text>()
   for at, entry in entries {
     invariant every name in names {
-      any earlier in 0..at { entries[earlier].name == name }
+      any earlier in 0..at { appearance(entries[earlier].name) == name }
     }
 
     invariant every name in filled {
-      any earlier in 0..at { entries[earlier].opening == name }
+      any earlier in 0..at { appearance(entries[earlier].opening) == name }
     }
 
     invariant every earlier in 0..at {
-      names.has(entries[earlier].name) and filled.has(entries[earlier].opening)
+      names.has(appearance(entries[earlier].name))
+        and filled.has(appearance(entries[earlier].opening))
     }
 
     invariant have_own_names_and_openings(entries[..at])
-    invariant every pane in panes { names.has(pane.name) and filled.has(pane.opening.name) }
+    invariant every pane in panes {
+      names.has(appearance(pane.name)) and filled.has(appearance(pane.opening.name))
+    }
 
-    if names.has(entry.name) { fail JobError.repeated_pane(entry.name) }
-    if filled.has(entry.opening) { fail JobError.shared_opening(entry.opening) }
+    if names.has(appearance(entry.name)) { fail JobError.repeated_pane(entry.name) }
+    if filled.has(appearance(entry.opening)) { fail JobError.shared_opening(entry.opening) }
     place = places.get(entry.opening) else fail JobError.unknown_opening(entry.name, entry.opening)
     for blocked in entry.blocks {
       if not places.has(blocked) { fail JobError.unknown_opening(entry.name, blocked) }
     }
 
-    names.add(entry.name)
-    filled.add(entry.opening)
+    names.add(appearance(entry.name))
+    filled.add(appearance(entry.opening))
     panes.push(Pane {
       name: entry.name,
       opening: Opening { name: entry.opening, place },

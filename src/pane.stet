@@ -7,7 +7,7 @@ import ./units { PositiveWeight, Weight }
 pub type Name = Text where is_printable(it), "must be one line of visible text"
 
 fn is_printable(text: Str) -> Bool {
-  not text.is_blank() and not text.chars.any(char => char.is_unsafe_to_print())
+  not appearance(text).is_empty() and not text.chars.any(char => char.is_unsafe_to_print())
 }
 
 // What the crew can see of a name. They can't count on seeing a space at either end, the width of a

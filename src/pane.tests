@@ -24,3 +24,10 @@ test "case, accents and other scripts are kept, however an accent was typed" {
   name = each("W1a", "W1A", "Fa\u{e7}ade", "Facade", "窓3")
   expect appearance(name) == name and appearance(unicode.nfd(name)) == name
 }
+
+test "no kind of space is a name" {
+  for code in 0..0x10000 {
+    char = Char.of(u32(code)) else continue
+    if "{char}".is_blank() { expect Name.of("{char}") is none }
+  }
+}
