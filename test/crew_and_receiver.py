@@ -28,6 +28,7 @@ def one_session_survives_every_mishap():
         (85, "705 lb", "garbled"),
         (85, "70\x005", "garbled"),
         (85, "0" * 61 + "705", "garbled"),  # Cut off at the library's buffer, this would be 70.
+        (85, "185." + "0" * 58 + "\n705", "garbled"),  # The first line just fills that buffer.
         (85, 85, "the cell read 0.0 kg"),
         (85, 84.75, "the cell read -0.2 kg"),
     ]:
