@@ -57,6 +57,20 @@ def a_receiver_may_make_its_folder_again_after_a_dropped_link():
     assert run.rows() == [ONE_LIFT]
 
 
+def a_load_with_anything_after_it_is_never_used():
+    run = one_pane()
+    for padding, later in itertools.product(range(130), ["705", "lost"]):
+        for stale in ["0" * padding + "185\n", "185" + "\n" * (padding + 1),
+                      "0" * padding + "185\r\n"]:
+            run.reply("tare", 85)
+            run.reply("weigh", stale + later)
+            run.expect_setback("garbled")
+
+    run.reply("tare", 85)
+    run.reply("weigh", "705".zfill(62))  # The longest line that the library takes.
+    assert run.rows() == [ONE_LIFT]
+
+
 def the_range_is_the_jobs_own():
     run = one_pane(cell_range=705)
     for zero, gross, reason in [
@@ -158,6 +172,7 @@ def a_large_facade_keeps_every_rule(count):
 
 one_session_survives_every_mishap()
 a_receiver_may_make_its_folder_again_after_a_dropped_link()
+a_load_with_anything_after_it_is_never_used()
 the_range_is_the_jobs_own()
 loads_go_to_the_nearest_gram_and_weights_round_up()
 an_order_that_is_lost_exits_with_3()
