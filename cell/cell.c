@@ -1,6 +1,7 @@
 #include "cell.h"
 
 #include <math.h>
+#include <stdbool.h>
 #include <stdio.h>
 #include <stdlib.h>
 #include <string.h>
@@ -30,7 +31,9 @@ static CellStatus read_gross(const Cell *cell, int64_t *grams) {
 
   char line[64];
   size_t size = fread(line, 1, sizeof line - 1, file);
+  bool is_whole = fgetc(file) == EOF && !ferror(file);
   fclose(file);
+  if (!is_whole) return CELL_GARBLED;
   line[size] = '\0';
 
   // A line with no end may be half written, and "70" may be the start of "705". A second line
