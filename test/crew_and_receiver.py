@@ -6,6 +6,7 @@ import os
 import random
 import shutil
 from decimal import ROUND_CEILING, Decimal
+from pathlib import Path
 
 from harness import CHART, CRASHED, ONE_LIFT, Run, one_pane
 
@@ -110,6 +111,19 @@ def loads_go_to_the_nearest_gram_and_weights_round_up():
         assert Decimal(rows[n][5]) == net.quantize(Decimal("0.1"), ROUND_CEILING), (zero, gross)
 
 
+def the_library_leaves_no_file_open():
+    run = one_pane()
+    run.reply("tare", 85)
+    run.expect_prompt("weigh")
+    [library] = run.library_processes()
+    for handle in Path(f"/proc/{library}/fd").iterdir():
+        assert handle.resolve() != run.load_file.resolve()
+
+    run.load_file.write_text("705\n")
+    run.type("weigh")
+    assert run.rows() == [ONE_LIFT]
+
+
 def an_order_that_is_lost_exits_with_3():
     reader, writer = os.pipe()
     os.close(reader)
@@ -175,6 +189,7 @@ a_receiver_may_make_its_folder_again_after_a_dropped_link()
 a_load_with_anything_after_it_is_never_used()
 the_range_is_the_jobs_own()
 loads_go_to_the_nearest_gram_and_weights_round_up()
+the_library_leaves_no_file_open()
 an_order_that_is_lost_exits_with_3()
 replies_that_cannot_be_read_end_the_run()
 a_large_facade_keeps_every_rule(2000)
