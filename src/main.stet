@@ -19,6 +19,10 @@ claim never uses Crew.ask except [weighing.weigh_once]
 claim never uses LoadCell.tare except [weighing.weigh_once]
 claim never uses LoadCell.read except [weighing.weigh_once]
 
+// A pane is only weighed as part of a plan, which is proved to check the job first.
+claim never uses weighing.weigh except [plan_lifts]
+claim never uses weighing.weigh_once except [weighing.weigh]
+
 // Standard output gets only the lift order, or the help.
 claim never uses Stdout except [run, cli.read, cli.report]
 
