@@ -67,9 +67,10 @@ from src/load_cell.c.
 **The weighing**
 - Each lift's weight is a reading that was taken for its pane, after a successful tare of its own.
 - An attempt goes in this order: the crew says that the rigging is hung, the cell is tared, they're
-  asked to raise the pane and say that they have, and the cell is read. It never tares once they've
-  been asked to raise the pane.
-- At the keyboard, a step counts as done only on its own word.
+  asked to raise the pane and say that they have, and the cell is read. Once they've been asked to
+  raise the pane, only a new attempt can tare again.
+- At the keyboard, a step counts as done only on its own word. A prompt is given up only at `stop`
+  or the end of input, and isn't repeated after either.
 
 **The output**
 - The table has a row for each planned lift, in order, with each figure under its own heading. It's
@@ -87,8 +88,7 @@ It's proved that this check has both ends, and that it and the C library are giv
   an earlier call hangs.
 - That the session and the earlier weights survive a crash or a hang of the library, or the loss of
   the receiver's folder, and that the late answer of a call that timed out is never used.
-- That the command takes a sound job to its end, and that `stop` or the end of input ends
-  it early.
+- That the command takes a sound job to its end, and that a stop at a prompt ends the whole run.
 - That the job file's unknown fields, unprintable names and numbers beyond their limits are refused.
 - That each lift takes the first pane that's free to go, and that a reported ring of blocks is real.
 - The wording of prompts and refusals, the other exit codes, the table's spacing, and the warnings

@@ -19,12 +19,22 @@ spec fn word_for(request: Request) -> Str {
   if request is :hang_rigging(_) { "tare" } else { "weigh" }
 }
 
+spec fn means_stop(reply: List<u8>?) -> Bool {
+  if reply is some(line) { line.trim().equals_no_case_ascii("stop") } else { true }
+}
+
 pub Terminal is Crew {
   // Each step has its own word, so that a key pressed twice can't tare a pane or weigh a bare hook.
   fn ask(self, request: Request) -> Crew.ask {
     claim (result == :done)
       == (last read_reply returned some(reply)
         and reply.trim().equals_no_case_ascii(word_for(request)))
+
+    // It only gives up when the crew stops, and then it doesn't ask again.
+    claim result == :done or (last read_reply returned reply and means_stop(reply))
+    claim before read_reply() {
+      every read_reply() returned reply { not means_stop(reply) }
+    }
 
     (instruction, word) = match request {
       :hang_rigging(pane) => ("{pane}: hang its rigging on the hook, with no pane.", "tare")
@@ -46,6 +56,9 @@ pub Terminal is Crew {
 fn read_reply() -> List<u8>? {
   claim io.read_stdin_line.calls.size == 1
   claim if result is some(reply) { io.read_stdin_line returned some(reply) }
+  claim if result is none {
+    io.read_stdin_line returned none or io.read_stdin_line failed _
+  }
 
   io.read_stdin_line(Size.largest()) catch e {
     io.print_error("The reply couldn't be read: {e}")

@@ -28,10 +28,12 @@ pub fn weigh(session: Session, range: PositiveWeight, pane: Name) -> PositiveWei
   // Only the crew can make it give up.
   claim if fails { weigh_once failed Stopped }
 
+  // Once an attempt reports that the crew has stopped, there's no other.
+  claim before weigh_once(_, _, _) { attempt never failed Stopped }
+
   loop {
-    // The isolation turns a crash of the library, or a broken guard on a reading, into a failure.
     reason = {
-      return tasks.isolated(() => weigh_once(session, range, pane))
+      return attempt(session, range, pane)
     } catch e {
       match e {
         Setback(setback) => {
@@ -45,6 +47,11 @@ pub fn weigh(session: Session, range: PositiveWeight, pane: Name) -> PositiveWei
 
     Crew.tell("{pane} wasn't weighed: {reason}. Set it down and start again.")
   }
+}
+
+// The isolation turns a crash of the library, or a broken guard on a reading, into a failure.
+fn attempt(session: Session, range: PositiveWeight, pane: Name) -> PositiveWeight {
+  tasks.isolated(() => weigh_once(session, range, pane))
 }
 
 // The next tare starts the library again and reopens the session, as it does after a crash. If the
@@ -71,7 +78,7 @@ pub fn weigh_once(session: Session, range: PositiveWeight, pane: Name) -> Positi
     last LoadCell.tare returned :ok and has_just_done(:raise_pane(pane))
   }
 
-  // A pane is never tared away: once the crew has been told to raise one, there's no other tare.
+  // Once the crew has been told to raise the pane, this attempt makes no other tare.
   claim before LoadCell.tare(_) {
     every Crew.ask(request) returned _ { request is not :raise_pane(_) }
   }
