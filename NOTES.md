@@ -1,6 +1,16 @@
 # Notes
 
 ## Open questions about the spec
+- **Should a tare far from the listed rigging be refused?** Any tare in the cell's range is taken. If
+  the crew tares with the pane still on, it can measure 0.1 kg and pass, with only a line below the
+  table. Rigging that's heavier than listed gets no warning, even if it overloads the crane. To
+  refuse these, we need to know what the bare hook reads, and how much difference to allow.
+- **How old may a load be?** The receiver's line has no time. If it freezes as a pane is raised, the
+  part weight is used, and isn't pointed out if it's within 5% of the listed one. A time or a count
+  from the receiver would show that.
+- **Should a load past the cell's range end the run?** It's treated as a bad reading, so the crew is
+  asked to raise the pane again, though it may really be too heavy for the crane. And a job isn't
+  refused for a pane whose listed weight plus rigging is past that range, and so can't be weighed.
 - **Which load-cell library?** The spec names none, and none was supplied. The program is built on a
   small one of its own, which reads the radio receiver's latest load from a file, and which crashes
   on a dropped link as the spec says the real one can. It hasn't been run against a real cell.

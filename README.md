@@ -84,8 +84,8 @@ the hook or what it weighs. Nor do they show that a run ends, or that it never p
 It's proved that this check has both ends, and that it and the C library are given the job's range.
 
 **Only tested**
-- All of the C code: its rounding, its range check on the gross load, and its refusal to tare while
-  an earlier call hangs.
+- All of the C code: its reading of the load file, its rounding, its range check on the gross load,
+  and its refusal to tare while an earlier call hangs.
 - That the session and the earlier weights survive a crash or a hang of the library, or the loss of
   the receiver's folder, and that the late answer of a call that timed out is never used.
 - That the command takes a sound job to its end, and that a stop at a prompt ends the whole run.
