@@ -13,11 +13,11 @@ ONE_LIFT = ["1", "P", "W", "5.000", "1900.0", "620.0", "85.0", "1195.0"]
 
 
 class Run:
-    def __init__(self, openings, panes, cell_range=2000, replies=PIPE, output=PIPE):
+    def __init__(self, openings, panes, chart=CHART, cell_range=2000, replies=PIPE, output=PIPE):
         folder = Path(tempfile.mkdtemp(dir="."))
         (folder / "job.json").write_text(json.dumps({
             "crane": {"x_m": 3, "y_m": -4},
-            "chart": [{"radius_m": radius, "capacity_kg": kg} for radius, kg in CHART],
+            "chart": [{"radius_m": radius, "capacity_kg": kg} for radius, kg in chart],
             "cell_range_kg": cell_range,
             "openings": openings,
             "panes": panes,
@@ -58,10 +58,21 @@ class Run:
         """Returns the id of the process that this run has the C library in, if it has one now."""
         return [child for helper in children(self.process.pid) for child in children(helper)]
 
-    def rows(self):
+    def lines(self):
+        """Expects an order with no further prompt, and returns all that's below its headings."""
         output, errors = self.process.communicate(timeout=60)
         assert self.process.returncode == 0, errors
-        return [line.split() for line in output.splitlines()[1:]]
+        return output.splitlines()[1:]
+
+    def rows(self):
+        return [line.split() for line in self.lines()]
+
+    def refusal(self):
+        """Expects the job to be refused with no further prompt, and returns the message."""
+        output, errors = self.process.communicate(timeout=60)
+        assert (self.process.returncode, output) == (1, ""), output + errors
+        assert "Then type" not in errors, errors
+        return errors.splitlines()[-1]
 
 
 def children(parent):
