@@ -1,5 +1,8 @@
 #!/usr/bin/env python3
 """Checks what becomes of a lift against the gross loads that the receiver showed for it."""
+import random
+from decimal import Decimal
+
 from harness import Run
 
 
@@ -28,5 +31,30 @@ def heavy_rigging_is_shown_and_pointed_out():
     ]
 
 
+def no_margin_is_more_than_the_gross_load_leaves(count):
+    rng = random.Random(1)
+
+    def grams(low, high):
+        return Decimal(rng.randint(low, high)) / 1000
+
+    for _ in range(count):
+        tare = rng.choice([grams(-100_000, 300_000), grams(59_800, 60_200), grams(-200, 200)])
+        gross = rng.choice([tare + grams(205_000, 520_000), grams(549_700, 550_100)])
+        run = example_pane()
+        run.reply("tare", tare)
+        run.reply("weigh", gross)
+        output, errors = run.process.communicate(timeout=60)
+
+        # Rigging that weighs light still counts as listed. Two figures are each rounded up.
+        least_left = 550 - max(gross, gross - tare + 60) - Decimal("0.2")
+        if run.process.returncode == 0:
+            margin = Decimal(output.splitlines()[1].split()[-1])
+            assert max(least_left, 0) <= margin <= 550 - gross, (tare, gross, margin)
+        else:
+            assert (run.process.returncode, output) == (1, ""), (tare, gross, errors)
+            assert least_left < 0, (tare, gross, errors)
+
+
 heavy_rigging_counts_against_the_chart()
 heavy_rigging_is_shown_and_pointed_out()
+no_margin_is_more_than_the_gross_load_leaves(400)
