@@ -1,10 +1,6 @@
 # Notes
 
 ## Open questions about the spec
-- **Should a tare far from the listed rigging be refused?** Any tare in the cell's range is taken. If
-  the crew tares with the pane still on, it can measure 0.1 kg and pass, with only a line below the
-  table. Rigging that's heavier than listed gets no warning, even if it overloads the crane. To
-  refuse these, we need to know what the bare hook reads, and how much difference to allow.
 - **How old may a load be?** The receiver's line has no time. If it freezes as a pane is raised, the
   part weight is used, and isn't pointed out if it's within 5% of the listed one. A time or a count
   from the receiver would show that.
@@ -25,7 +21,9 @@
 1. The crane is never given more capacity than its chart allows. Between two rows it gets that of
    the longer reach, and past the last row it gets none.
 2. A reach is never understated.
-3. No lift is printed whose measured weight plus rigging is over the capacity at its reach.
+3. No lift is printed whose measured weight plus rigging is over the capacity at its reach. Nor is
+   one whose weighing showed a gross load over that capacity, and no margin is more than that load
+   leaves.
 4. Every pane is lifted exactly once.
 5. No pane is set while an opening that it blocks is still empty.
 6. Every weight that a lift uses was read after a tare of its own, and is within the cell's range.
@@ -44,8 +42,10 @@
   alphabet. A pane has to spell an opening's name exactly as it's listed.
 - An opening may have no pane, but then it's never set, so no pane may block it.
 - A lift may use all of the capacity. No allowance is added for wind or the hook block.
-- The rigging is tared out of the reading, and its listed weight is then added once.
-- The receiver's loads are taken to the nearest gram, and a pane's weight is rounded up to 0.1 kg.
+- The rigging is tared out of the reading, and the lift's rigging is then added once. Only the tare
+  of the attempt that gave the pane's weight counts.
+- The receiver's loads are taken to the nearest gram. A pane's weight and its tare are each rounded
+  up to 0.1 kg, so a lift less than 0.1 kg under the capacity may be refused.
 - A reading of zero or less is taken again, and so is one where the cell is silent for 10 seconds.
   There's no limit on attempts. `stop`, or the end of input, ends the run.
 - The late answer of a call that timed out is never used. If it's still running at the next tare,
@@ -54,4 +54,5 @@
   kind of report as a crash.
 - A pane that measures too heavy ends the run at once. Weights aren't kept between runs.
 - A pane that measures more than 5% from its listed weight is still lifted, and is pointed out below
-  the table.
+  the table. So is rigging that's more than 5% over its listed weight. The lines are in lift order,
+  and a pane's weight comes before its rigging.

@@ -24,6 +24,9 @@ For each pane, the crew hangs its rigging and types `tare`, and then raises it j
 `weigh`. If the link drops or a reading is no good, that pane starts again from the tare. The order
 is printed once every pane has passed. Prompts go to standard error.
 
+The cell is taken to read zero on a bare hook, so the tare is what the rigging weighs. A lift's
+rigging is the heavier of that and its listed rigging.
+
 It exits with 1 if the job can't be lifted safely, 2 for a mistake in the command or the job file,
 and 3 if the crew stopped or the output was lost.
 
@@ -56,7 +59,8 @@ from src/load_cell.c.
   the chart allows closer in. There's none past the last row.
 - A reach is the distance on the plan, rounded up to a millimetre.
 - Each lift's measured weight plus rigging is within the capacity at its opening's reach, and its
-  margin is exactly what's left.
+  margin is exactly what's left. Its rigging is the heavier of the listed rigging and the tare that
+  its weight was measured from, so no margin is more than that tare and weight leave.
 
 **The order**
 - Every pane is lifted once, and only after every opening that it blocks has been set. So no pane is
@@ -80,12 +84,13 @@ from src/load_cell.c.
 The proofs stop at the crew's word and at the C library's answers, since they can't know what is on
 the hook or what it weighs. Nor do they show that a run ends, or that it never panics.
 
-**Checked on every reading:** it's no further from zero, either way, than the job's `cell_range_kg`.
+**Checked on every tare and reading:** it's no further from zero, either way, than the job's `cell_range_kg`.
 It's proved that this check has both ends, and that it and the C library are given the job's range.
 
 **Only tested**
 - All of the C code: its reading of the load file, its rounding, its range check on the gross load,
   and its refusal to tare while an earlier call hangs.
+- That a tare and its reading add up to no less than the receiver's gross load, to the nearest gram.
 - That the session and the earlier weights survive a crash or a hang of the library, or the loss of
   the receiver's folder, and that the late answer of a call that timed out is never used.
 - That the command takes a sound job to its end, and that a stop at a prompt ends the whole run.

@@ -56,7 +56,11 @@ static CellStatus read_gross(const Cell *cell, int64_t *grams) {
   return CELL_OK;
 }
 
-CellStatus cell_tare(Cell *cell) { return read_gross(cell, &cell->zero_grams); }
+CellStatus cell_tare(Cell *cell, int64_t *tare_grams) {
+  CellStatus status = read_gross(cell, tare_grams);
+  if (status == CELL_OK) cell->zero_grams = *tare_grams;
+  return status;
+}
 
 CellStatus cell_read(Cell *cell, int64_t *net_grams) {
   int64_t gross;

@@ -16,6 +16,6 @@ typedef enum { CELL_OK, CELL_NO_RECEIVER, CELL_GARBLED, CELL_OUT_OF_RANGE } Cell
 Cell *cell_open(const char *folder, int64_t range_grams);
 void cell_close(Cell *cell);
 
-// Makes the present load the zero for later readings.
-CellStatus cell_tare(Cell *cell);
+// Makes the present load the zero for later readings, and says what that load is.
+CellStatus cell_tare(Cell *cell, int64_t *tare_grams);
 CellStatus cell_read(Cell *cell, int64_t *net_grams);

@@ -20,7 +20,11 @@ pub WillingCrew is Crew {
   fn tell(self, _message: Str) {}
 }
 
-// Sets the cell's next readings. The real library still answers the tares.
+// Sets the cell's next readings. Any tare that isn't set is the real library's.
 pub fn set_readings(readings: [Kg]) {
   for reading in readings { LoadCell.read.answer_next(:ok(reading)) }
+}
+
+pub fn set_tares(tares: [Kg]) {
+  for tare in tares { LoadCell.tare.answer_next(:ok(tare)) }
 }

@@ -4,7 +4,7 @@ import ./load_cell { LoadCell, Session }
 import ./order { can_be_ordered, keeps_access, sequence }
 import ./pane { Name, Pane }
 import ./site { reach, squared_distance }
-import ./units { Kg, Metres, PositiveWeight }
+import ./units { Kg, Metres, PositiveWeight, Weight }
 import ./weighing { weigh }
 
 pub type Lift {
@@ -12,13 +12,14 @@ pub type Lift {
   pub readonly reach: Metres,
   pub readonly capacity: PositiveWeight,
   pub readonly weight: PositiveWeight,
+  pub readonly rigging: Weight,  // The heavier of the listed rigging and the tare.
 }
-  claim @weight + @pane.rigging <= @capacity
+  claim @weight + @rigging <= @capacity
 
 pub fn Lift.margin(self) -> Kg {
-  claim result >= 0 and @weight + @pane.rigging + result == @capacity
+  claim result >= 0 and @weight + @rigging + result == @capacity
 
-  @capacity - @weight - @pane.rigging
+  @capacity - @weight - @rigging
 }
 
 pub type Basis = listed | measured
@@ -42,7 +43,7 @@ Overload is Shown {
 spec fn is_within_chart(job: Job, lift: Lift) -> Bool {
   lift.reach == reach(job.crane, lift.pane.opening.place)
     and job.chart.capacity_at(lift.reach) == lift.capacity
-    and lift.weight + lift.pane.rigging <= lift.capacity
+    and lift.weight + lift.rigging <= lift.capacity
 }
 
 // The same rule from the crane's side, in terms of the plan and the chart's rows alone: some row
@@ -52,40 +53,44 @@ pub proof fn the_crane_is_never_overloaded(job: Job, lift: Lift) {
 
   claim any row in job.chart.rows {
     row.radius_m.units * row.radius_m.units >= squared_distance(job.crane, lift.pane.opening.place)
-      and lift.weight + lift.pane.rigging <= row.capacity_kg
+      and lift.weight + lift.rigging <= row.capacity_kg
   }
 
   claim every row in job.chart.rows {
     if row.radius_m.units * row.radius_m.units
         <= squared_distance(job.crane, lift.pane.opening.place) {
-      lift.weight + lift.pane.rigging <= row.capacity_kg
+      lift.weight + lift.rigging <= row.capacity_kg
     }
   }
 }
 
-spec fn can_carry(job: Job, pane: Pane, weight: PositiveWeight) -> Bool {
+spec fn can_carry(job: Job, pane: Pane, weight: PositiveWeight, rigging: Kg) -> Bool {
   job.chart.capacity_at(reach(job.crane, pane.opening.place)) is some(allowed)
-    and weight + pane.rigging <= allowed
+    and weight + rigging <= allowed
 }
 
 spec fn passes_on_paper(job: Job) -> Bool {
-  can_be_ordered(job.panes) and every pane in job.panes { can_carry(job, pane, pane.listed_weight) }
+  can_be_ordered(job.panes)
+    and every pane in job.panes { can_carry(job, pane, pane.listed_weight, pane.rigging) }
 }
 
-fn check_lift(job: Job, pane: Pane, weight: PositiveWeight, basis: Basis) -> Lift {
-  claim succeeds == can_carry(job, pane, weight)
+fn check_lift(job: Job, pane: Pane, weight: PositiveWeight, rigging: Weight, basis: Basis) -> Lift {
+  claim succeeds == can_carry(job, pane, weight, rigging)
   claim if succeeds {
-    identical(result.pane, pane) and result.weight == weight and is_within_chart(job, result)
+    identical(result.pane, pane)
+      and result.weight == weight
+      and result.rigging == rigging
+      and is_within_chart(job, result)
   }
 
   radius = reach(job.crane, pane.opening.place)
   capacity = job.chart.capacity_at(radius) else fail OutOfReach { pane: pane.name, reach: radius }
-  load = weight + pane.rigging
+  load = weight + rigging
   if load > capacity {
     fail Overload { pane: pane.name, basis, load, reach: radius, capacity }
   }
 
-  Lift { pane, reach: radius, capacity, weight }
+  Lift { pane, reach: radius, capacity, weight, rigging }
 }
 
 pub fn plan_lifts(job: Job, session: Session) -> List<Lift> {
@@ -105,13 +110,30 @@ pub fn plan_lifts(job: Job, session: Session) -> List<Lift> {
     every lift in result { is_within_chart(job, lift) }
   }
 
+  // A lift's weight and its rigging come from the same weighing of its pane.
   claim if succeeds {
     every lift in result {
-      weigh(range: job.cell_range, pane: lift.pane.name) returned lift.weight
+      any weigh(_, _, name) returned weighing {
+        name == lift.pane.name
+          and lift.weight == weighing.weight
+          and lift.rigging == max(lift.pane.rigging, weighing.tare)
+      }
     }
   }
 
-  // Each reading is checked against this job's own range.
+  // No margin is more than the load on the hook leaves, and so no load was over the capacity.
+  claim if succeeds {
+    every lift in result {
+      any weigh(_, _, name) returned weighing {
+        name == lift.pane.name
+          and 0 <= lift.margin() <= lift.capacity - (weighing.tare + weighing.weight)
+      }
+    }
+  }
+
+  // Each tare and reading is checked against this job's own range.
+  claim before weigh(_, range, _) { range == job.cell_range }
+  claim before LoadCell.tare(_, range) { range == job.cell_range }
   claim before LoadCell.read(_, range) { range == job.cell_range }
 
   // A job that fails on paper is refused before the crew hooks anything.
@@ -123,19 +145,24 @@ pub fn plan_lifts(job: Job, session: Session) -> List<Lift> {
   // Any other job is planned, unless the crew stops or a pane measures too heavy.
   claim if fails and passes_on_paper(job) {
     weigh failed _
-      or (last weigh(_, _, name) returned weight
-        and any pane in job.panes { pane.name == name and not can_carry(job, pane, weight) })
+      or (last weigh(_, _, name) returned weighing and any pane in job.panes {
+        pane.name == name
+          and not can_carry(job, pane, weighing.weight, max(pane.rigging, weighing.tare))
+      })
   }
 
   panes = sequence(job.panes)
-  for pane in panes { _ = check_lift(job, pane, pane.listed_weight, :listed) }
+  for pane in panes {
+    _ = check_lift(job, pane, pane.listed_weight, pane.rigging, :listed)
+  }
 
   var lifts = List<Lift>()
   for at, pane in panes {
     invariant lifts.map(lift => lift.pane) == panes[..at]
 
-    weight = weigh(session, job.cell_range, pane.name)
-    lifts.push(check_lift(job, pane, weight, :measured))
+    weighing = weigh(session, job.cell_range, pane.name)
+    rigging = max(pane.rigging, weighing.tare)
+    lifts.push(check_lift(job, pane, weighing.weight, rigging, :measured))
   }
 
   lifts

@@ -1,11 +1,12 @@
 import grants
 import ./crew { Crew }
-import ./examples { WillingCrew, job_text, job_text_with, set_readings }
+import ./examples { WillingCrew, job_text, job_text_with, set_readings, set_tares }
 
 with Crew = WillingCrew {}
 
-fn plan(text: Str, readings: [Kg]) -> List<Lift> {
+fn plan(text: Str, readings: [Kg], tares: [Kg] = [60, 85, 85]) -> List<Lift> {
   set_readings(readings)
+  set_tares(tares[..readings.size])
   plan_lifts(Job.parse(text), Session.open(grants.readable("testdata/steady"), 2000))
 }
 
@@ -14,12 +15,18 @@ test "the panes are weighed in lift order, and the margins come from what was me
   expect lifts.map(lift => "{lift.pane.name} {lift.reach} {lift.margin()}")
     == ["P3 10.817 77.5", "P2 7.500 337.0", "P1 6.000 794.0"]
   expect before LoadCell.read(_, _) {
-    LoadCell.tare.calls.size == LoadCell.read.calls.size + 1 and last LoadCell.tare returned :ok
+    LoadCell.tare.calls.size == LoadCell.read.calls.size + 1 and last LoadCell.tare returned :ok(_)
   }
 }
 
 test "a lift may use all of the capacity" {
   expect plan(job_text(), [490, 815, 1415]).all(lift => lift.margin() == 0)
+}
+
+test "a lift's rigging is the heavier of its listed rigging and its tare" {
+  lifts = plan(job_text(), [410, 480, 620], tares: [60.1, 84.9, -5])
+  expect lifts.map(lift => "{lift.rigging} {lift.margin()}")
+    == ["60.1 79.9", "85.0 335.0", "85.0 795.0"]
 }
 
 test "a pane that measures too heavy stops the job at once" {

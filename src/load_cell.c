@@ -30,6 +30,10 @@ static StetOutcome fail_with_status(CellStatus status) {
   abort();
 }
 
+static Kg round_up(int64_t grams) {
+  return (Kg){.units = grams / GRAMS_PER_UNIT + (grams % GRAMS_PER_UNIT > 0)};
+}
+
 static Session *load_cell_Session_open(Text receiver, Kg range) {
   Session *self = malloc(sizeof *self);
   Cell *cell = cell_open(receiver.data, range.units * GRAMS_PER_UNIT);
@@ -41,13 +45,16 @@ static Session *load_cell_Session_open(Text receiver, Kg range) {
   return self;
 }
 
-static StetOutcome load_cell_Session_tare(Session *self, StetOutcome ok(void)) {
+static StetOutcome load_cell_Session_tare(Session *self, Kg range, StetOutcome ok(Kg result)) {
+  (void)range;  // Stet checks the result against it.
+
   if (atomic_exchange(&self->is_busy, true)) return fail_with_Fault(Fault_busy);
-  CellStatus status = cell_tare(self->cell);
+  int64_t grams = 0;
+  CellStatus status = cell_tare(self->cell, &grams);
   self->is_tared = status == CELL_OK;
   atomic_store(&self->is_busy, false);
 
-  return status == CELL_OK ? ok() : fail_with_status(status);
+  return status == CELL_OK ? ok(round_up(grams)) : fail_with_status(status);
 }
 
 static StetOutcome load_cell_Session_read(Session *self, Kg range, StetOutcome ok(Kg result)) {
@@ -62,7 +69,7 @@ static StetOutcome load_cell_Session_read(Session *self, Kg range, StetOutcome o
 
   if (!was_tared) return fail_with_Fault(Fault_untared);
   if (status != CELL_OK) return fail_with_status(status);
-  return ok((Kg){.units = grams / GRAMS_PER_UNIT + (grams % GRAMS_PER_UNIT > 0)});
+  return ok(round_up(grams));
 }
 
 // Unlike exit, this runs none of the library's own cleanup, which could wait for a hung call.

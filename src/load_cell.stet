@@ -19,7 +19,9 @@ pub port LoadCell {
   // `receiver` is the radio receiver's folder, and `range` is the most that the cell can measure.
   Session.open(receiver: grants.Readable, range: PositiveWeight) -> Session
 
-  Session.tare(self) within 10s -> ok | failed(Fault)
+  // Returns the gross load that it has made the zero, rounded up.
+  Session.tare(self, range: PositiveWeight) within 10s -> ok(Kg) | failed(Fault)
+    guarded claim if result is :ok(load) { -range <= load <= range }
 
   // Returns the load that has been added since the tare, rounded up. Each reading uses up its tare.
   Session.read(self, range: PositiveWeight) within 10s -> ok(Kg) | failed(Fault)

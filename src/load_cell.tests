@@ -4,13 +4,13 @@
 test "each reading needs a tare of its own, and is measured from it" {
   session = Session.open(grants.readable("testdata/steady"), 2000)
   expect session.read(2000) == :failed(:untared)
-  expect session.tare() == :ok
+  expect session.tare(2000) == :ok(85.5)
   expect session.read(2000) == :ok(0)
   expect session.read(2000) == :failed(:untared)
 }
 
 fn tare_problem(session: Session) -> Text {
-  :failed(problem) = session.tare() else return "none"
+  :failed(problem) = session.tare(2000) else return "none"
   expect session.read(2000) == :failed(:untared)
   problem.message
 }

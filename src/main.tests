@@ -1,6 +1,6 @@
 // These tests run the real main on a simulated machine, with the cell's readings set beforehand.
 import server/scenarios { CommandResult, run_command, start_command }
-import ./examples { job_text, job_text_with, set_readings }
+import ./examples { job_text, job_text_with, set_readings, set_tares }
 
 const arguments = "job.json --cell testdata/steady"
 
@@ -21,6 +21,7 @@ const tare_prompt = "P3: hang its rigging on the hook, with no pane. Then type t
 const weigh_prompt = "P3: raise it just clear of the stillage. Then type weigh, or stop.\n"
 
 test "a whole job is weighed and printed" with scenarios {
+  set_tares([60, 85, 85])
   set_readings([412.5, 478, 621])
   run_job(job_text(), "tare\nweigh\n".repeat(3), outcome => {
     expect outcome.exit_code == 0 and outcome.stderr.starts_with(tare_prompt + weigh_prompt)
@@ -60,6 +61,7 @@ test "no order is printed if the replies end early" with scenarios {
 }
 
 test "no order is printed if a pane measures too heavy" with scenarios {
+  set_tares([60])
   set_readings([490.1])
   run_job(job_text(), "tare\nweigh\n", outcome => {
     expect outcome == CommandResult {

@@ -18,7 +18,7 @@ spec fn is_row_for(row: [Text], number: Int, lift: Lift) -> Bool {
       "Reach m" => "{lift.reach}"
       "Capacity kg" => "{lift.capacity}"
       "Measured kg" => "{lift.weight}"
-      "Rigging kg" => "{lift.pane.rigging}"
+      "Rigging kg" => "{lift.rigging}"
       else => "{lift.margin()}"
     }
   }
@@ -40,6 +40,7 @@ pub fn format_lifts(lifts: [Lift]) -> Text {
     unicode.format_table(rows, [:right, :left, :left, :right, :right, :right, :right, :right])
   for lift in lifts {
     if is_far_from_listed(lift) { text.add(weight_warning(lift)) }
+    if has_heavy_rigging(lift) { text.add(rigging_warning(lift)) }
   }
 
   text
@@ -55,7 +56,7 @@ fn cells(number: Int, lift: Lift) -> List<Text> {
     "{lift.reach}",
     "{lift.capacity}",
     "{lift.weight}",
-    "{lift.pane.rigging}",
+    "{lift.rigging}",
     "{lift.margin()}",
   ]
 }
@@ -69,4 +70,14 @@ fn is_far_from_listed(lift: Lift) -> Bool {
 fn weight_warning(lift: Lift) -> Text {
   pane = lift.pane
   "Check {pane.name}: it measured {lift.weight} kg, but is listed at {pane.listed_weight} kg.\n"
+}
+
+fn has_heavy_rigging(lift: Lift) -> Bool {
+  listed = lift.pane.rigging.units
+  (lift.rigging.units - listed) * 100 > listed * tolerance_percent
+}
+
+fn rigging_warning(lift: Lift) -> Text {
+  pane = lift.pane
+  "Check {pane.name}: its rigging measured {lift.rigging} kg, but is listed at {pane.rigging} kg.\n"
 }

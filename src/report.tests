@@ -1,6 +1,6 @@
 import grants
 import ./crew { Crew }
-import ./examples { WillingCrew, job_text, set_readings }
+import ./examples { WillingCrew, job_text, set_readings, set_tares }
 import ./job { Job }
 import ./lifts { plan_lifts }
 import ./load_cell { Session }
@@ -8,10 +8,11 @@ import ./units { Kg }
 
 with Crew = WillingCrew {}
 
-fn report_lines(readings: [Kg]) -> List<Text> {
+fn report_lines(readings: [Kg], tares: [Kg] = [60, 85, 85], text: Str = job_text()) -> List<Text> {
   set_readings(readings)
+  set_tares(tares)
   session = Session.open(grants.readable("testdata/steady"), 2000)
-  format_lifts(plan_lifts(Job.parse(job_text()), session)).lines().map(line => "{line}")
+  format_lifts(plan_lifts(Job.parse(text), session)).lines().map(line => "{line}")
 }
 
 test "each lift has a row, with its reach and margin" {
@@ -32,4 +33,23 @@ test "a pane more than 5% from its listed weight is pointed out" {
 
 test "a pane exactly 5% from its listed weight isn't pointed out" {
   expect report_lines([389.5, 504, 589]).size == 4
+}
+
+test "rigging more than 5% over its listed weight is pointed out, after its pane's weight" {
+  expect report_lines([410, 504.1, 588.9], tares: [63.1, 89.3, 85])[4..] == [
+    "Check P3: its rigging measured 63.1 kg, but is listed at 60.0 kg.",
+    "Check P2: it measured 504.1 kg, but is listed at 480.0 kg.",
+    "Check P2: its rigging measured 89.3 kg, but is listed at 85.0 kg.",
+    "Check P1: it measured 588.9 kg, but is listed at 620.0 kg.",
+  ]
+}
+
+test "rigging that's light, or up to 5% over, isn't pointed out" {
+  expect report_lines([410, 480, 620], tares: [63, 89.2, 0]).size == 4
+}
+
+test "any rigging is pointed out where none is listed" {
+  text = job_text().replace("85", "0")
+  expect report_lines([410, 480, 620], [60, 0, 0.1], text)[4..]
+    == ["Check P1: its rigging measured 0.1 kg, but is listed at 0.0 kg."]
 }

@@ -3,7 +3,10 @@ import tasks
 import ./crew { Crew, Request }
 import ./load_cell { Fault, LoadCell, Session }
 import ./pane { Name }
-import ./units { PositiveWeight }
+import ./units { Kg, PositiveWeight }
+
+// What the cell showed in one attempt. Together, they're the gross load with the pane raised.
+pub data Weighing { tare: Kg, weight: PositiveWeight }
 
 // The crew ended the run before this pane had been weighed.
 pub data Stopped { pane: Name }
@@ -22,8 +25,10 @@ fn Setback.of_fault(fault: Fault) -> Setback {
 const no_answer = Setback { reason: "the cell gave no usable answer" }
 
 // There's no limit on attempts, since each waits for the crew, who can stop instead.
-pub fn weigh(session: Session, range: PositiveWeight, pane: Name) -> PositiveWeight {
-  claim if succeeds { weigh_once(pane: pane) returned result and result <= range }
+pub fn weigh(session: Session, range: PositiveWeight, pane: Name) -> Weighing {
+  claim if succeeds {
+    weigh_once(pane: pane) returned result and result.weight <= range
+  }
 
   // Only the crew can make it give up.
   claim if fails { weigh_once failed Stopped }
@@ -50,7 +55,7 @@ pub fn weigh(session: Session, range: PositiveWeight, pane: Name) -> PositiveWei
 }
 
 // The isolation turns a crash of the library, or a broken guard on a reading, into a failure.
-fn attempt(session: Session, range: PositiveWeight, pane: Name) -> PositiveWeight {
+fn attempt(session: Session, range: PositiveWeight, pane: Name) -> Weighing {
   tasks.isolated(() => weigh_once(session, range, pane))
 }
 
@@ -66,20 +71,20 @@ spec fn has_just_done(step: Request) -> Bool {
 }
 
 // The rigging is tared out, so the reading is the pane's weight alone.
-pub fn weigh_once(session: Session, range: PositiveWeight, pane: Name) -> PositiveWeight {
+pub fn weigh_once(session: Session, range: PositiveWeight, pane: Name) -> Weighing {
   // The steps go in this order: hang the rigging, tare, raise the pane, read.
-  claim before LoadCell.tare(_) { has_just_done(:hang_rigging(pane)) }
+  claim before LoadCell.tare(_, _) { has_just_done(:hang_rigging(pane)) }
   claim before Crew.ask(request) {
     request == :hang_rigging(pane)
-      or (request == :raise_pane(pane) and last LoadCell.tare returned :ok)
+      or (request == :raise_pane(pane) and last LoadCell.tare returned :ok(_))
   }
 
   claim before LoadCell.read(_, _) {
-    last LoadCell.tare returned :ok and has_just_done(:raise_pane(pane))
+    last LoadCell.tare returned :ok(_) and has_just_done(:raise_pane(pane))
   }
 
   // Once the crew has been told to raise the pane, this attempt makes no other tare.
-  claim before LoadCell.tare(_) {
+  claim before LoadCell.tare(_, _) {
     every Crew.ask(request) returned _ { request is not :raise_pane(_) }
   }
 
@@ -93,19 +98,29 @@ pub fn weigh_once(session: Session, range: PositiveWeight, pane: Name) -> Positi
   // A good reading is never thrown away.
   claim succeeds == (last LoadCell.read returned :ok(load) and load > 0)
   claim LoadCell.read.calls.size <= 1
-  claim if succeeds { LoadCell.read returned :ok(result) and result <= range }
+  claim if succeeds {
+    LoadCell.read returned :ok(result.weight) and result.weight <= range
+  }
+
+  // The tare is the one that the reading was measured from.
+  claim LoadCell.tare.calls.size <= 1
+  claim if succeeds {
+    LoadCell.tare returned :ok(result.tare) and -range <= result.tare <= range
+  }
 
   if Crew.ask(:hang_rigging(pane)) is not :done { fail Stopped { pane } }
-  match session.tare() {
-    :ok => {}
+  tare = match session.tare(range) {
+    :ok(load) => load
     :failed(fault) => fail Setback.of_fault(fault)
     :timed_out | :canceled | :malformed => fail no_answer
   }
 
   if Crew.ask(:raise_pane(pane)) is not :done { fail Stopped { pane } }
-  match session.read(range) {
+  weight = match session.read(range) {
     :ok(load) => PositiveWeight.of(load) else fail Setback { reason: "the cell read {load} kg" }
     :failed(fault) => fail Setback.of_fault(fault)
     :timed_out | :canceled | :malformed => fail no_answer
   }
+
+  Weighing { tare, weight }
 }

@@ -11,6 +11,7 @@ type Mishap =
   | pane_not_raised
 
 // A crew and a cell that share a hook. Each attempt suffers the next mishap, until they run out.
+// Those attempts have heavier rigging, so that a test can tell whose tare was kept.
 shared type Hook { mishaps: List<Mishap> = [], current: Mishap? = none, load: Kg = 0, zero: Kg = 0 }
 
 Hook is Crew {
@@ -18,9 +19,9 @@ Hook is Crew {
     match request {
       :hang_rigging(_) => {
         @current = @mishaps.pop()
-        @load = 85
+        @load = if @current is none { 85 } else { 140 }
       }
-      :raise_pane(_) => if @current != :pane_not_raised { @load = 85 + 620 }
+      :raise_pane(_) => if @current != :pane_not_raised { @load += 620 }
     }
 
     :done
@@ -34,10 +35,10 @@ Hook is LoadCell {
 
   fn end_process(self) -> LoadCell.end_process { :ok }
 
-  fn tare(edit self, _session: Session) -> LoadCell.tare {
+  fn tare(edit self, _session: Session, _range: PositiveWeight) -> LoadCell.tare {
     if @current == :tare_fails { return :failed(:garbled) }
     @zero = @load
-    :ok
+    :ok(@zero)
   }
 
   fn read(self, _session: Session, range: PositiveWeight) -> LoadCell.read {
@@ -53,6 +54,8 @@ Hook is LoadCell {
 
 fn open_session() -> Session { Session.open(grants.readable("testdata/steady"), 2000) }
 
+const weighed = Weighing { tare: 85, weight: 620 }
+
 type Mishaps = List<Mishap> where it.size <= 20
 
 test "whatever goes wrong, each reading follows a tare of its own" (mishaps: Mishaps) {
@@ -61,13 +64,13 @@ test "whatever goes wrong, each reading follows a tare of its own" (mishaps: Mis
   )
   with Crew, LoadCell = Hook { mishaps } {
     session = open_session()
-    expect weigh(session, 2000, "P1") == 620
-    expect weigh(session, 2000, "P2") == 620
+    expect weigh(session, 2000, "P1") == weighed
+    expect weigh(session, 2000, "P2") == weighed
 
     expect Crew.tell.calls.size == mishaps.size
-    expect before LoadCell.read(_, _) { last LoadCell.tare returned :ok }
+    expect before LoadCell.read(_, _) { last LoadCell.tare returned :ok(_) }
     expect before LoadCell.read(_, _) {
-      after LoadCell.read(_, _) returned _ { LoadCell.tare returned :ok }
+      after LoadCell.read(_, _) returned _ { LoadCell.tare returned :ok(_) }
     }
   }
 }
@@ -75,29 +78,54 @@ test "whatever goes wrong, each reading follows a tare of its own" (mishaps: Mis
 test "the guard stops a reading just past either end of the range" {
   sim.allow_panics(1)
   with Crew, LoadCell = Hook { mishaps: [each(:read_too_high, :read_too_low)] } {
-    expect weigh(open_session(), 700, "P1") == 620
+    expect weigh(open_session(), 700, "P1") == weighed
     expect Crew.tell.calls[0].args.message.contains("read outside the cell's range")
   }
 }
 
 test "the guard passes a reading at either end of the range" with Crew, LoadCell = Hook {} {
   LoadCell.read.answer_next(:ok(-620))
-  expect weigh(open_session(), 620, "P1") == 620
+  expect weigh(open_session(), 620, "P1") == weighed
   expect Crew.tell.calls.map(call => call.args.message)
     == ["P1 wasn't weighed: the cell read -620.0 kg. Set it down and start again."]
 }
 
+// A cell that gives this tare whatever its range is.
+data FixedTare { load: Kg }
+
+FixedTare is LoadCell {
+  forward open, end_process
+
+  fn tare(self, _session: Session, _range: PositiveWeight) -> LoadCell.tare { :ok(@load) }
+  fn read(self, _session: Session, _range: PositiveWeight) -> LoadCell.read { :ok(620) }
+}
+
+test "the guard stops a tare just past either end of the range" with Crew = Hook {} {
+  sim.allow_panics(1)
+  Crew.ask.answer_next(:done)
+  Crew.ask.answer_next(:stopped)
+  with LoadCell = FixedTare { load: each(-700.1, 700.1) } {
+    expect weigh(open_session(), 700, "P1") fails Stopped { .. }
+    expect Crew.tell.calls[0].args.message.contains("read outside the cell's range")
+  }
+}
+
+test "the guard passes a tare at either end of the range" with Crew = Hook {} {
+  load: Kg = each(-700, 700)
+  with LoadCell = FixedTare { load } { expect weigh(open_session(), 700, "P1").tare == load }
+}
+
 test "a reading that never comes is tried again" with Crew, LoadCell = Hook {} {
   LoadCell.read.answer_next(each(:timed_out, :malformed))
-  expect weigh(open_session(), 2000, "P1") == 620
+  expect weigh(open_session(), 2000, "P1") == weighed
   expect LoadCell.tare.calls.size == 2
 }
 
 test "the cell isn't read after a tare that never answered" with Crew, LoadCell = Hook {} {
   LoadCell.tare.answer_next(each(:timed_out, :malformed))
-  expect weigh(open_session(), 2000, "P1") == 620
+  expect weigh(open_session(), 2000, "P1") == weighed
   expect LoadCell.read.calls.size == 1
-  expect before LoadCell.read(_, _) { last LoadCell.tare returned :ok }
+  expect before LoadCell.read(_, _) { last LoadCell.tare returned :ok(_) }
 }
 
 test "the library is restarted only for a fault that may last" with Crew, LoadCell = Hook {} {
@@ -108,7 +136,7 @@ test "the library is restarted only for a fault that may last" with Crew, LoadCe
     LoadCell.read.answer_next(:failed(fault))
   }
 
-  expect weigh(open_session(), 2000, "P1") == 620
+  expect weigh(open_session(), 2000, "P1") == weighed
   expect LoadCell.end_process.calls.size == if fault is :busy | :no_receiver { 1 } else { 0 }
 }
 

@@ -39,7 +39,7 @@ def one_session_survives_every_mishap():
 
     run.reply("tare", "85.1\r")
     run.reply("weigh", 705.101)  # The extra gram rounds the weight up.
-    assert run.rows() == [["1", "P", "W", "5.000", "1900.0", "620.1", "85.0", "1194.9"]]
+    assert run.rows() == [["1", "P", "W", "5.000", "1900.0", "620.1", "85.1", "1194.8"]]
 
 
 def a_receiver_may_make_its_folder_again_after_a_dropped_link():
@@ -93,7 +93,7 @@ def the_range_is_the_jobs_own():
     assert run.rows() == [ONE_LIFT]
 
 
-def loads_go_to_the_nearest_gram_and_weights_round_up():
+def loads_go_to_the_nearest_gram_and_figures_round_up():
     zeros = ["-0.3", "0", "85.0004", "85.0006", "85.099"]
     grosses = ["704.9994", "705", "705.0004", "705.0006", "705.0014", "705.099", "+705.1",
                "705.1996"]
@@ -109,6 +109,8 @@ def loads_go_to_the_nearest_gram_and_weights_round_up():
     for n, (zero, gross) in enumerate(pairs):
         net = round(Decimal(gross), 3) - round(Decimal(zero), 3)
         assert Decimal(rows[n][5]) == net.quantize(Decimal("0.1"), ROUND_CEILING), (zero, gross)
+        tare = round(Decimal(zero), 3).quantize(Decimal("0.1"), ROUND_CEILING)
+        assert Decimal(rows[n][6]) == max(85, tare), (zero, gross)
 
 
 def the_library_leaves_no_file_open():
@@ -168,27 +170,31 @@ def a_large_facade_keeps_every_rule(count):
             run.expect_setback(CRASHED)
         else:
             assert run.reply("weigh", zero + weight) == name
-            measured[name] = weight
+            measured[name] = weight, max(zero, unset[name]["rigging_kg"])
 
-    filled = set()
-    for _, name, opening, *numbers in run.rows():
+    lines = run.lines()
+    filled, warnings = set(), []
+    for _, name, opening, *numbers in map(str.split, lines[:count]):
         pane = unset.pop(name)
         assert opening == pane["opening"] and filled.issuperset(pane["blocks"])
         filled.add(opening)
 
         distance = math.hypot(places[opening]["x_m"] - 3, places[opening]["y_m"] + 4)
         capacity = max(kg for radius, kg in CHART if radius >= distance)
-        weight, rigging = measured[name], pane["rigging_kg"]
+        weight, rigging = measured[name]
         assert [float(number) for number in numbers] == [
             math.ceil(distance * 1000) / 1000, capacity, weight, rigging, capacity - weight - rigging]
-    assert not unset
+        if rigging * 100 > pane["rigging_kg"] * 105:
+            warnings.append(f"Check {name}: its rigging measured {rigging}.0 kg, "
+                            f"but is listed at {pane['rigging_kg']}.0 kg.")
+    assert not unset and lines[count:] == warnings
 
 
 one_session_survives_every_mishap()
 a_receiver_may_make_its_folder_again_after_a_dropped_link()
 a_load_with_anything_after_it_is_never_used()
 the_range_is_the_jobs_own()
-loads_go_to_the_nearest_gram_and_weights_round_up()
+loads_go_to_the_nearest_gram_and_figures_round_up()
 the_library_leaves_no_file_open()
 an_order_that_is_lost_exits_with_3()
 replies_that_cannot_be_read_end_the_run()

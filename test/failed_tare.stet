@@ -7,10 +7,10 @@ import /src/load_cell { Session }
 fn main() {
   io.save("load", "85\n")
   session = Session.open(grants.readable("."), 2000)
-  if session.tare() != :ok { panic("the first tare should work") }
+  if session.tare(2000) != :ok(85) { panic("the first tare should work") }
 
   io.save("load", "8.5.0\n")
-  if session.tare() != :failed(:garbled) { panic("the second tare should fail") }
+  if session.tare(2000) != :failed(:garbled) { panic("the second tare should fail") }
 
   io.save("load", "705\n")
   if session.read(2000) != :failed(:untared) { panic("the first tare outlived the failed one") }
