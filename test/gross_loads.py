@@ -31,6 +31,33 @@ def heavy_rigging_is_shown_and_pointed_out():
     ]
 
 
+def a_pane_that_was_never_raised_starts_again():
+    run = example_pane()
+    for tare, gross, measured in [
+        (60, 60.2, "0.2"),
+        (600, 600.1, "0.1"),  # The pane was tared too. This load is also over the capacity.
+        (140, 344.9, "204.9"),
+    ]:
+        run.reply("tare", tare)
+        run.reply("weigh", gross)
+        run.expect_setback(f"P3 wasn't weighed: the cell read {measured} kg, which is under half "
+                           "of the listed 410.0 kg. Set it down and start again.")
+
+    run.reply("tare", 55)
+    run.reply("weigh", 260)
+    assert run.lines() == [
+        "   1  P3    W3        10.817        550.0        205.0        60.0      285.0",
+        "Check P3: it measured 205.0 kg, but is listed at 410.0 kg.",
+    ]
+
+
+def a_weight_that_rounds_up_to_half_is_accepted():
+    run = example_pane()
+    run.reply("tare", 60)
+    run.reply("weigh", 264.901)
+    assert run.rows()[0][5] == "205.0"
+
+
 def no_margin_is_more_than_the_gross_load_leaves(count):
     rng = random.Random(1)
 
@@ -57,4 +84,6 @@ def no_margin_is_more_than_the_gross_load_leaves(count):
 
 heavy_rigging_counts_against_the_chart()
 heavy_rigging_is_shown_and_pointed_out()
+a_pane_that_was_never_raised_starts_again()
+a_weight_that_rounds_up_to_half_is_accepted()
 no_margin_is_more_than_the_gross_load_leaves(400)
