@@ -15,6 +15,7 @@ pub type Lift {
   pub readonly rigging: Weight,  // The heavier of the listed rigging and the tare.
 }
   claim @weight + @rigging <= @capacity
+  claim @weight * 2 >= @pane.listed_weight  // Any less, and the pane wasn't on the hook.
 
 pub fn Lift.margin(self) -> Kg {
   claim result >= 0 and @weight + @rigging + result == @capacity
