@@ -27,7 +27,8 @@
 4. Every pane is lifted exactly once.
 5. No pane is set while an opening that it blocks is still empty.
 6. Every weight that a lift uses was read after a tare of its own, and is within the cell's range.
-   That tare was finished before the crew was asked to raise the pane.
+   That tare was finished before the crew was asked to raise the pane. The weight is at least half
+   of the pane's listed weight.
 7. A dropped link, a hung call or a missing receiver doesn't end the session, or lose the weights
    that were already taken. Once the receiver works again, at most one more attempt fails.
 
@@ -46,8 +47,10 @@
   of the attempt that gave the pane's weight counts.
 - The receiver's loads are taken to the nearest gram. A pane's weight and its tare are each rounded
   up to 0.1 kg, so a lift less than 0.1 kg under the capacity may be refused.
-- A reading of zero or less is taken again, and so is one where the cell is silent for 10 seconds.
-  There's no limit on attempts. `stop`, or the end of input, ends the run.
+- A pane that measures under half of its listed weight, after rounding, is weighed again. The crew is
+  told both figures, and that attempt isn't checked against the chart.
+- A pane is also weighed again if the cell is silent for 10 seconds. There's no limit on attempts.
+  `stop`, or the end of input, ends the run.
 - The late answer of a call that timed out is never used. If it's still running at the next tare,
   that tare is refused as busy. If the crew stops instead, the exit waits up to 10 s.
 - The library is restarted when it's busy, or can't open the receiver's file. That prints the same

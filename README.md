@@ -21,8 +21,9 @@ It ends with the lift order:
 Run `tmp/main JOB --cell FOLDER`, and keep tmp/main.foreign beside the program.
 
 For each pane, the crew hangs its rigging and types `tare`, and then raises it just clear and types
-`weigh`. If the link drops or a reading is no good, that pane starts again from the tare. The order
-is printed once every pane has passed. Prompts go to standard error.
+`weigh`. If the link drops, a reading is no good or the pane measures under half of its listed
+weight, that pane starts again from the tare. The order is printed once every pane has passed.
+Prompts go to standard error.
 
 The cell is taken to read zero on a bare hook, so the tare is what the rigging weighs. A lift's
 rigging is the heavier of that and its listed rigging.
@@ -70,6 +71,7 @@ from src/load_cell.c.
 
 **The weighing**
 - Each lift's weight is a reading that was taken for its pane, after a successful tare of its own.
+  It's at least half of the pane's listed weight.
 - An attempt goes in this order: the crew says that the rigging is hung, the cell is tared, they're
   asked to raise the pane and say that they have, and the cell is read. Once they've been asked to
   raise the pane, only a new attempt can tare again.

@@ -76,6 +76,8 @@ spec fn passes_on_paper(job: Job) -> Bool {
 }
 
 fn check_lift(job: Job, pane: Pane, weight: PositiveWeight, rigging: Weight, basis: Basis) -> Lift {
+  proved require weight * 2 >= pane.listed_weight
+
   claim succeeds == can_carry(job, pane, weight, rigging)
   claim if succeeds {
     identical(result.pane, pane)
@@ -114,8 +116,8 @@ pub fn plan_lifts(job: Job, session: Session) -> List<Lift> {
   // A lift's weight and its rigging come from the same weighing of its pane.
   claim if succeeds {
     every lift in result {
-      any weigh(_, _, name) returned weighing {
-        name == lift.pane.name
+      any weigh(_, _, pane) returned weighing {
+        pane == lift.pane
           and lift.weight == weighing.weight
           and lift.rigging == max(lift.pane.rigging, weighing.tare)
       }
@@ -125,8 +127,8 @@ pub fn plan_lifts(job: Job, session: Session) -> List<Lift> {
   // No margin is more than the load on the hook leaves, and so no load was over the capacity.
   claim if succeeds {
     every lift in result {
-      any weigh(_, _, name) returned weighing {
-        name == lift.pane.name
+      any weigh(_, _, pane) returned weighing {
+        pane == lift.pane
           and 0 <= lift.margin() <= lift.capacity - (weighing.tare + weighing.weight)
       }
     }
@@ -146,10 +148,9 @@ pub fn plan_lifts(job: Job, session: Session) -> List<Lift> {
   // Any other job is planned, unless the crew stops or a pane measures too heavy.
   claim if fails and passes_on_paper(job) {
     weigh failed _
-      or (last weigh(_, _, name) returned weighing and any pane in job.panes {
-        pane.name == name
-          and not can_carry(job, pane, weighing.weight, max(pane.rigging, weighing.tare))
-      })
+      or (last weigh(_, _, weighed) returned weighing
+        and job.panes.has(weighed)
+        and not can_carry(job, weighed, weighing.weight, max(weighed.rigging, weighing.tare)))
   }
 
   panes = sequence(job.panes)
@@ -161,7 +162,7 @@ pub fn plan_lifts(job: Job, session: Session) -> List<Lift> {
   for at, pane in panes {
     invariant lifts.map(lift => lift.pane) == panes[..at]
 
-    weighing = weigh(session, job.cell_range, pane.name)
+    weighing = weigh(session, job.cell_range, pane)
     rigging = max(pane.rigging, weighing.tare)
     lifts.push(check_lift(job, pane, weighing.weight, rigging, :measured))
   }

@@ -41,6 +41,13 @@ test "a pane that measures too heavy stops the job at once" {
   expect LoadCell.tare.calls.size == 2
 }
 
+test "a pane that measures under half starts again, even if its tare is over the capacity" {
+  lifts = plan(job_text(), [412.5, 0.1, 478, 621], tares: [60, 1000, 85, 85])
+  expect lifts.map(lift => "{lift.pane.name} {lift.margin()}")
+    == ["P3 77.5", "P2 337.0", "P1 794.0"]
+  expect Crew.tell.calls.size == 1
+}
+
 test "a job that fails on paper is refused before anything is hooked" {
   expect plan(job_text_with("620", "1415.1"), []) fails Overload { pane: "P1", basis: :listed, .. }
   expect plan(job_text_with(`"x_m": 0, "y_m": 6`, `"x_m": 0.001, "y_m": 14`), []) fails OutOfReach {

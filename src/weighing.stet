@@ -2,7 +2,7 @@
 import tasks
 import ./crew { Crew, Request }
 import ./load_cell { Fault, LoadCell, Session }
-import ./pane { Name }
+import ./pane { Name, Pane }
 import ./units { Kg, PositiveWeight }
 
 // What the cell showed in one attempt. Together, they're the gross load with the pane raised.
@@ -25,10 +25,12 @@ fn Setback.of_fault(fault: Fault) -> Setback {
 const no_answer = Setback { reason: "the cell gave no usable answer" }
 
 // There's no limit on attempts, since each waits for the crew, who can stop instead.
-pub fn weigh(session: Session, range: PositiveWeight, pane: Name) -> Weighing {
+pub fn weigh(session: Session, range: PositiveWeight, pane: Pane) -> Weighing {
   claim if succeeds {
     weigh_once(pane: pane) returned result and result.weight <= range
   }
+
+  claim if succeeds { result.weight * 2 >= pane.listed_weight }
 
   // Only the crew can make it give up.
   claim if fails { weigh_once failed Stopped }
@@ -50,12 +52,12 @@ pub fn weigh(session: Session, range: PositiveWeight, pane: Name) -> Weighing {
       }
     }
 
-    Crew.tell("{pane} wasn't weighed: {reason}. Set it down and start again.")
+    Crew.tell("{pane.name} wasn't weighed: {reason}. Set it down and start again.")
   }
 }
 
 // The isolation turns a crash of the library, or a broken guard on a reading, into a failure.
-fn attempt(session: Session, range: PositiveWeight, pane: Name) -> Weighing {
+fn attempt(session: Session, range: PositiveWeight, pane: Pane) -> Weighing {
   tasks.isolated(() => weigh_once(session, range, pane))
 }
 
@@ -71,16 +73,16 @@ spec fn has_just_done(step: Request) -> Bool {
 }
 
 // The rigging is tared out, so the reading is the pane's weight alone.
-pub fn weigh_once(session: Session, range: PositiveWeight, pane: Name) -> Weighing {
+pub fn weigh_once(session: Session, range: PositiveWeight, pane: Pane) -> Weighing {
   // The steps go in this order: hang the rigging, tare, raise the pane, read.
-  claim before LoadCell.tare(_, _) { has_just_done(:hang_rigging(pane)) }
+  claim before LoadCell.tare(_, _) { has_just_done(:hang_rigging(pane.name)) }
   claim before Crew.ask(request) {
-    request == :hang_rigging(pane)
-      or (request == :raise_pane(pane) and last LoadCell.tare returned :ok(_))
+    request == :hang_rigging(pane.name)
+      or (request == :raise_pane(pane.name) and last LoadCell.tare returned :ok(_))
   }
 
   claim before LoadCell.read(_, _) {
-    last LoadCell.tare returned :ok(_) and has_just_done(:raise_pane(pane))
+    last LoadCell.tare returned :ok(_) and has_just_done(:raise_pane(pane.name))
   }
 
   // Once the crew has been told to raise the pane, this attempt makes no other tare.
@@ -95,8 +97,8 @@ pub fn weigh_once(session: Session, range: PositiveWeight, pane: Name) -> Weighi
 
   claim (fails Stopped) == (last Crew.ask returned answer and answer != :done)
 
-  // A good reading is never thrown away.
-  claim succeeds == (last LoadCell.read returned :ok(load) and load > 0)
+  // A reading is used just when it's at least half of the listed weight.
+  claim succeeds == (last LoadCell.read returned :ok(load) and load * 2 >= pane.listed_weight)
   claim LoadCell.read.calls.size <= 1
   claim if succeeds {
     LoadCell.read returned :ok(result.weight) and result.weight <= range
@@ -108,18 +110,25 @@ pub fn weigh_once(session: Session, range: PositiveWeight, pane: Name) -> Weighi
     LoadCell.tare returned :ok(result.tare) and -range <= result.tare <= range
   }
 
-  if Crew.ask(:hang_rigging(pane)) is not :done { fail Stopped { pane } }
+  if Crew.ask(:hang_rigging(pane.name)) is not :done { fail Stopped { pane: pane.name } }
   tare = match session.tare(range) {
     :ok(load) => load
     :failed(fault) => fail Setback.of_fault(fault)
     :timed_out | :canceled | :malformed => fail no_answer
   }
 
-  if Crew.ask(:raise_pane(pane)) is not :done { fail Stopped { pane } }
+  if Crew.ask(:raise_pane(pane.name)) is not :done { fail Stopped { pane: pane.name } }
   weight = match session.read(range) {
-    :ok(load) => PositiveWeight.of(load) else fail Setback { reason: "the cell read {load} kg" }
+    :ok(load) => load
     :failed(fault) => fail Setback.of_fault(fault)
     :timed_out | :canceled | :malformed => fail no_answer
+  }
+
+  // The pane is still on its stillage, or was already on the hook at the tare.
+  if weight * 2 < pane.listed_weight {
+    fail Setback {
+      reason: "the cell read {weight} kg, which is under half of the listed {pane.listed_weight} kg",
+    }
   }
 
   Weighing { tare, weight }

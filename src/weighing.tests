@@ -1,5 +1,7 @@
 import grants
 import sim
+import ./pane { Opening }
+import ./site { Point }
 import ./units { Kg }
 
 type Mishap =
@@ -9,6 +11,7 @@ type Mishap =
   | read_too_high
   | read_too_low
   | pane_not_raised
+  | pane_partly_raised
 
 // A crew and a cell that share a hook. Each attempt suffers the next mishap, until they run out.
 // Those attempts have heavier rigging, so that a test can tell whose tare was kept.
@@ -21,7 +24,11 @@ Hook is Crew {
         @current = @mishaps.pop()
         @load = if @current is none { 85 } else { 140 }
       }
-      :raise_pane(_) => if @current != :pane_not_raised { @load += 620 }
+      :raise_pane(_) => match @current {
+        some(:pane_not_raised) => {}
+        some(:pane_partly_raised) => @load += 309.9
+        else => @load += 620
+      }
     }
 
     :done
@@ -54,6 +61,11 @@ Hook is LoadCell {
 
 fn open_session() -> Session { Session.open(grants.readable("testdata/steady"), 2000) }
 
+fn pane_named(name: Name, listed_weight: PositiveWeight = 620) -> Pane {
+  opening = Opening { name: "W", place: Point { x_m: 0, y_m: 0 } }
+  Pane { name, opening, listed_weight, rigging: 85, blocks: [] }
+}
+
 const weighed = Weighing { tare: 85, weight: 620 }
 
 type Mishaps = List<Mishap> where it.size <= 20
@@ -64,8 +76,8 @@ test "whatever goes wrong, each reading follows a tare of its own" (mishaps: Mis
   )
   with Crew, LoadCell = Hook { mishaps } {
     session = open_session()
-    expect weigh(session, 2000, "P1") == weighed
-    expect weigh(session, 2000, "P2") == weighed
+    expect weigh(session, 2000, pane_named("P1")) == weighed
+    expect weigh(session, 2000, pane_named("P2")) == weighed
 
     expect Crew.tell.calls.size == mishaps.size
     expect before LoadCell.read(_, _) { last LoadCell.tare returned :ok(_) }
@@ -78,16 +90,25 @@ test "whatever goes wrong, each reading follows a tare of its own" (mishaps: Mis
 test "the guard stops a reading just past either end of the range" {
   sim.allow_panics(1)
   with Crew, LoadCell = Hook { mishaps: [each(:read_too_high, :read_too_low)] } {
-    expect weigh(open_session(), 700, "P1") == weighed
+    expect weigh(open_session(), 700, pane_named("P1")) == weighed
     expect Crew.tell.calls[0].args.message.contains("read outside the cell's range")
   }
 }
 
 test "the guard passes a reading at either end of the range" with Crew, LoadCell = Hook {} {
   LoadCell.read.answer_next(:ok(-620))
-  expect weigh(open_session(), 620, "P1") == weighed
-  expect Crew.tell.calls.map(call => call.args.message)
-    == ["P1 wasn't weighed: the cell read -620.0 kg. Set it down and start again."]
+  expect weigh(open_session(), 620, pane_named("P1")) == weighed
+  expect Crew.tell.calls.map(call => call.args.message) == [
+    "P1 wasn't weighed: the cell read -620.0 kg, which is under half of the listed 620.0 kg. "
+      + "Set it down and start again.",
+  ]
+}
+
+test "the least weight that's used is half of the listed one" with Crew, LoadCell = Hook {} {
+  (listed, least): (PositiveWeight, Kg) = each((410, 205), (410.1, 205.1), (0.1, 0.1))
+  LoadCell.read.answer_next(:ok(least - 0.1))
+  LoadCell.read.answer_next(:ok(least))
+  expect weigh(open_session(), 2000, pane_named("P1", listed)).weight == least
 }
 
 // A cell that gives this tare whatever its range is.
@@ -105,25 +126,27 @@ test "the guard stops a tare just past either end of the range" with Crew = Hook
   Crew.ask.answer_next(:done)
   Crew.ask.answer_next(:stopped)
   with LoadCell = FixedTare { load: each(-700.1, 700.1) } {
-    expect weigh(open_session(), 700, "P1") fails Stopped { .. }
+    expect weigh(open_session(), 700, pane_named("P1")) fails Stopped { .. }
     expect Crew.tell.calls[0].args.message.contains("read outside the cell's range")
   }
 }
 
 test "the guard passes a tare at either end of the range" with Crew = Hook {} {
   load: Kg = each(-700, 700)
-  with LoadCell = FixedTare { load } { expect weigh(open_session(), 700, "P1").tare == load }
+  with LoadCell = FixedTare { load } {
+    expect weigh(open_session(), 700, pane_named("P1")).tare == load
+  }
 }
 
 test "a reading that never comes is tried again" with Crew, LoadCell = Hook {} {
   LoadCell.read.answer_next(each(:timed_out, :malformed))
-  expect weigh(open_session(), 2000, "P1") == weighed
+  expect weigh(open_session(), 2000, pane_named("P1")) == weighed
   expect LoadCell.tare.calls.size == 2
 }
 
 test "the cell isn't read after a tare that never answered" with Crew, LoadCell = Hook {} {
   LoadCell.tare.answer_next(each(:timed_out, :malformed))
-  expect weigh(open_session(), 2000, "P1") == weighed
+  expect weigh(open_session(), 2000, pane_named("P1")) == weighed
   expect LoadCell.read.calls.size == 1
   expect before LoadCell.read(_, _) { last LoadCell.tare returned :ok(_) }
 }
@@ -136,13 +159,13 @@ test "the library is restarted only for a fault that may last" with Crew, LoadCe
     LoadCell.read.answer_next(:failed(fault))
   }
 
-  expect weigh(open_session(), 2000, "P1") == weighed
+  expect weigh(open_session(), 2000, pane_named("P1")) == weighed
   expect LoadCell.end_process.calls.size == if fault is :busy | :no_receiver { 1 } else { 0 }
 }
 
 test "the crew can stop at either step" with Crew, LoadCell = Hook {} {
   if each(false, true) { Crew.ask.answer_next(:done) }
   Crew.ask.answer_next(:stopped)
-  expect weigh(open_session(), 2000, "P1") fails Stopped { pane: "P1" }
+  expect weigh(open_session(), 2000, pane_named("P1")) fails Stopped { pane: "P1" }
   expect LoadCell.read never called
 }
