@@ -5,6 +5,9 @@ from decimal import Decimal
 
 from harness import Run
 
+OUT_OF_RANGE = "the load is outside the cell's range"
+ABOVE_RANGE = "glazing: the load with pane P3 is over the cell's range of 2000.0 kg. Set it down."
+
 
 def example_pane():
     """P3 of example/job.json. The capacity at its reach is 550 kg."""
@@ -58,6 +61,17 @@ def a_weight_that_rounds_up_to_half_is_accepted():
     assert run.rows()[0][5] == "205.0"
 
 
+def a_load_above_the_range_ends_the_run():
+    for load in [2100, 2000.001]:
+        run = example_pane()
+        run.reply("tare", 60)
+        run.reply("weigh", -2100)
+        run.expect_setback(OUT_OF_RANGE)
+        run.reply("tare", 60)
+        run.reply("weigh", load)
+        assert run.refusal() == ABOVE_RANGE
+
+
 def no_margin_is_more_than_the_gross_load_leaves(count):
     rng = random.Random(1)
 
@@ -86,4 +100,5 @@ heavy_rigging_counts_against_the_chart()
 heavy_rigging_is_shown_and_pointed_out()
 a_pane_that_was_never_raised_starts_again()
 a_weight_that_rounds_up_to_half_is_accepted()
+a_load_above_the_range_ends_the_run()
 no_margin_is_more_than_the_gross_load_leaves(400)
