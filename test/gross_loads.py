@@ -1,5 +1,6 @@
 #!/usr/bin/env python3
 """Checks what becomes of a lift against the gross loads that the receiver showed for it."""
+import itertools
 import random
 from decimal import Decimal
 
@@ -7,6 +8,10 @@ from harness import Run
 
 OUT_OF_RANGE = "the load is outside the cell's range"
 ABOVE_RANGE = "glazing: the load with pane P3 is over the cell's range of 2000.0 kg. Set it down."
+
+HIGH_LOADS = ["2000.001", "+2000.1", "1000000000000", "9" * 62]
+BAD_LOADS = ["-2000.001", "-" + "9" * 61, "lost", "21.0.0", "2100 kg", "2100\n470", "21e2", "inf",
+             "9" * 63]
 
 
 def example_pane():
@@ -72,6 +77,35 @@ def a_load_above_the_range_ends_the_run():
         assert run.refusal() == ABOVE_RANGE
 
 
+def any_load_above_the_range_does_so_whatever_the_tare_was():
+    for tare, load in itertools.product([-2000, 0, 60, 1999.9, 2000], HIGH_LOADS):
+        run = example_pane()
+        run.reply("tare", tare)
+        run.reply("weigh", load)
+        assert run.refusal() == ABOVE_RANGE, (tare, load)
+
+
+def nothing_else_at_the_cell_ends_the_run():
+    run = example_pane()
+    for load in HIGH_LOADS + BAD_LOADS:
+        run.reply("tare", load)
+        run.expect_setback("start again")
+
+    for load in BAD_LOADS:
+        run.reply("tare", 60)
+        run.reply("weigh", load)
+        run.expect_setback("start again")
+
+    # The range itself is still a reading, here of a pane that's too light.
+    run.reply("tare", 2000)
+    run.reply("weigh", 2000)
+    run.expect_setback("the cell read 0.0 kg")
+
+    run.reply("tare", 60)
+    run.reply("weigh", 470)
+    assert run.rows() == [["1", "P3", "W3", "10.817", "550.0", "410.0", "60.0", "80.0"]]
+
+
 def no_margin_is_more_than_the_gross_load_leaves(count):
     rng = random.Random(1)
 
@@ -101,4 +135,6 @@ heavy_rigging_is_shown_and_pointed_out()
 a_pane_that_was_never_raised_starts_again()
 a_weight_that_rounds_up_to_half_is_accepted()
 a_load_above_the_range_ends_the_run()
+any_load_above_the_range_does_so_whatever_the_tare_was()
+nothing_else_at_the_cell_ends_the_run()
 no_margin_is_more_than_the_gross_load_leaves(400)
