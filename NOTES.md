@@ -4,9 +4,6 @@
 - **How old may a load be?** The receiver's line has no time. If it freezes as a pane is raised, the
   part weight is used, and isn't pointed out if it's within 5% of the listed one. A time or a count
   from the receiver would show that.
-- **Should a load past the cell's range end the run?** It's treated as a bad reading, so the crew is
-  asked to raise the pane again, though it may really be too heavy for the crane. And a job isn't
-  refused for a pane whose listed weight plus rigging is past that range, and so can't be weighed.
 - **Which load-cell library?** The spec names none, and none was supplied. The program is built on a
   small one of its own, which reads the radio receiver's latest load from a file, and which crashes
   on a dropped link as the spec says the real one can. It hasn't been run against a real cell.
@@ -29,8 +26,9 @@
 6. Every weight that a lift uses was read after a tare of its own, and is within the cell's range.
    That tare was finished before the crew was asked to raise the pane. The weight is at least half
    of the pane's listed weight.
-7. A dropped link, a hung call or a missing receiver doesn't end the session, or lose the weights
-   that were already taken. Once the receiver works again, at most one more attempt fails.
+7. A dropped link, a hung call, a garbled line or a missing receiver doesn't end the run, or lose
+   the weights that were already taken. Once the receiver works again, at most one more attempt
+   fails.
 
 ## Other rules
 - Each lift takes the first pane in the job file that is free to go.
@@ -47,14 +45,16 @@
   of the attempt that gave the pane's weight counts.
 - The receiver's loads are taken to the nearest gram. A pane's weight and its tare are each rounded
   up to 0.1 kg, so a lift less than 0.1 kg under the capacity may be refused.
-- A pane that measures under half of its listed weight, after rounding, is weighed again. The crew is
-  told both figures, and that attempt isn't checked against the chart.
+- A pane that measures under half of its listed weight, after rounding, is weighed again. The crew
+  is told both figures, and that attempt isn't checked against the chart.
 - A pane is also weighed again if the cell is silent for 10 seconds. There's no limit on attempts.
   `stop`, or the end of input, ends the run.
 - The late answer of a call that timed out is never used. If it's still running at the next tare,
   that tare is refused as busy. If the crew stops instead, the exit waits up to 10 s.
 - The library is restarted when it's busy, or can't open the receiver's file. That prints the same
   kind of report as a crash.
+- A load exactly at the cell's range is a reading. A tare beyond either end of the range, or a load
+  below its negative end, is taken again.
 - A pane that measures too heavy ends the run at once. Weights aren't kept between runs.
 - A pane that measures more than 5% from its listed weight is still lifted, and is pointed out below
   the table. So is rigging that's more than 5% over its listed weight. The lines are in lift order,

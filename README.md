@@ -25,6 +25,9 @@ For each pane, the crew hangs its rigging and types `tare`, and then raises it j
 weight, that pane starts again from the tare. The order is printed once every pane has passed.
 Prompts go to standard error.
 
+If the gross load at `weigh` is above the cell's range, the crew is told to set it down, and the run
+ends with no order.
+
 The cell is taken to read zero on a bare hook, so the tare is what the rigging weighs. A lift's
 rigging is the heavier of that and its listed rigging.
 
@@ -67,7 +70,8 @@ from src/load_cell.c.
 - Every pane is lifted once, and only after every opening that it blocks has been set. So no pane is
   in the way of a later lift.
 - The crew isn't asked to hook anything unless some order works and every listed weight fits the
-  chart. Planning such a job fails only if the crew stops, or a pane measures too heavy.
+  chart. Planning such a job fails only if the crew stops, a pane measures too heavy, or the library
+  says that a raised load is above the cell's range.
 
 **The weighing**
 - Each lift's weight is a reading that was taken for its pane, after a successful tare of its own.
@@ -95,7 +99,8 @@ It's proved that this check has both ends, and that it and the C library are giv
 - That a tare and its reading add up to no less than the receiver's gross load, to the nearest gram.
 - That the session and the earlier weights survive a crash or a hang of the library, or the loss of
   the receiver's folder, and that the late answer of a call that timed out is never used.
-- That the command takes a sound job to its end, and that a stop at a prompt ends the whole run.
+- That the command takes a sound job to its end, and that a stop at a prompt, or a load above the
+  range at `weigh`, ends the whole run.
 - That the job file's unknown fields, unprintable names and numbers beyond their limits are refused.
 - That each lift takes the first pane that's free to go, and that a reported ring of blocks is real.
 - The wording of prompts and refusals, the other exit codes, the table's spacing, and the warnings

@@ -50,7 +50,8 @@ static CellStatus read_gross(const Cell *cell, int64_t *grams) {
   char *end;
   double load = round(strtod(line, &end) * 1000);
   if (*end != '\0') return CELL_GARBLED;
-  if (fabs(load) > (double)cell->range_grams) return CELL_OUT_OF_RANGE;
+  if (load > (double)cell->range_grams) return CELL_ABOVE_RANGE;
+  if (load < -(double)cell->range_grams) return CELL_BELOW_RANGE;
 
   *grams = (int64_t)load;
   return CELL_OK;

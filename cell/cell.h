@@ -10,7 +10,13 @@
 
 typedef struct Cell Cell;
 
-typedef enum { CELL_OK, CELL_NO_RECEIVER, CELL_GARBLED, CELL_OUT_OF_RANGE } CellStatus;
+typedef enum {
+  CELL_OK,
+  CELL_NO_RECEIVER,
+  CELL_GARBLED,
+  CELL_ABOVE_RANGE,
+  CELL_BELOW_RANGE,
+} CellStatus;
 
 // This doesn't need the link to be up. It returns NULL if memory runs out.
 Cell *cell_open(const char *folder, int64_t range_grams);

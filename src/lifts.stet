@@ -145,7 +145,7 @@ pub fn plan_lifts(job: Job, session: Session) -> List<Lift> {
   // No weight is lost and taken again.
   claim if succeeds { weigh.calls.size == result.size }
 
-  // Any other job is planned, unless the crew stops or a pane measures too heavy.
+  // Any other job is planned, unless the crew stops or a load is too much for the cell or crane.
   claim if fails and passes_on_paper(job) {
     weigh failed _
       or (last weigh(_, _, weighed) returned weighing

@@ -24,7 +24,8 @@ static StetOutcome fail_with_status(CellStatus status) {
   switch (status) {
     case CELL_NO_RECEIVER: return fail_with_Fault(Fault_no_receiver);
     case CELL_GARBLED: return fail_with_Fault(Fault_garbled);
-    case CELL_OUT_OF_RANGE: return fail_with_Fault(Fault_out_of_range);
+    case CELL_ABOVE_RANGE: return fail_with_Fault(Fault_above_range);
+    case CELL_BELOW_RANGE: return fail_with_Fault(Fault_below_range);
     case CELL_OK: break;
   }
   abort();
@@ -67,7 +68,8 @@ static StetOutcome load_cell_Session_read(Session *self, Kg range, StetOutcome o
   CellStatus status = cell_read(self->cell, &grams);
   atomic_store(&self->is_busy, false);
 
-  if (!was_tared) return fail_with_Fault(Fault_untared);
+  // A load is too much for the cell even if a crash has lost the tare.
+  if (!was_tared && status != CELL_ABOVE_RANGE) return fail_with_Fault(Fault_untared);
   if (status != CELL_OK) return fail_with_status(status);
   return ok(round_up(grams));
 }

@@ -10,7 +10,8 @@ pub table Fault | needs_restart: Bool | message: Str {
   busy          | true                | "the cell is still busy with an earlier call"
   no_receiver   | true                | "the receiver's load file can't be opened"
   garbled       | false               | "the receiver's reading is garbled"
-  out_of_range  | false               | "the load is outside the cell's range"
+  above_range   | false               | "the load is outside the cell's range"
+  below_range   | false               | "the load is outside the cell's range"
   untared       | false               | "the cell hasn't been tared"
 }
 

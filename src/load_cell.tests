@@ -22,6 +22,10 @@ test "a load that can't be trusted isn't used as the zero" {
     == "the receiver's reading is garbled"
   expect tare_problem(Session.open(grants.readable("testdata/unfinished"), 2000))
     == "the receiver's reading is garbled"
-  expect tare_problem(Session.open(grants.readable("testdata/overloaded"), 2000))
-    == "the load is outside the cell's range"
+}
+
+test "a load above the range isn't used as the zero, and is reported even with no tare" {
+  session = Session.open(grants.readable("testdata/overloaded"), 2000)
+  expect session.tare(2000) == :failed(:above_range)
+  expect session.read(2000) == :failed(:above_range)
 }

@@ -15,6 +15,15 @@ Stopped is Shown {
   fn text(self) -> Text { "stopped before pane {@pane} was weighed" }
 }
 
+// With this pane raised, the gross load was too much for the cell, and so may be for the crane.
+pub data AboveRange { pane: Name, range: PositiveWeight }
+
+AboveRange is Shown {
+  fn text(self) -> Text {
+    "the load with pane {@pane} is over the cell's range of {@range} kg. Set it down."
+  }
+}
+
 // Something that another attempt may get past.
 type Setback { reason: Text, needs_restart: Bool = false }
 
@@ -32,11 +41,13 @@ pub fn weigh(session: Session, range: PositiveWeight, pane: Pane) -> Weighing {
 
   claim if succeeds { result.weight * 2 >= pane.listed_weight }
 
-  // Only the crew can make it give up.
-  claim if fails { weigh_once failed Stopped }
+  // Only the crew, or a load above the range, can make it give up.
+  claim if fails { weigh_once failed Stopped or weigh_once failed AboveRange }
 
-  // Once an attempt reports that the crew has stopped, there's no other.
-  claim before weigh_once(_, _, _) { attempt never failed Stopped }
+  // Once an attempt reports either of those, there's no other.
+  claim before weigh_once(_, _, _) {
+    attempt never failed Stopped and attempt never failed AboveRange
+  }
 
   loop {
     reason = {
@@ -49,6 +60,7 @@ pub fn weigh(session: Session, range: PositiveWeight, pane: Pane) -> Weighing {
         }
         tasks.StopReport(_) => "the cell's library crashed, or read outside the cell's range"
         Stopped(stopped) => fail stopped
+        AboveRange(above) => fail above
       }
     }
 
@@ -96,6 +108,7 @@ pub fn weigh_once(session: Session, range: PositiveWeight, pane: Pane) -> Weighi
   }
 
   claim (fails Stopped) == (last Crew.ask returned answer and answer != :done)
+  claim (fails AboveRange) == (LoadCell.read returned :failed(:above_range))
 
   // A reading is used just when it's at least half of the listed weight.
   claim succeeds == (last LoadCell.read returned :ok(load) and load * 2 >= pane.listed_weight)
@@ -120,6 +133,7 @@ pub fn weigh_once(session: Session, range: PositiveWeight, pane: Pane) -> Weighi
   if Crew.ask(:raise_pane(pane.name)) is not :done { fail Stopped { pane: pane.name } }
   weight = match session.read(range) {
     :ok(load) => load
+    :failed(:above_range) => fail AboveRange { pane: pane.name, range }
     :failed(fault) => fail Setback.of_fault(fault)
     :timed_out | :canceled | :malformed => fail no_answer
   }
@@ -127,7 +141,8 @@ pub fn weigh_once(session: Session, range: PositiveWeight, pane: Pane) -> Weighi
   // The pane is still on its stillage, or was already on the hook at the tare.
   if weight * 2 < pane.listed_weight {
     fail Setback {
-      reason: "the cell read {weight} kg, which is under half of the listed {pane.listed_weight} kg",
+      reason: "the cell read {weight} kg, "
+        + "which is under half of the listed {pane.listed_weight} kg",
     }
   }
 

@@ -153,7 +153,7 @@ test "the cell isn't read after a tare that never answered" with Crew, LoadCell 
 
 test "the library is restarted only for a fault that may last" with Crew, LoadCell = Hook {} {
   fault = each(Fault.all)
-  if each(false, true) {
+  if each(false, true) or fault == :above_range {
     LoadCell.tare.answer_next(:failed(fault))
   } else {
     LoadCell.read.answer_next(:failed(fault))
@@ -161,6 +161,12 @@ test "the library is restarted only for a fault that may last" with Crew, LoadCe
 
   expect weigh(open_session(), 2000, pane_named("P1")) == weighed
   expect LoadCell.end_process.calls.size == if fault is :busy | :no_receiver { 1 } else { 0 }
+}
+
+test "a reading above the range is never tried again" with Crew, LoadCell = Hook {} {
+  LoadCell.read.answer_next(:failed(:above_range))
+  expect weigh(open_session(), 700, pane_named("P1")) fails AboveRange { pane: "P1", range: 700 }
+  expect Crew.ask.calls.size == 2 and Crew.tell never called
 }
 
 test "the crew can stop at either step" with Crew, LoadCell = Hook {} {

@@ -20,7 +20,7 @@ def one_session_survives_every_mishap():
     for zero, gross, reason in [
         (85, "lost", CRASHED),
         (-1500, 500.1, CRASHED),  # The library passes this on, and the guard on readings stops it.
-        (85, 2000.1, "the load is outside the cell's range"),
+        (85, -2000.1, "the load is outside the cell's range"),
         (85, "7.0.5", "garbled"),
         (85, "705\n706", "garbled"),
         (85, "", "garbled"),
@@ -81,7 +81,6 @@ def the_range_is_the_jobs_own():
         (85, -620.1, CRASHED),
         (85, -620, "the cell read -705.0 kg"),
         (85, "lost", CRASHED),
-        (85, 705.001, "the load is outside the cell's range"),
         (-85, -705.001, "the load is outside the cell's range"),
     ]:
         run.reply("tare", zero)
@@ -91,6 +90,15 @@ def the_range_is_the_jobs_own():
     run.reply("tare", 85)
     run.reply("weigh", 705)
     assert run.rows() == [ONE_LIFT]
+
+    run = one_pane(cell_range=705)
+    run.reply("tare", "lost")
+    run.expect_setback(CRASHED)
+    run.reply("tare", 705.001)
+    run.expect_setback("the load is outside the cell's range")
+    run.reply("tare", 85)
+    run.reply("weigh", 705.001)
+    assert "over the cell's range of 705.0 kg" in run.refusal()
 
 
 def loads_go_to_the_nearest_gram_and_figures_round_up():

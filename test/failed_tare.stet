@@ -14,4 +14,10 @@ fn main() {
 
   io.save("load", "705\n")
   if session.read(2000) != :failed(:untared) { panic("the first tare outlived the failed one") }
+
+  io.save("load", "2000.1\n")
+  if session.tare(2000) != :failed(:above_range) { panic("the third tare should fail") }
+
+  io.save("load", "705\n")
+  if session.read(2000) != :failed(:untared) { panic("a load above the range became the zero") }
 }

@@ -85,6 +85,15 @@ def any_load_above_the_range_does_so_whatever_the_tare_was():
         assert run.refusal() == ABOVE_RANGE, (tare, load)
 
 
+def a_tare_above_the_range_is_taken_again():
+    run = example_pane()
+    run.reply("tare", 2100)
+    run.expect_setback(OUT_OF_RANGE)
+    run.expect_prompt("tare")
+    output, errors = run.process.communicate("stop\n", timeout=60)
+    assert (run.process.returncode, output) == (3, ""), errors
+
+
 def nothing_else_at_the_cell_ends_the_run():
     run = example_pane()
     for load in HIGH_LOADS + BAD_LOADS:
@@ -136,5 +145,6 @@ a_pane_that_was_never_raised_starts_again()
 a_weight_that_rounds_up_to_half_is_accepted()
 a_load_above_the_range_ends_the_run()
 any_load_above_the_range_does_so_whatever_the_tare_was()
+a_tare_above_the_range_is_taken_again()
 nothing_else_at_the_cell_ends_the_run()
 no_margin_is_more_than_the_gross_load_leaves(400)
