@@ -100,6 +100,25 @@ test "an opening past the chart is explained before any prompt" with scenarios {
   expect_refusal(text, 1, "pane P3 needs a reach of 19.925 m, which is past the load chart")
 }
 
+test "a pane that the cell can't weigh is explained before any prompt" with scenarios {
+  (range, name, load) =
+    each(("450.0", "P3", "470.0"), ("469.9", "P3", "470.0"), ("704.9", "P1", "705.0"))
+  expect_refusal(
+    job_text_with("2000", range),
+    1,
+    "pane {name}'s listed weight plus rigging is {load} kg, but the cell's range is {range} kg",
+  )
+}
+
+test "a pane may be listed at exactly the cell's range" with scenarios {
+  run_job(job_text_with("2000", "705"), "stop\n", outcome => {
+    expect outcome == CommandResult {
+      exit_code: 3,
+      stderr: tare_prompt + "glazing: stopped before pane P3 was weighed\n",
+    }
+  })
+}
+
 test "a mistake in the job file is explained before any prompt" with scenarios {
   (original, changed, message) = each(
     (`["W3"]`, `["W4"]`, "pane P2 names opening W4, which isn't listed"),
