@@ -72,6 +72,7 @@ spec fn can_carry(job: Job, pane: Pane, weight: PositiveWeight, rigging: Kg) -> 
 
 spec fn passes_on_paper(job: Job) -> Bool {
   can_be_ordered(job.panes)
+    and every pane in job.panes { pane.listed_weight + pane.rigging <= job.cell_range }
     and every pane in job.panes { can_carry(job, pane, pane.listed_weight, pane.rigging) }
 }
 
