@@ -39,6 +39,9 @@
 - A name is repeated if it only differs in its spaces at either end, the width of a gap, invisible
   characters or how an accent was typed. Case counts, and so do look-alike letters of another
   alphabet. A pane has to spell an opening's name exactly as it's listed.
+- A job with several faults is refused for the first of these: no order works, a pane is listed over
+  the cell's range, or a pane doesn't fit the chart. Of several such panes, the first to be lifted
+  is named.
 - An opening may have no pane, but then it's never set, so no pane may block it.
 - A lift may use all of the capacity. No allowance is added for wind or the hook block.
 - The rigging is tared out of the reading, and the lift's rigging is then added once. Only the tare

@@ -25,8 +25,9 @@ For each pane, the crew hangs its rigging and types `tare`, and then raises it j
 weight, that pane starts again from the tare. The order is printed once every pane has passed.
 Prompts go to standard error.
 
-If the gross load at `weigh` is above the cell's range, the crew is told to set it down, and the run
-ends with no order.
+A job is refused before any prompt if a pane's listed weight plus listed rigging is over the cell's
+range. If the gross load at `weigh` is above that range, the crew is told to set it down, and the
+run ends with no order.
 
 The cell is taken to read zero on a bare hook, so the tare is what the rigging weighs. A lift's
 rigging is the heavier of that and its listed rigging.
@@ -69,9 +70,10 @@ from src/load_cell.c.
 **The order**
 - Every pane is lifted once, and only after every opening that it blocks has been set. So no pane is
   in the way of a later lift.
-- The crew isn't asked to hook anything unless some order works and every listed weight fits the
-  chart. Planning such a job fails only if the crew stops, a pane measures too heavy, or the library
-  says that a raised load is above the cell's range.
+- The crew isn't asked to hook anything unless some order works, and every pane's listed weight plus
+  listed rigging fits both the chart and the cell's range. Planning such a job fails only if the
+  crew stops, a pane measures too heavy with its rigging, or the library says that a raised load is
+  above the cell's range.
 
 **The weighing**
 - Each lift's weight is a reading that was taken for its pane, after a successful tare of its own.

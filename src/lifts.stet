@@ -25,11 +25,18 @@ pub fn Lift.margin(self) -> Kg {
 
 pub type Basis = listed | measured
 pub data OutOfReach { pane: Name, reach: Metres }
+pub data TooHeavyToWeigh { pane: Name, load: Kg, range: Kg }
 pub data Overload { pane: Name, basis: Basis, load: Kg, reach: Metres, capacity: Kg }
 
 OutOfReach is Shown {
   fn text(self) -> Text {
     "pane {@pane} needs a reach of {@reach} m, which is past the load chart"
+  }
+}
+
+TooHeavyToWeigh is Shown {
+  fn text(self) -> Text {
+    "pane {@pane}'s listed weight plus rigging is {@load} kg, but the cell's range is {@range} kg"
   }
 }
 
@@ -155,6 +162,13 @@ pub fn plan_lifts(job: Job, session: Session) -> List<Lift> {
   }
 
   panes = sequence(job.panes)
+  for pane in panes {
+    load = pane.listed_weight + pane.rigging
+    if load > job.cell_range {
+      fail TooHeavyToWeigh { pane: pane.name, load, range: job.cell_range }
+    }
+  }
+
   for pane in panes {
     _ = check_lift(job, pane, pane.listed_weight, pane.rigging, :listed)
   }

@@ -55,5 +55,12 @@ test "a job that fails on paper is refused before anything is hooked" {
     reach: 14.001,
   }
 
+  // This pane is over the chart as well.
+  expect plan(job_text_with("620", "1915.1"), []) fails TooHeavyToWeigh {
+    pane: "P1",
+    load: 2000.1,
+    range: 2000,
+  }
+
   expect Crew.ask never called
 }

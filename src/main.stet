@@ -90,7 +90,7 @@ fn run(options: Options) {
     plan_lifts(job, session) catch e {
       problem: Problem = match e {
         order.Deadlock(_) | lifts.OutOfReach(_) | lifts.Overload(_) => :unsafe_job
-        weighing.AboveRange(_) => :unsafe_job
+        lifts.TooHeavyToWeigh(_) | weighing.AboveRange(_) => :unsafe_job
         weighing.Stopped(_) => :unfinished
       }
 
