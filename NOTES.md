@@ -1,25 +1,19 @@
 # Notes
 
 ## Open questions about the spec
-- **How old may a load be?** The receiver's line has no time. If it freezes as a pane is raised, the
-  part weight is used, and isn't pointed out if it's within 5% of the listed one. A time or a count
-  from the receiver would show that.
-- **Which load-cell library?** The spec names none, and none was supplied. The program is built on a
-  small one of its own, which reads the radio receiver's latest load from a file, and which crashes
-  on a dropped link as the spec says the real one can. It hasn't been run against a real cell.
-- **Is a reach inside the chart's first row allowed?** It is here, at the first row's capacity. A
-  crane with a minimum radius needs the engineer to check that.
-- **What is the listed weight for, if the measured one decides?** A pane whose listed weight already
-  overloads the crane is refused before anything is hooked. So both weights have to fit the chart.
-- **Where are the panes picked up?** The spec gives no such place, so only the reach to each opening
-  is checked, and not the reach to the stillage or along the way.
+- **Should an attempt that's taken again count against the chart?** Only the attempt that gave the
+  weight does. So after a tare of 600 kg and a load of 600.1 kg, where the capacity is 550 kg, the
+  pane starts again, and is printed if the next attempt fits. No line mentions the first.
+- **Should a weight above the range end the run, if the gross load isn't?** That takes a tare below
+  zero, such as -0.3 kg and then 2,000 kg on a 2,000 kg cell. Rule 6 keeps that weight out, and the
+  crew is asked to start again.
 
 ## Rules that must always hold
 1. The crane is never given more capacity than its chart allows. Between two rows it gets that of
    the longer reach, and past the last row it gets none.
 2. A reach is never understated.
 3. No lift is printed whose measured weight plus rigging is over the capacity at its reach. Nor is
-   one whose weighing showed a gross load over that capacity, and no margin is more than that load
+   one whose weight came from a gross load over that capacity, and no margin is more than that load
    leaves.
 4. Every pane is lifted exactly once.
 5. No pane is set while an opening that it blocks is still empty.
@@ -43,7 +37,7 @@
   the cell's range, or a pane doesn't fit the chart. Of several such panes, the first to be lifted
   is named.
 - An opening may have no pane, but then it's never set, so no pane may block it.
-- A lift may use all of the capacity. No allowance is added for wind or the hook block.
+- A lift may use all of the capacity.
 - The rigging is tared out of the reading, and the lift's rigging is then added once. Only the tare
   of the attempt that gave the pane's weight counts.
 - The receiver's loads are taken to the nearest gram. A pane's weight and its tare are each rounded

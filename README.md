@@ -30,7 +30,8 @@ range. If the gross load at `weigh` is above that range, the crew is told to set
 run ends with no order.
 
 The cell is taken to read zero on a bare hook, so the tare is what the rigging weighs. A lift's
-rigging is the heavier of that and its listed rigging.
+rigging is the heavier of that and its listed rigging. A line below the table points out a pane
+that's more than 5% from its listed weight, or rigging that's more than 5% over.
 
 It exits with 1 if the job can't be lifted safely, 2 for a mistake in the command or the job file,
 and 3 if the crew stopped or the output was lost.
@@ -50,6 +51,21 @@ places, and weights in kilograms, to one.
 load in kilograms, or `lost` while the link is down. The C library in cell/ reads that. It's a
 stand-in that crashes on `lost`, and has never met a real cell. To use a maker's library, call it
 from src/load_cell.c.
+
+## What the crew has to cover
+- **The bare hook.** Check that the cell reads zero on it. If it reads low, heavy rigging is
+  understated by as much.
+- **A frozen receiver.** The age of a load can't be known. If the receiver freezes as a pane is
+  raised, or the pane is still partly on its stillage, a part weight of half or more is used. It
+  isn't even pointed out if it's within 5% of the listed weight.
+- **The crane's minimum radius.** A reach inside the chart's first row gets that row's capacity,
+  however short it is.
+- **The pick-up and the path.** Only the reach to each opening is checked, and not the reach at the
+  stillage, where the pane is weighed, or along the way.
+- **Wind and the hook block.** No allowance is added for either, so the chart has to include them.
+- **The listed weights.** They have to fit the chart too, even if the pane would measure lighter, so
+  correct one that's wrong in the job file.
+- **The real cell.** The library is a stand-in, so try the program against a known load first.
 
 ## What's proved
 **The job**
@@ -92,8 +108,9 @@ from src/load_cell.c.
 The proofs stop at the crew's word and at the C library's answers, since they can't know what is on
 the hook or what it weighs. Nor do they show that a run ends, or that it never panics.
 
-**Checked on every tare and reading:** it's no further from zero, either way, than the job's `cell_range_kg`.
-It's proved that this check has both ends, and that it and the C library are given the job's range.
+**Checked on every tare and reading:** it's no further from zero, either way, than the job's
+`cell_range_kg`. It's proved that this check has both ends, and that it and the C library are given
+the job's range.
 
 **Only tested**
 - All of the C code: its reading of the load file, its rounding, its range check on the gross load,
