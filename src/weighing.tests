@@ -153,6 +153,8 @@ test "the cell isn't read after a tare that never answered" with Crew, LoadCell 
 
 test "the library is restarted only for a fault that may last" with Crew, LoadCell = Hook {} {
   fault = each(Fault.all)
+
+  // A load above the range is only tried again at the tare.
   if each(false, true) or fault == :above_range {
     LoadCell.tare.answer_next(:failed(fault))
   } else {
