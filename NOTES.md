@@ -1,12 +1,11 @@
 # Notes
 
 ## Open questions about the spec
-- **Should an attempt that's taken again count against the chart?** Only the attempt that gave the
-  weight does. So after a tare of 600 kg and a load of 600.1 kg, where the capacity is 550 kg, the
-  pane starts again, and is printed if the next attempt fits. No line mentions the first.
-- **Should a weight above the range end the run, if the gross load isn't?** That takes a tare below
-  zero, such as -0.3 kg and then 2,000 kg on a 2,000 kg cell. Rule 6 keeps that weight out, and the
-  crew is asked to start again.
+- **What of a kept tare and weight that are each within the cell's range, but together are over
+  it?** That takes a job whose range has been lowered, such as to 705 kg with 85 and 621 kg in the
+  book. The entry counts, but one run would have ended at that load with no order, so rule 9 rules
+  out printing one. The pane is treated as too heavy. The sum may be 0.1 kg over, since both figures
+  were rounded up.
 
 ## Rules that must always hold
 1. The crane is never given more capacity than its chart allows. Between two rows it gets that of
@@ -23,6 +22,13 @@
 7. A dropped link, a hung call, a garbled line or a missing receiver doesn't end the run, or lose
    the weights that were already taken. Once the receiver works again, at most one more attempt
    fails.
+8. With a book, once the crew is asked for the next pane, the last weight is in it. No stop, crash
+   or power cut loses that weight, or leaves a book that won't open.
+9. An order that uses kept weights is exactly what those weighings would give in one run of the
+   current job.
+10. A kept weight is never used for another pane, or after `--again` has named its pane.
+11. No run that exits with 2 changes the book, and `--status` never prompts, uses the cell or writes
+    a file.
 
 ## Other rules
 - Each lift takes the first pane in the job file that is free to go.
@@ -52,7 +58,22 @@
   kind of report as a crash.
 - A load exactly at the cell's range is a reading. A tare beyond either end of the range, or a load
   below its negative end, is taken again.
-- A pane that measures too heavy ends the run at once. Weights aren't kept between runs.
+- An attempt that's taken again doesn't count against the chart, and no line mentions it.
+- A weight above the range is taken again if the gross load isn't, as after a tare below zero.
+- A pane that measures too heavy ends the run at once. Weights are only kept between runs in a book.
 - A pane that measures more than 5% from its listed weight is still lifted, and is pointed out below
   the table. So is rigging that's more than 5% over its listed weight. The lines are in lift order,
   and a pane's weight comes before its rigging.
+- A book's numbers have at most one place, and none of its weights may be over a million tonnes. A
+  weight of zero isn't a bad number, though its entry never counts.
+- Names in a book and after `--again` are compared exactly, so a book may have both "P1" and "P1 ".
+- The command, the job file, the receiver's folder and the book are checked before the book is
+  created or `--again` removes anything. The checks on paper come after that.
+- `--again` removes an entry even if it doesn't count. If that can't be saved, the run exits with 3
+  and names the panes.
+- If a weighing can't be saved and is also too heavy, the crew is told both, and the exit is 3. It
+  can't be saved if the book has been removed or damaged during the run.
+- Runs may share a book at the same time, and each save changes only its own pane's entry. If a
+  weight that a run's order uses has been removed or changed meanwhile, it exits with 3 and prints
+  no order.
+- `--status` exits with 3 if its output is lost, even if a pane is too heavy.
