@@ -65,7 +65,8 @@
   the table. So is rigging that's more than 5% over its listed weight. The lines are in lift order,
   and a pane's weight comes before its rigging.
 - A book's numbers have at most one place, and none of its weights may be over a million tonnes. A
-  weight of zero isn't a bad number, though its entry never counts.
+  weight of zero isn't a bad number, though its entry never counts. As in a job, a number may be in
+  quotes.
 - Names in a book and after `--again` are compared exactly, so a book may have both "P1" and "P1 ".
 - The command, the job file, the receiver's folder and the book are checked before the book is
   created or `--again` removes anything. The checks on paper come after that.

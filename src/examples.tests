@@ -28,3 +28,20 @@ pub fn set_readings(readings: [Kg]) {
 pub fn set_tares(tares: [Kg]) {
   for tare in tares { LoadCell.tare.answer_next(:ok(tare)) }
 }
+
+// An entry of a book, with the pane's listed figures from the example job if it's there.
+pub fn entry_text(pane: Str, tare: Kg, weight: Kg) -> Text {
+  (listed, rigging): (Kg, Kg) = match pane {
+    "P1" => (620, 85)
+    "P2" => (480, 85)
+    "P3" => (410, 60)
+    else => (300, 40)
+  }
+
+  """
+    \{"pane": "{pane}", "listed_kg": {listed}, "listed_rigging_kg": {rigging},
+     "tare_kg": {tare}, "weight_kg": {weight}}
+    """
+}
+
+pub fn book_text(entries: [Text]) -> Text { `{"weighings": [` + entries.join(", ") + "]}" }
