@@ -1,11 +1,12 @@
 // Turns a job into lifts that have been ordered, weighed and checked against the chart.
+import ./book { Book }
 import ./job { Job }
 import ./load_cell { LoadCell, Session }
 import ./order { can_be_ordered, keeps_access, sequence }
 import ./pane { Name, Pane }
 import ./site { reach, squared_distance }
 import ./units { Kg, Metres, PositiveWeight, Weight }
-import ./weighing { weigh }
+import ./weighing { Weighing, weigh }
 
 pub type Lift {
   pub readonly pane: Pane,
@@ -25,7 +26,7 @@ pub fn Lift.margin(self) -> Kg {
 
 pub type Basis = listed | measured
 pub data OutOfReach { pane: Name, reach: Metres }
-pub data TooHeavyToWeigh { pane: Name, load: Kg, range: Kg }
+pub data TooHeavyToWeigh { pane: Name, basis: Basis, load: Kg, range: Kg }
 pub data Overload { pane: Name, basis: Basis, load: Kg, reach: Metres, capacity: Kg }
 
 OutOfReach is Shown {
@@ -36,7 +37,8 @@ OutOfReach is Shown {
 
 TooHeavyToWeigh is Shown {
   fn text(self) -> Text {
-    "pane {@pane}'s listed weight plus rigging is {@load} kg, but the cell's range is {@range} kg"
+    "pane {@pane}'s {@basis.name} weight plus rigging is {@load} kg, "
+      + "but the cell's range is {@range} kg"
   }
 }
 
@@ -104,6 +106,54 @@ fn check_lift(job: Job, pane: Pane, weight: PositiveWeight, rigging: Weight, bas
   Lift { pane, reach: radius, capacity, weight, rigging }
 }
 
+// Returns the panes in lift order.
+fn check_on_paper(job: Job) -> List<Pane> {
+  claim succeeds == passes_on_paper(job)
+  claim if succeeds { result == sequence(job.panes) }
+
+  panes = sequence(job.panes)
+  for pane in panes {
+    load = pane.listed_weight + pane.rigging
+    if load > job.cell_range {
+      fail TooHeavyToWeigh { pane: pane.name, basis: :listed, load, range: job.cell_range }
+    }
+  }
+
+  for pane in panes {
+    _ = check_lift(job, pane, pane.listed_weight, pane.rigging, :listed)
+  }
+
+  panes
+}
+
+fn check_measured(job: Job, pane: Pane, weighing: Weighing) -> Lift {
+  proved require weighing.weight * 2 >= pane.listed_weight
+
+  check_lift(job, pane, weighing.weight, max(pane.rigging, weighing.tare), :measured)
+}
+
+// A tare and a weight are each rounded up, so their sum can be this far over a range that the gross
+// load was within.
+const rounding_allowance: Kg = 0.1
+
+spec fn is_too_heavy(job: Job, pane: Pane, kept: Weighing) -> Bool {
+  not can_carry(job, pane, kept.weight, max(pane.rigging, kept.tare))
+    or kept.tare + kept.weight >= job.cell_range + 0.2
+}
+
+// The library only compared the gross load with the range that the job had then.
+fn check_kept(job: Job, pane: Pane, weighing: Weighing) {
+  proved require weighing.weight * 2 >= pane.listed_weight
+
+  claim fails == is_too_heavy(job, pane, weighing)
+
+  _ = check_measured(job, pane, weighing)
+  load = weighing.tare + weighing.weight
+  if load > job.cell_range + rounding_allowance {
+    fail TooHeavyToWeigh { pane: pane.name, basis: :measured, load, range: job.cell_range }
+  }
+}
+
 pub fn plan_lifts(job: Job, session: Session) -> List<Lift> {
   claim if succeeds { is_permutation(result.map(lift => lift.pane), job.panes) }
   claim if succeeds { keeps_access(result.map(lift => lift.pane)) }
@@ -161,26 +211,43 @@ pub fn plan_lifts(job: Job, session: Session) -> List<Lift> {
         and not can_carry(job, weighed, weighing.weight, max(weighed.rigging, weighing.tare)))
   }
 
-  panes = sequence(job.panes)
-  for pane in panes {
-    load = pane.listed_weight + pane.rigging
-    if load > job.cell_range {
-      fail TooHeavyToWeigh { pane: pane.name, load, range: job.cell_range }
-    }
-  }
-
-  for pane in panes {
-    _ = check_lift(job, pane, pane.listed_weight, pane.rigging, :listed)
-  }
-
+  panes = check_on_paper(job)
   var lifts = List<Lift>()
   for at, pane in panes {
     invariant lifts.map(lift => lift.pane) == panes[..at]
 
-    weighing = weigh(session, job.cell_range, pane)
-    rigging = max(pane.rigging, weighing.tare)
-    lifts.push(check_lift(job, pane, weighing.weight, rigging, :measured))
+    lifts.push(check_measured(job, pane, weigh(session, job.cell_range, pane)))
   }
 
   lifts
+}
+
+pub table Progress | words: Str {
+  weighed          | "weighed"
+  too_heavy        | "too heavy"
+  to_weigh         | "to weigh"
+}
+
+pub data PaneStatus { pane: Pane, progress: Progress }
+
+spec fn progress_in(book: Book, job: Job, pane: Pane) -> Progress {
+  weighing = book.weighing_of(pane, job.cell_range) else return :to_weigh
+  if is_too_heavy(job, pane, weighing) { :too_heavy } else { :weighed }
+}
+
+// Says how far the weighing has got, in lift order.
+pub fn survey(job: Job, book: Book) -> List<PaneStatus> {
+  claim succeeds == passes_on_paper(job)
+  claim if succeeds { result.map(status => status.pane) == sequence(job.panes) }
+  claim if succeeds {
+    every status in result { status.progress == progress_in(book, job, status.pane) }
+  }
+
+  check_on_paper(job).map(pane => PaneStatus { pane, progress: progress_of(job, pane, book) })
+}
+
+fn progress_of(job: Job, pane: Pane, book: Book) -> Progress {
+  weighing = book.weighing_of(pane, job.cell_range) else return :to_weigh
+  check_kept(job, pane, weighing) catch _ { return :too_heavy }
+  :weighed
 }

@@ -58,6 +58,7 @@ test "a job that fails on paper is refused before anything is hooked" {
   // This pane is over the chart as well.
   expect plan(job_text_with("620", "1915.1"), []) fails TooHeavyToWeigh {
     pane: "P1",
+    basis: :listed,
     load: 2000.1,
     range: 2000,
   }

@@ -1,4 +1,5 @@
 // glazing JOB --cell FOLDER
+// glazing JOB --status [--book FILE]
 //
 // Orders a job's lifts, has the crew weigh each pane, and prints the order.
 import cli
@@ -6,12 +7,14 @@ import grants
 import io
 import reopen
 import system
+import ./book { Book }
+import ./book_file
 import ./crew { Crew }
 import ./job { Job }
 import ./lifts { plan_lifts }
 import ./load_cell { LoadCell, Session }
 import ./order
-import ./report { format_lifts }
+import ./report { format_lifts, format_status }
 import ./weighing
 
 // Every request, tare and reading goes through the function that is proved to keep them in order.
@@ -23,16 +26,20 @@ claim never uses LoadCell.read except [weighing.weigh_once]
 claim never uses weighing.weigh except [plan_lifts]
 claim never uses weighing.weigh_once except [weighing.weigh]
 
-// Standard output gets only the lift order, or the help.
-claim never uses Stdout except [run, cli.read, cli.report]
+// Standard output gets only the lift order, the status or the help.
+claim never uses Stdout except [run, show_status, cli.read, cli.report]
 
 // Orders the lifts of glass panes, weighing each on the crane's load cell.
 data Options {
-  job: cli.File,   // the job, in JSON
-  cell: cli.File,  // the folder of the load cell's radio receiver
+  job: cli.File,    // the job, in JSON
+  cell: cli.File?,  // the folder of the load cell's radio receiver
+  book: cli.File?,  // the weighings that are kept between runs, in JSON
+  status: Bool,     // list how far the weighing has got, in place of --cell
 }
+  where status or cell is not none, "--cell is needed",
+    not status or cell is none, "--status can't be used with --cell"
 
-Options is cli.Cli { job as "JOB", cell as "--cell FOLDER" }
+Options is cli.Cli { job as "JOB", cell as "--cell FOLDER", book as "--book FILE" }
 
 table Problem | exit_code: u8 {
   unsafe_job  | 1
@@ -61,7 +68,11 @@ fn check_receiver(folder: cli.File) {
   }
 }
 
-fn run(options: Options) {
+fn bad_book(file: cli.File, reason: Str) -> Failure {
+  Failure { problem: :bad_input, message: "the book {file} can't be used: {reason}" }
+}
+
+fn run(options: Options, receiver: cli.File) {
   // The library checks the gross load, which only it can see, against the job's range.
   claim before LoadCell.open(_, range) { last read_job returned job and range == job.cell_range }
 
@@ -81,9 +92,9 @@ fn run(options: Options) {
   claim if io.write_stdout failed _ { fails Failure { problem: :unfinished, .. } }
 
   job = read_job(options.job)
-  check_receiver(options.cell)
+  check_receiver(receiver)
   session = reopen.after_crash(() => {
-    Session.open(grants.readable(options.cell.path()), job.cell_range)
+    Session.open(grants.readable(receiver.path()), job.cell_range)
   })
 
   planned = with Crew = crew.Terminal {} {
@@ -103,15 +114,55 @@ fn run(options: Options) {
   }
 }
 
+// Returns the exit code.
+fn show_status(options: Options) -> u8 {
+  claim never uses Crew
+  claim never uses LoadCell
+  claim never uses files except [files.read]
+  claim never uses Stdout except [io.write_stdout]
+
+  claim succeeds == (io.write_stdout returned _)
+  claim if io.write_stdout failed _ { fails Failure { problem: :unfinished, .. } }
+  claim if succeeds {
+    last lifts.survey returned statuses
+      and result == if statuses.any(status => status.progress == :too_heavy) { 1 } else { 0 }
+  }
+
+  job = read_job(options.job)
+  kept = if options.book is some(file) {
+    book_file.read_book(file.path()) catch e { fail bad_book(file, "{e}") }
+  } else {
+    Book.empty()
+  }
+
+  statuses = lifts.survey(job, kept) catch e {
+    fail Failure { problem: :unsafe_job, message: "{e}" }
+  }
+
+  io.write_stdout(format_status(statuses)) catch e {
+    fail Failure { problem: :unfinished, message: "the status wasn't printed in full: {e}" }
+  }
+
+  if statuses.any(status => status.progress is :too_heavy) {
+    Problem.unsafe_job.exit_code
+  } else {
+    0
+  }
+}
+
 fn main() -> u8 {
-  // Once the command line is accepted, 0 means that the whole order was printed.
-  claim cli.read<Options> failed _ or (result == 0) == (io.write_stdout returned _)
+  // Once the command line is accepted, 0 means that the whole order or status was printed. Only a
+  // status is printed with any other code.
+  claim cli.read<Options> failed _
+    or (result == 0) == (io.write_stdout returned _ and show_status never returned 1)
   claim if io.write_stdout failed _ { result == 3 }
 
   options = cli.read<Options>("glazing") catch e { return cli.report(e) }
-  run(options) catch failure {
-    return io.report(failure.problem.exit_code, "glazing: {system.unquoted_line(failure.message)}")
+  {
+    receiver = options.cell else return show_status(options)
+    run(options, receiver)
+    0
+  } catch failure {
+    io.report(failure.problem.exit_code, "glazing: {system.unquoted_line(failure.message)}")
   }
-
-  0
 }

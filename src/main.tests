@@ -1,6 +1,7 @@
 // These tests run the real main on a simulated machine, with the cell's readings set beforehand.
-import server/scenarios { CommandResult, run_command, start_command }
-import ./examples { job_text, job_text_with, set_readings, set_tares }
+import server/scenarios { CommandResult, read_file, run_command, start_command, write_file }
+import ./examples { book_text, entry_text, job_text, job_text_with, set_readings, set_tares }
+import ./units { Kg }
 
 const arguments = "job.json --cell testdata/steady"
 
@@ -141,5 +142,94 @@ test "a mistake in the command, or a missing job or receiver, is refused" with s
       == CommandResult { exit_code: 2, stderr: "glazing: job.json: no such folder\n" }
     expect run_command("job.json")
       == CommandResult { exit_code: 2, stderr: "glazing: --cell is needed (see --help)\n" }
+  })
+}
+
+const status_arguments = "job.json --status --book book.json"
+
+fn status_lines(p3: Str, p2: Str, p1: Str) -> Text {
+  "1. P3 for W3: {p3}\n2. P2 for W2: {p2}\n3. P1 for W1: {p1}\n"
+}
+
+fn with_book(entries: [Text], text: Str = job_text(), steps: fn()) {
+  on_site(text, () => {
+    write_file("book.json", book_text(entries))
+    steps()
+  })
+}
+
+test "every pane is still to weigh if there's no book" with scenarios {
+  on_site(job_text(), () => {
+    expect run_command(each("job.json --status", status_arguments))
+      == CommandResult { stdout: status_lines("to weigh", "to weigh", "to weigh") }
+    expect read_file("book.json") is none
+  })
+}
+
+test "the status shows each pane that's too heavy, and exits with 1" with scenarios {
+  entries = [entry_text("P2", 85, 815.1), entry_text("P1", 85, 1415)]
+  with_book(entries, () => {
+    expect run_command(status_arguments)
+      == CommandResult { exit_code: 1, stdout: status_lines("to weigh", "too heavy", "weighed") }
+    expect read_file("book.json") == book_text(entries)
+  })
+}
+
+test "a pane whose entry doesn't count is still to weigh" with scenarios {
+  relisted = entry_text("P3", 60, 412.5).replace("410.0", "400.0")
+  with_book([relisted, entry_text("P2", 85, 239.9), entry_text("P1", 85, 310)], () => {
+    expect run_command(status_arguments)
+      == CommandResult { stdout: status_lines("to weigh", "to weigh", "weighed") }
+  })
+}
+
+test "a kept load is too heavy once it was surely over the job's range" with scenarios {
+  (weight, progress, exit_code): (Kg, Str, Int) = each(
+    (620, "weighed", 0),
+    (620.1, "weighed", 0),
+    (620.2, "too heavy", 1),
+    (705.1, "to weigh", 0),
+  )
+  with_book([entry_text("P1", 85, weight)], job_text_with("2000", "705"), () => {
+    expect run_command(status_arguments)
+      == CommandResult { exit_code, stdout: status_lines("to weigh", "to weigh", progress) }
+  })
+}
+
+test "a job that fails on paper has no status" with scenarios {
+  (original, changed) = each((`["W3"]`, `["W2"]`), ("2000", "450"), ("620", "1415.1"))
+  on_site(job_text_with(original, changed), () => {
+    refusal = run_command(arguments)
+    expect refusal.exit_code == 1 and run_command(status_arguments) == refusal
+  })
+}
+
+test "a status that can't be printed is an unfinished run" with scenarios {
+  with_book([entry_text("P3", 60, each(410, 495))], () => {
+    process = start_command(status_arguments)
+    process.close_output()
+    expect process.wait_for_exit(10s) == 3
+    expect process.stderr()
+      == "glazing: the status wasn't printed in full: \"standard output\": it's closed\n"
+  })
+}
+
+test "a bad book has no status" with scenarios {
+  with_book([entry_text("P3", 60, 412.5), entry_text("P3", 60, 410)], () => {
+    expect run_command(status_arguments) == CommandResult {
+      exit_code: 2,
+      stderr: "glazing: the book book.json can't be used: two entries are for pane P3\n",
+    }
+  })
+}
+
+test "options that don't go together are refused" with scenarios {
+  (command, message) = each(
+    ("job.json --book book.json", "--cell is needed"),
+    ("{arguments} --status", "--status can't be used with --cell"),
+  )
+  on_site(job_text(), () => {
+    expect run_command(command)
+      == CommandResult { exit_code: 2, stderr: "glazing: {message} (see --help)\n" }
   })
 }
