@@ -81,3 +81,27 @@ pub fn Book.weighing_of(self, pane: Pane, range: PositiveWeight) -> Weighing? {
   if entry.tare_kg < -range or entry.tare_kg > range { return none }
   Weighing { tare: entry.tare_kg, weight: entry.weight_kg }
 }
+
+pub fn Book.encode(self) -> List<u8> {
+  concat([json.pretty(json.encode(BookFile { weighings: @entries.values() })), "\n"])
+}
+
+// Replaces any entry that the pane had.
+pub fn Book.record(edit self, pane: Pane, weighing: Weighing) {
+  claim @entries.get(pane.name) is some(entry)
+    and entry.listed_kg == pane.listed_weight
+    and entry.listed_rigging_kg == pane.rigging
+    and entry.tare_kg == weighing.tare
+    and entry.weight_kg == weighing.weight
+  claim every other: Text {
+    other == pane.name or @entries.get(other) == (old @entries).get(other)
+  }
+
+  @entries[pane.name] = Entry {
+    pane: pane.name,
+    listed_kg: pane.listed_weight,
+    listed_rigging_kg: pane.rigging,
+    tare_kg: weighing.tare,
+    weight_kg: weighing.weight,
+  }
+}

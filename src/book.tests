@@ -63,3 +63,8 @@ test "a pane is only repeated by exactly its name" {
   expect Book.parse(book_text(entries)).entries.size == 3
   expect Book.parse(book_text(entries + [entries[0]])) fails RepeatedPane { name: "P9" }
 }
+
+test "any book that's written reads back the same" (entries: List<Entry>) {
+  book = Book { entries: Map.of(entries, entry => (entry.pane, entry)) }
+  expect Book.parse(book.encode()) == book
+}

@@ -1,6 +1,9 @@
-// Keeps a book in a file.
+// Keeps a book in a file. Each change is made to what the file holds at that moment, so that a run
+// can't undo another's changes, and replaces the file whole, so that a crash can't tear it.
 import io
 import ./book { Book }
+import ./pane { Name, Pane }
+import ./weighing { Weighing }
 
 // A book that doesn't exist yet has no entries.
 pub fn read_book(path: Path) -> Book {
@@ -8,4 +11,42 @@ pub fn read_book(path: Path) -> Book {
 
   source = io.read(path) catch io.Error { reason: :missing, .. } { return Book.empty() }
   Book.parse(source)
+}
+
+// Reads the book for a run that will weigh panes, or creates it if it's missing.
+pub fn open_book(path: Path) -> Book {
+  source = io.read(path) catch io.Error { reason: :missing, .. } {
+    // Another run may have created it since.
+    io.update(path, found => if found is some(bytes) { copy bytes } else { Book.empty().encode() })
+    return read_book(path)
+  }
+
+  // A run that was killed as it saved may have left a book that wouldn't outlast a power cut.
+  io.sync_parent(path)
+  Book.parse(source)
+}
+
+// Starting a book that has gone missing again would hide the loss of its other entries.
+fn change_book(path: Path, change: readonly fn(edit Book)) {
+  io.update(path, found => {
+    var book = Book.parse(found else fail io.error(path, :missing))
+    change(edit book)
+    book.encode()
+  })
+}
+
+pub data NotSaved { pane: Name, reason: Text }
+
+NotSaved is Shown {
+  fn text(self) -> Text {
+    "pane {@pane}'s weight couldn't be saved in the book: {@reason}"
+  }
+}
+
+pub fn save_weighing(path: Path, pane: Pane, weighing: Weighing) {
+  claim succeeds == (io.update(path) returned _)
+
+  change_book(path, book => book.record(pane, weighing)) catch e {
+    fail NotSaved { pane: pane.name, reason: "{e}" }
+  }
 }

@@ -1,5 +1,7 @@
 // Turns a job into lifts that have been ordered, weighed and checked against the chart.
 import ./book { Book }
+import ./book_file { save_weighing }
+import ./crew { Crew }
 import ./job { Job }
 import ./load_cell { LoadCell, Session }
 import ./order { can_be_ordered, keeps_access, sequence }
@@ -154,7 +156,23 @@ fn check_kept(job: Job, pane: Pane, weighing: Weighing) {
   }
 }
 
-pub fn plan_lifts(job: Job, session: Session) -> List<Lift> {
+fn weigh_and_save(job: Job, session: Session, pane: Pane, book_path: Path?) -> Weighing {
+  weighing = weigh(session, job.cell_range, pane)
+  path = book_path else return weighing
+  save_weighing(path, pane, weighing) catch not_saved {
+    // The pane is on the hook, so a failed save mustn't hide that it's too heavy.
+    _ = check_measured(job, pane, weighing) catch e {
+      Crew.tell("Set it down: {e}.")
+      fail not_saved
+    }
+
+    fail not_saved
+  }
+
+  weighing
+}
+
+pub fn plan_lifts(job: Job, session: Session, book_path: Path? = none) -> List<Lift> {
   claim if succeeds { is_permutation(result.map(lift => lift.pane), job.panes) }
   claim if succeeds { keeps_access(result.map(lift => lift.pane)) }
 
@@ -203,9 +221,29 @@ pub fn plan_lifts(job: Job, session: Session) -> List<Lift> {
   // No weight is lost and taken again.
   claim if succeeds { weigh.calls.size == result.size }
 
-  // Any other job is planned, unless the crew stops or a load is too much for the cell or crane.
+  // With a book, every weighing is saved in it before the next begins or the plan ends.
+  claim before weigh(_, _, _) {
+    after weigh(_, _, pane) returned weighing {
+      book_path is none or save_weighing(_, pane, weighing) returned _
+    }
+  }
+
+  claim after weigh(_, _, pane) returned weighing {
+    book_path is none or save_weighing(_, pane, weighing) called
+  }
+
+  claim (fails book_file.NotSaved) == (save_weighing failed _)
+
+  // Nothing else is saved.
+  claim before save_weighing(path, pane, weighing) {
+    path == book_path and last weigh(pane: pane) returned weighing
+  }
+
+  // Any other job is planned, unless the crew stops, a save fails, or a load is too much for the
+  // cell or crane.
   claim if fails and passes_on_paper(job) {
     weigh failed _
+      or save_weighing failed _
       or (last weigh(_, _, weighed) returned weighing
         and job.panes.has(weighed)
         and not can_carry(job, weighed, weighing.weight, max(weighed.rigging, weighing.tare)))
@@ -216,7 +254,8 @@ pub fn plan_lifts(job: Job, session: Session) -> List<Lift> {
   for at, pane in panes {
     invariant lifts.map(lift => lift.pane) == panes[..at]
 
-    lifts.push(check_measured(job, pane, weigh(session, job.cell_range, pane)))
+    weighing = weigh_and_save(job, session, pane, book_path)
+    lifts.push(check_measured(job, pane, weighing))
   }
 
   lifts

@@ -1,4 +1,4 @@
-// glazing JOB --cell FOLDER
+// glazing JOB --cell FOLDER [--book FILE]
 // glazing JOB --status [--book FILE]
 //
 // Orders a job's lifts, has the crew weigh each pane, and prints the order.
@@ -78,7 +78,7 @@ fn run(options: Options, receiver: cli.File) {
 
   // Nothing is printed but the lifts that were planned for the job that was read.
   claim never uses Stdout except [io.write_stdout]
-  claim before plan_lifts(job, _) {
+  claim before plan_lifts(job, _, _) {
     last read_job(options.job) returned read and identical(job, read)
   }
 
@@ -93,16 +93,20 @@ fn run(options: Options, receiver: cli.File) {
 
   job = read_job(options.job)
   check_receiver(receiver)
+  if options.book is some(file) {
+    _ = book_file.open_book(file.path()) catch e { fail bad_book(file, "{e}") }
+  }
+
   session = reopen.after_crash(() => {
     Session.open(grants.readable(receiver.path()), job.cell_range)
   })
 
   planned = with Crew = crew.Terminal {} {
-    plan_lifts(job, session) catch e {
+    plan_lifts(job, session, options.book?.path()) catch e {
       problem: Problem = match e {
         order.Deadlock(_) | lifts.OutOfReach(_) | lifts.Overload(_) => :unsafe_job
         lifts.TooHeavyToWeigh(_) | weighing.AboveRange(_) => :unsafe_job
-        weighing.Stopped(_) => :unfinished
+        weighing.Stopped(_) | book_file.NotSaved(_) => :unfinished
       }
 
       fail Failure { problem, message: "{e}" }

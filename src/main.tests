@@ -1,5 +1,8 @@
 // These tests run the real main on a simulated machine, with the cell's readings set beforehand.
-import server/scenarios { CommandResult, read_file, run_command, start_command, write_file }
+import server/scenarios {
+  CommandResult, HostProcess, becomes_true, read_file, remove_file, run_command, set_disk_fault,
+  start_command, write_file,
+}
 import ./examples { book_text, entry_text, job_text, job_text_with, set_readings, set_tares }
 import ./units { Kg }
 
@@ -231,5 +234,96 @@ test "options that don't go together are refused" with scenarios {
   on_site(job_text(), () => {
     expect run_command(command)
       == CommandResult { exit_code: 2, stderr: "glazing: {message} (see --help)\n" }
+  })
+}
+
+const book_arguments = "job.json --cell testdata/steady --book book.json"
+
+fn expect_book(entries: [Text]) {
+  expect Book.parse(read_file("book.json") else "") == Book.parse(book_text(entries))
+}
+
+fn wait_for_prompt(process: HostProcess, pane: Str) {
+  expect becomes_true(1s, () => process.stderr().contains("{pane}: hang"))
+}
+
+test "a missing book is created before any prompt, and has each weight by the next" with scenarios {
+  set_tares([60])
+  set_readings([412.5])
+  on_site(job_text(), () => {
+    process = start_command(book_arguments)
+    wait_for_prompt(process, "P3")
+    expect_book([])
+
+    process.type_text("tare\nweigh\n")
+    wait_for_prompt(process, "P2")
+    expect_book([entry_text("P3", 60, 412.5)])
+
+    process.type_text("stop\n")
+    expect process.wait_for_exit(1s) == 3
+    expect_book([entry_text("P3", 60, 412.5)])
+  })
+}
+
+test "a weighing that's too heavy is saved, in place of only its own pane's entry" with scenarios {
+  set_tares([60])
+  set_readings([495])
+  with_book([entry_text("P3", 60, 204.9), entry_text("P9", -1, 0)], () => {
+    expect run_command(book_arguments, input: "tare\nweigh\n").exit_code == 1
+    expect_book([entry_text("P3", 60, 495), entry_text("P9", -1, 0)])
+  })
+}
+
+test "an attempt that's taken again, or is above the range, isn't saved" with scenarios {
+  set_tares([60, 85, 85])
+  set_readings([412.5, 0.2])
+  LoadCell.read.answer_next(:failed(:above_range))
+  on_site(job_text(), () => {
+    expect run_command(book_arguments, input: "tare\nweigh\n".repeat(3)).exit_code == 1
+    expect_book([entry_text("P3", 60, 412.5)])
+  })
+}
+
+test "a weighing that can't be saved ends the run, and names its pane" with scenarios {
+  set_readings([412.5])
+  with_book([], () => {
+    process = start_command(book_arguments)
+    wait_for_prompt(process, "P3")
+    match each(0..3) {
+      0 => set_disk_fault(:full)
+      1 => remove_file("book.json")
+      else => write_file("book.json", "damaged")
+    }
+
+    before = read_file("book.json")
+    process.type_text("tare\nweigh\n")
+    expect process.wait_for_exit(1s) == 3 and read_file("book.json") == before
+    expect process.stderr()
+      .contains(weigh_prompt + "glazing: pane P3's weight couldn't be saved in the book: ")
+  })
+}
+
+test "a failed save doesn't hide that the pane is too heavy" with scenarios {
+  set_tares([60])
+  set_readings([495])
+  with_book([], () => {
+    set_disk_fault(:full)
+    outcome = run_command(book_arguments, input: "tare\nweigh\n")
+    expect outcome.exit_code == 3
+      and outcome.stderr.contains(
+        "Set it down: pane P3's measured weight plus rigging is 555.0 kg, "
+          + "but the capacity at 10.817 m is 550.0 kg.\nglazing: pane P3's weight couldn't be saved"
+      )
+  })
+}
+
+test "a book that can't be created or read is refused before any prompt" with scenarios {
+  entries = [entry_text("P3", 60, 412.5), entry_text("P3", 60, 410)]
+  with_book(entries, () => {
+    name = each("book.json", "job.json", "nowhere/book.json", "testdata", "testdata/steady/load")
+    before = read_file(name)
+    outcome = run_command("{arguments} --book {name}")
+    expect outcome.exit_code == 2 and outcome.stdout == "" and read_file(name) == before
+    expect outcome.stderr.starts_with("glazing: the book {name} can't be used: ")
   })
 }
