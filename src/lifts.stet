@@ -156,6 +156,29 @@ fn check_kept(job: Job, pane: Pane, weighing: Weighing) {
   }
 }
 
+spec fn has_too_heavy(book: Book, job: Job) -> Bool {
+  any pane in job.panes { progress_in(book, job, pane) == :too_heavy }
+}
+
+// Returns how many of the panes are left to weigh.
+fn check_book(job: Job, panes: [Pane], book: Book) -> Int {
+  claim fails == any pane in panes { progress_in(book, job, pane) == :too_heavy }
+  claim if succeeds {
+    result == panes.count(pane => book.weighing_of(pane, job.cell_range) is none)
+  }
+
+  var left = 0
+  for pane in panes {
+    if book.weighing_of(pane, job.cell_range) is some(weighing) {
+      check_kept(job, pane, weighing)
+    } else {
+      left += 1
+    }
+  }
+
+  left
+}
+
 fn weigh_and_save(job: Job, session: Session, pane: Pane, book_path: Path?) -> Weighing {
   weighing = weigh(session, job.cell_range, pane)
   path = book_path else return weighing
@@ -172,7 +195,22 @@ fn weigh_and_save(job: Job, session: Session, pane: Pane, book_path: Path?) -> W
   weighing
 }
 
-pub fn plan_lifts(job: Job, session: Session, book_path: Path? = none) -> List<Lift> {
+spec fn is_from(lift: Lift, weighing: Weighing) -> Bool {
+  lift.weight == weighing.weight and lift.rigging == max(lift.pane.rigging, weighing.tare)
+}
+
+spec fn keeps_margin(lift: Lift, weighing: Weighing) -> Bool {
+  0 <= lift.margin() <= lift.capacity - (weighing.tare + weighing.weight)
+}
+
+// `kept` is what the book held as the run began.
+pub fn plan_lifts(
+  job: Job,
+  session: Session,
+  book_path: Path? = none,
+  kept: Book = Book.empty(),
+) -> List<Lift> {
+  claim if succeeds { result.map(lift => lift.pane) == sequence(job.panes) }
   claim if succeeds { is_permutation(result.map(lift => lift.pane), job.panes) }
   claim if succeeds { keeps_access(result.map(lift => lift.pane)) }
 
@@ -189,13 +227,14 @@ pub fn plan_lifts(job: Job, session: Session, book_path: Path? = none) -> List<L
     every lift in result { is_within_chart(job, lift) }
   }
 
-  // A lift's weight and its rigging come from the same weighing of its pane.
+  // A lift's weight and its rigging come from the same weighing of its pane, whether that was kept
+  // or is new.
   claim if succeeds {
     every lift in result {
-      any weigh(_, _, pane) returned weighing {
-        pane == lift.pane
-          and lift.weight == weighing.weight
-          and lift.rigging == max(lift.pane.rigging, weighing.tare)
+      if kept.weighing_of(lift.pane, job.cell_range) is some(weighing) {
+        is_from(lift, weighing)
+      } else {
+        any weigh(_, _, pane) returned weighing { pane == lift.pane and is_from(lift, weighing) }
       }
     }
   }
@@ -203,9 +242,12 @@ pub fn plan_lifts(job: Job, session: Session, book_path: Path? = none) -> List<L
   // No margin is more than the load on the hook leaves, and so no load was over the capacity.
   claim if succeeds {
     every lift in result {
-      any weigh(_, _, pane) returned weighing {
-        pane == lift.pane
-          and 0 <= lift.margin() <= lift.capacity - (weighing.tare + weighing.weight)
+      if kept.weighing_of(lift.pane, job.cell_range) is some(weighing) {
+        keeps_margin(lift, weighing)
+      } else {
+        any weigh(_, _, pane) returned weighing {
+          pane == lift.pane and keeps_margin(lift, weighing)
+        }
       }
     }
   }
@@ -218,8 +260,15 @@ pub fn plan_lifts(job: Job, session: Session, book_path: Path? = none) -> List<L
   // A job that fails on paper is refused before the crew hooks anything.
   claim before weigh(_, _, _) { passes_on_paper(job) }
 
+  // So is one with a kept weighing that's too heavy for it as it now stands.
+  claim before weigh(_, _, _) { not has_too_heavy(kept, job) }
+  claim if has_too_heavy(kept, job) { fails }
+
   // No weight is lost and taken again.
-  claim if succeeds { weigh.calls.size == result.size }
+  claim before weigh(_, _, pane) { kept.weighing_of(pane, job.cell_range) is none }
+  claim if succeeds {
+    weigh.calls.size == result.count(lift => kept.weighing_of(lift.pane, job.cell_range) is none)
+  }
 
   // With a book, every weighing is saved in it before the next begins or the plan ends.
   claim before weigh(_, _, _) {
@@ -241,7 +290,7 @@ pub fn plan_lifts(job: Job, session: Session, book_path: Path? = none) -> List<L
 
   // Any other job is planned, unless the crew stops, a save fails, or a load is too much for the
   // cell or crane.
-  claim if fails and passes_on_paper(job) {
+  claim if fails and passes_on_paper(job) and not has_too_heavy(kept, job) {
     weigh failed _
       or save_weighing failed _
       or (last weigh(_, _, weighed) returned weighing
@@ -250,11 +299,15 @@ pub fn plan_lifts(job: Job, session: Session, book_path: Path? = none) -> List<L
   }
 
   panes = check_on_paper(job)
+  left = check_book(job, panes, kept)
+  if book_path is not none { Crew.tell("{left.with_noun("pane")} left to weigh.") }
+
   var lifts = List<Lift>()
   for at, pane in panes {
     invariant lifts.map(lift => lift.pane) == panes[..at]
 
-    weighing = weigh_and_save(job, session, pane, book_path)
+    weighing =
+      kept.weighing_of(pane, job.cell_range) else weigh_and_save(job, session, pane, book_path)
     lifts.push(check_measured(job, pane, weighing))
   }
 

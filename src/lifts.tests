@@ -1,6 +1,8 @@
 import grants
 import ./crew { Crew }
-import ./examples { WillingCrew, job_text, job_text_with, set_readings, set_tares }
+import ./examples {
+  WillingCrew, book_text, entry_text, job_text, job_text_with, set_readings, set_tares,
+}
 
 with Crew = WillingCrew {}
 
@@ -64,4 +66,28 @@ test "a job that fails on paper is refused before anything is hooked" {
   }
 
   expect Crew.ask never called
+}
+
+// Each of these is at least half of any example pane's listed weight, and may be too heavy for it.
+type Tare = Kg where -50 <= it <= 150
+type Reading = Kg where 310 <= it <= 520
+data Trial { tare: Tare, weight: Reading, is_kept: Bool }
+
+fn outcome_of(trials: [Trial], kept: Book) -> (List<Lift>, Text) {
+  set_tares(trials.map(trial => trial.tare))
+  set_readings(trials.map(trial => trial.weight))
+  session = Session.open(grants.readable("testdata/steady"), 2000)
+  lifts = plan_lifts(Job.parse(job_text()), session, kept: kept) catch e { return ([], "{e}") }
+  (lifts, "")
+}
+
+test "kept weighings give just what they would in one run" (p3: Trial, p2: Trial, p1: Trial) {
+  entries = [("P1", p1), ("P2", p2), ("P3", p3)]
+    .filter(((_, trial)) => trial.is_kept)
+    .map(((name, trial)) => entry_text(name, trial.tare, trial.weight))
+
+  // Only P3 can be too heavy, and then the others aren't weighed.
+  taken: List<Trial> = if p3.weight + max(p3.tare, 60) > 550 { [p3] } else { [p3, p2, p1] }
+  expect outcome_of(taken.filter(trial => not trial.is_kept), Book.parse(book_text(entries)))
+    == outcome_of(taken, Book.empty())
 }

@@ -78,7 +78,7 @@ fn run(options: Options, receiver: cli.File) {
 
   // Nothing is printed but the lifts that were planned for the job that was read.
   claim never uses Stdout except [io.write_stdout]
-  claim before plan_lifts(job, _, _) {
+  claim before plan_lifts(job, _, _, _) {
     last read_job(options.job) returned read and identical(job, read)
   }
 
@@ -93,8 +93,10 @@ fn run(options: Options, receiver: cli.File) {
 
   job = read_job(options.job)
   check_receiver(receiver)
-  if options.book is some(file) {
-    _ = book_file.open_book(file.path()) catch e { fail bad_book(file, "{e}") }
+  kept = if options.book is some(file) {
+    book_file.open_book(file.path()) catch e { fail bad_book(file, "{e}") }
+  } else {
+    Book.empty()
   }
 
   session = reopen.after_crash(() => {
@@ -102,7 +104,7 @@ fn run(options: Options, receiver: cli.File) {
   })
 
   planned = with Crew = crew.Terminal {} {
-    plan_lifts(job, session, options.book?.path()) catch e {
+    plan_lifts(job, session, options.book?.path(), kept) catch e {
       problem: Problem = match e {
         order.Deadlock(_) | lifts.OutOfReach(_) | lifts.Overload(_) => :unsafe_job
         lifts.TooHeavyToWeigh(_) | weighing.AboveRange(_) => :unsafe_job

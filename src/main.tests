@@ -327,3 +327,95 @@ test "a book that can't be created or read is refused before any prompt" with sc
     expect outcome.stderr.starts_with("glazing: the book {name} can't be used: ")
   })
 }
+
+const headings = "Lift  Pane  Opening  Reach m  Capacity kg  Measured kg  Rigging kg  Margin kg\n"
+
+const example_order = headings
+  + "   1  P3    W3        10.817        550.0        412.5        60.0       77.5\n"
+  + "   2  P2    W2         7.500        900.0        478.0        85.0      337.0\n"
+  + "   3  P1    W1         6.000       1500.0        621.0        85.0      794.0\n"
+
+fn prompts_for(panes: [Str]) -> Text {
+  panes.map(pane => (tare_prompt + weigh_prompt).replace("P3", pane)).join("")
+}
+
+test "a run asks only for the panes that an interrupted one left" with scenarios {
+  set_tares([60, 85, 85])
+  set_readings([412.5, 478, 621])
+  on_site(job_text(), () => {
+    process = start_command(book_arguments)
+    process.type_text("tare\nweigh\n")
+    wait_for_prompt(process, "P2")
+    match each(0..3) {
+      0 => process.type_text("stop\n")
+      1 => process.signal(:kill)
+      else => scenarios.power_loss()
+    }
+
+    expect process.wait_for_exit(1s) is not none
+    expect run_command(book_arguments, input: "tare\nweigh\n".repeat(2)) == CommandResult {
+      stdout: example_order,
+      stderr: "2 panes left to weigh.\n" + prompts_for(["P2", "P1"]),
+    }
+  })
+}
+
+// The entries are out of order, and one isn't for this job.
+fn full_book() -> List<Text> {
+  [
+    entry_text("P1", -0.3, 660),
+    entry_text("P9", 40, 301),
+    entry_text("P3", 60, 412.5),
+    entry_text("P2", 100.1, 478),
+  ]
+}
+
+test "with no pane left, the order is printed without a prompt" with scenarios {
+  with_book(full_book(), () => {
+    expect run_command(book_arguments) == CommandResult {
+      stdout: headings
+        + "   1  P3    W3        10.817        550.0        412.5        60.0       77.5\n"
+        + "   2  P2    W2         7.500        900.0        478.0       100.1      321.9\n"
+        + "   3  P1    W1         6.000       1500.0        660.0        85.0      755.0\n"
+        + "Check P2: its rigging measured 100.1 kg, but is listed at 85.0 kg.\n"
+        + "Check P1: it measured 660.0 kg, but is listed at 620.0 kg.\n",
+      stderr: "0 panes left to weigh.\n",
+    }
+
+    expect read_file("book.json") == book_text(full_book())
+  })
+}
+
+test "the first kept weighing that's too heavy ends the run before any prompt" with scenarios {
+  with_book([entry_text("P1", 85, each(1415, 1500)), entry_text("P2", 85, 815.1)], () => {
+    expect run_command(book_arguments, input: "stop\n") == CommandResult {
+      exit_code: 1,
+      stderr: "glazing: pane P2's measured weight plus rigging is 900.1 kg, "
+        + "but the capacity at 7.500 m is 900.0 kg\n",
+    }
+  })
+}
+
+test "so does a kept load that's over the job's range" with scenarios {
+  with_book([entry_text("P1", 85, 621)], job_text_with("2000", "705"), () => {
+    expect run_command(book_arguments) == CommandResult {
+      exit_code: 1,
+      stderr: "glazing: pane P1's measured weight plus rigging is 706.0 kg, "
+        + "but the cell's range is 705.0 kg\n",
+    }
+  })
+}
+
+test "a weighing that was too heavy is used once the crane has moved" with scenarios {
+  set_tares([85, 85])
+  set_readings([478, 621])
+  with_book([entry_text("P3", 60, 495)], () => {
+    expect run_command(book_arguments).exit_code == 1
+
+    write_file("job.json", job_text_with(`"x_m": 0, "y_m": 0`, `"x_m": 4.5, "y_m": 0`))
+    outcome = run_command(book_arguments, input: "tare\nweigh\n".repeat(2))
+    expect outcome.stderr == "2 panes left to weigh.\n" + prompts_for(["P2", "P1"])
+    expect outcome.stdout.lines()[1]
+      == "   1  P3    W3         7.500        900.0        495.0        60.0      345.0"
+  })
+}
