@@ -105,3 +105,12 @@ pub fn Book.record(edit self, pane: Pane, weighing: Weighing) {
     weight_kg: weighing.weight,
   }
 }
+
+pub fn Book.forget(edit self, panes: [Text]) {
+  claim every name in panes { not @entries.has(name) }
+  claim every other: Text {
+    panes.has(other) or @entries.get(other) == (old @entries).get(other)
+  }
+
+  @entries.retain((name, _) => not panes.has(name))
+}

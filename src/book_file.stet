@@ -50,3 +50,10 @@ pub fn save_weighing(path: Path, pane: Pane, weighing: Weighing) {
     fail NotSaved { pane: pane.name, reason: "{e}" }
   }
 }
+
+// This saves even if the panes seem to have no entries, since another run may have added one.
+pub fn remove_entries(path: Path, panes: [Text]) {
+  claim succeeds == (io.update(path) returned _)
+
+  change_book(path, book => book.forget(panes))
+}

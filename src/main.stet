@@ -1,4 +1,4 @@
-// glazing JOB --cell FOLDER [--book FILE]
+// glazing JOB --cell FOLDER [--book FILE [--again PANE]...]
 // glazing JOB --status [--book FILE]
 //
 // Orders a job's lifts, has the crew weigh each pane, and prints the order.
@@ -31,15 +31,20 @@ claim never uses Stdout except [run, show_status, cli.read, cli.report]
 
 // Orders the lifts of glass panes, weighing each on the crane's load cell.
 data Options {
-  job: cli.File,    // the job, in JSON
-  cell: cli.File?,  // the folder of the load cell's radio receiver
-  book: cli.File?,  // the weighings that are kept between runs, in JSON
-  status: Bool,     // list how far the weighing has got, in place of --cell
+  job: cli.File,      // the job, in JSON
+  cell: cli.File?,    // the folder of the load cell's radio receiver
+  book: cli.File?,    // the weighings that are kept between runs, in JSON
+  again: List<Text>,  // remove this pane from the book, and weigh it again
+  status: Bool,       // list how far the weighing has got, in place of --cell
 }
   where status or cell is not none, "--cell is needed",
-    not status or cell is none, "--status can't be used with --cell"
+    not status or cell is none, "--status can't be used with --cell",
+    not status or again.is_empty(), "--status can't be used with --again",
+    again.is_empty() or book is not none, "--again needs --book"
 
-Options is cli.Cli { job as "JOB", cell as "--cell FOLDER", book as "--book FILE" }
+Options is cli.Cli {
+  job as "JOB", cell as "--cell FOLDER", book as "--book FILE", again as "--again PANE"
+}
 
 table Problem | exit_code: u8 {
   unsafe_job  | 1
@@ -72,9 +77,48 @@ fn bad_book(file: cli.File, reason: Str) -> Failure {
   Failure { problem: :bad_input, message: "the book {file} can't be used: {reason}" }
 }
 
+fn check_names(again: [Text], job: Job) {
+  for name in again {
+    if not job.panes.any(pane => pane.name == name) {
+      fail Failure { problem: :bad_input, message: "--again {name}: the job has no such pane" }
+    }
+  }
+}
+
+// Returns the book's entries, but for those of the panes that are to be weighed again.
+fn prepare_book(file: cli.File, again: [Text]) -> Book {
+  claim if succeeds {
+    every name in again { not result.entries.has(name) }
+  }
+
+  var kept = book_file.open_book(file.path()) catch e { fail bad_book(file, "{e}") }
+  if again.is_empty() { return kept }
+
+  book_file.remove_entries(file.path(), again) catch e {
+    fail Failure {
+      problem: :unfinished,
+      message: "the book may still hold {again.join(", ")}: {e}",
+    }
+  }
+
+  kept.forget(again)
+  kept
+}
+
 fn run(options: Options, receiver: cli.File) {
   // The library checks the gross load, which only it can see, against the job's range.
   claim before LoadCell.open(_, range) { last read_job returned job and range == job.cell_range }
+
+  // Nothing is checked on paper, or weighed, until the panes to weigh again are out of the book.
+  claim before plan_lifts(_, _, _, kept) {
+    every name in options.again { not kept.entries.has(name) }
+      and (options.again.is_empty() or book_file.remove_entries(_, options.again) returned _)
+  }
+
+  // Once anything may have been written in the book, the exit code isn't 2.
+  claim if fails Failure { problem: :bad_input, .. } {
+    book_file.open_book never returned _ and book_file.change_book never called
+  }
 
   // Nothing is printed but the lifts that were planned for the job that was read.
   claim never uses Stdout except [io.write_stdout]
@@ -93,11 +137,8 @@ fn run(options: Options, receiver: cli.File) {
 
   job = read_job(options.job)
   check_receiver(receiver)
-  kept = if options.book is some(file) {
-    book_file.open_book(file.path()) catch e { fail bad_book(file, "{e}") }
-  } else {
-    Book.empty()
-  }
+  check_names(options.again, job)
+  kept = if options.book is some(file) { prepare_book(file, options.again) } else { Book.empty() }
 
   session = reopen.after_crash(() => {
     Session.open(grants.readable(receiver.path()), job.cell_range)

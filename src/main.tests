@@ -230,6 +230,8 @@ test "options that don't go together are refused" with scenarios {
   (command, message) = each(
     ("job.json --book book.json", "--cell is needed"),
     ("{arguments} --status", "--status can't be used with --cell"),
+    ("{status_arguments} --again P2", "--status can't be used with --again"),
+    ("{arguments} --again P2", "--again needs --book"),
   )
   on_site(job_text(), () => {
     expect run_command(command)
@@ -417,5 +419,73 @@ test "a weighing that was too heavy is used once the crane has moved" with scena
     expect outcome.stderr == "2 panes left to weigh.\n" + prompts_for(["P2", "P1"])
     expect outcome.stdout.lines()[1]
       == "   1  P3    W3         7.500        900.0        495.0        60.0      345.0"
+  })
+}
+
+test "a pane that's weighed again gets a new entry" with scenarios {
+  set_tares([90.1])
+  set_readings([480])
+  others = [entry_text("P3", 60, 412.5), entry_text("P1", 85, 621)]
+  with_book(others + [entry_text("P2", 85, each(478, 815.1))], () => {
+    outcome = run_command("{book_arguments} --again P2", input: "tare\nweigh\n")
+    expect outcome.exit_code == 0
+      and outcome.stderr == "1 pane left to weigh.\n" + prompts_for(["P2"])
+    expect outcome.stdout.lines()[2..] == [
+      "   2  P2    W2         7.500        900.0        480.0        90.1      329.9",
+      "   3  P1    W1         6.000       1500.0        621.0        85.0      794.0",
+      "Check P2: its rigging measured 90.1 kg, but is listed at 85.0 kg.",
+    ]
+
+    expect_book(others + [entry_text("P2", 90.1, 480)])
+  })
+}
+
+test "an entry stays removed if the crew then stops" with scenarios {
+  with_book(full_book(), () => {
+    outcome = run_command("{book_arguments} --again P2", input: "stop\n")
+    expect outcome.exit_code == 3 and outcome.stdout == ""
+    expect outcome.stderr.ends_with("glazing: stopped before pane P2 was weighed\n")
+    expect run_command(status_arguments)
+      == CommandResult { stdout: status_lines("weighed", "to weigh", "weighed") }
+  })
+}
+
+test "entries are removed before the checks on paper, even if they don't count" with scenarios {
+  with_book(full_book(), job_text_with("620", "1415.1"), () => {
+    expect run_command("{book_arguments} --again P1 --again P3 --again P1").exit_code == 1
+    expect_book([entry_text("P9", 40, 301), entry_text("P2", 100.1, 478)])
+  })
+}
+
+test "a pane with no entry may be weighed again" with scenarios {
+  on_site(job_text(), () => {
+    outcome = run_command("{book_arguments} --again P2")
+    expect outcome.stderr.starts_with("3 panes left to weigh.\n" + tare_prompt)
+    expect_book([])
+  })
+}
+
+test "an entry that can't be removed ends the run, and its pane is named" with scenarios {
+  with_book(full_book(), () => {
+    set_disk_fault(:full)
+    outcome = run_command("{book_arguments} --again P2 --again P1")
+    expect outcome.exit_code == 3 and outcome.stdout == ""
+    expect outcome.stderr.starts_with("glazing: the book may still hold P2, P1: ")
+  })
+}
+
+test "a run that exits with 2 neither changes a book nor creates one" with scenarios {
+  command = each(
+    "{book_arguments} --again P9",
+    "{book_arguments} --again p1",
+    "{book_arguments} --status",
+    "job.json --cell radio --book book.json",
+    "other.json --cell testdata/steady --book book.json",
+  )
+  with_book(full_book(), () => {
+    if each(false, true) { remove_file("book.json") }
+    before = read_file("book.json")
+    expect run_command("{command} --again P2").exit_code == 2
+    expect read_file("book.json") == before
   })
 }
