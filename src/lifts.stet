@@ -195,7 +195,7 @@ fn weigh_and_save(job: Job, session: Session, pane: Pane, book_path: Path?) -> W
   weighing
 }
 
-spec fn is_from(lift: Lift, weighing: Weighing) -> Bool {
+pub spec fn is_from(lift: Lift, weighing: Weighing) -> Bool {
   lift.weight == weighing.weight and lift.rigging == max(lift.pane.rigging, weighing.tare)
 }
 
@@ -312,6 +312,14 @@ pub fn plan_lifts(
   }
 
   lifts
+}
+
+// Whether the book has the weighing that this lift was worked out from.
+pub fn Lift.is_kept_in(self, book: Book, range: PositiveWeight) -> Bool {
+  claim result == (book.weighing_of(@pane, range) is some(weighing) and is_from(self, weighing))
+
+  weighing = book.weighing_of(@pane, range) else return false
+  @weight == weighing.weight and @rigging == max(@pane.rigging, weighing.tare)
 }
 
 pub table Progress | words: Str {

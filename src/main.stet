@@ -11,7 +11,7 @@ import ./book { Book }
 import ./book_file
 import ./crew { Crew }
 import ./job { Job }
-import ./lifts { plan_lifts }
+import ./lifts { Lift, plan_lifts }
 import ./load_cell { LoadCell, Session }
 import ./order
 import ./report { format_lifts, format_status }
@@ -105,6 +105,20 @@ fn prepare_book(file: cli.File, again: [Text]) -> Book {
   kept
 }
 
+// While this run waited for the crew, another may have removed a weight that it uses.
+fn check_still_kept(file: cli.File, job: Job, planned: [Lift]) {
+  book = book_file.read_book(file.path()) catch e {
+    fail Failure { problem: :unfinished, message: "the book {file} can no longer be read: {e}" }
+  }
+
+  if planned.first_where(lift => not lift.is_kept_in(book, job.cell_range)) is some(lift) {
+    fail Failure {
+      problem: :unfinished,
+      message: "pane {lift.pane.name}'s entry in the book changed during this run, so run it again",
+    }
+  }
+}
+
 fn run(options: Options, receiver: cli.File) {
   // The library checks the gross load, which only it can see, against the job's range.
   claim before LoadCell.open(_, range) { last read_job returned job and range == job.cell_range }
@@ -132,6 +146,14 @@ fn run(options: Options, receiver: cli.File) {
       and text == format_lifts(planned).bytes
   }
 
+  // With a book, each of those lifts was found in it after the last prompt.
+  claim before io.write_stdout(_) {
+    options.book is none or after plan_lifts(job, _, _, _) returned planned {
+      last book_file.read_book returned book
+        and every lift in planned { lift.is_kept_in(book, job.cell_range) }
+    }
+  }
+
   claim succeeds == (io.write_stdout returned _)
   claim if io.write_stdout failed _ { fails Failure { problem: :unfinished, .. } }
 
@@ -156,6 +178,7 @@ fn run(options: Options, receiver: cli.File) {
     }
   }
 
+  if options.book is some(file) { check_still_kept(file, job, planned) }
   io.write_stdout(format_lifts(planned)) catch e {
     fail Failure { problem: :unfinished, message: "the lift order wasn't printed in full: {e}" }
   }

@@ -4,7 +4,7 @@ import server/scenarios {
   start_command, write_file,
 }
 import ./examples { book_text, entry_text, job_text, job_text_with, set_readings, set_tares }
-import ./units { Kg }
+import ./units { Kg, PositiveWeight }
 
 const arguments = "job.json --cell testdata/steady"
 
@@ -487,5 +487,71 @@ test "a run that exits with 2 neither changes a book nor creates one" with scena
     before = read_file("book.json")
     expect run_command("{command} --again P2").exit_code == 2
     expect read_file("book.json") == before
+  })
+}
+
+test "a run doesn't use or restore a weight that another has removed meanwhile" with scenarios {
+  set_tares([85])
+  set_readings([621])
+  with_book([entry_text("P3", 60, 412.5), entry_text("P2", 85, 478)], () => {
+    process = start_command(book_arguments)
+    wait_for_prompt(process, "P1")
+    expect run_command("{book_arguments} --again P2").exit_code == 3
+
+    process.type_text("tare\nweigh\n")
+    expect process.wait_for_exit(1s) == 3 and process.stdout() == ""
+    expect process.stderr().lines().last()
+      == "glazing: pane P2's entry in the book changed during this run, so run it again"
+    expect_book([entry_text("P3", 60, 412.5), entry_text("P1", 85, 621)])
+  })
+}
+
+test "nor does it use one that another has replaced" with scenarios {
+  (tare, weight): (Kg, Kg) = each((85, 478.1), (85.1, 478))
+  set_tares([tare, 85])
+  set_readings([weight, 621])
+  with_book([entry_text("P3", 60, 412.5), entry_text("P2", 85, 478)], () => {
+    process = start_command(book_arguments)
+    wait_for_prompt(process, "P1")
+    expect run_command("{book_arguments} --again P2", input: "tare\nweigh\n").exit_code == 3
+
+    process.type_text("tare\nweigh\n")
+    expect process.wait_for_exit(1s) == 3 and process.stdout() == ""
+    expect_book([
+      entry_text("P3", 60, 412.5),
+      entry_text("P2", tare, weight),
+      entry_text("P1", 85, 621),
+    ])
+  })
+}
+
+// Makes NAME.json a job whose one pane has that name, and returns the arguments to weigh it.
+fn one_pane_job(name: Str) -> Text {
+  (site, _) = job_text().cut_text(`"panes"`)
+  pane = `{ "name": "NAME", "opening": "W1", "weight_kg": 300, "rigging_kg": 40 }`
+  write_file("{name}.json", site + `"panes": [` + pane.replace("NAME", name) + "]}")
+  "{name}.json --cell testdata/steady --book book.json"
+}
+
+// The cell gives the same figures however often the commands are tried.
+data SteadyCell {}
+
+SteadyCell is LoadCell {
+  forward open, end_process
+
+  fn tare(self, _session: Session, _range: PositiveWeight) -> LoadCell.tare { :ok(40) }
+  fn read(self, _session: Session, _range: PositiveWeight) -> LoadCell.read { :ok(310) }
+}
+
+test "two jobs can be weighed into one book at once" with scenarios, LoadCell = SteadyCell {} {
+  on_site(job_text(), () => {
+    if each(false, true) { write_file("book.json", book_text(full_book())) }
+    scenarios.check_concurrent(
+      one_pane_job("A"),
+      one_pane_job("B"),
+      reads: ["A", "B", "job"].map(name => "{name}.json --status --book book.json"),
+      first_input: "tare\nweigh\n",
+      second_input: "tare\nweigh\n",
+    )
   })
 }
