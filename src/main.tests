@@ -555,3 +555,58 @@ test "two jobs can be weighed into one book at once" with scenarios, LoadCell = 
     )
   })
 }
+
+// What the crew has been told by now survives a power cut: every pane before the one that they were
+// last asked for is in the book, and that book opens.
+fn expect_weights_outlast_power_cut(outcome: CommandResult) {
+  scenarios.power_loss()
+  status = run_command(status_arguments)
+  expect status.exit_code == 0
+  for at, next in ["P2: hang", "P1: hang"] {
+    if outcome.stderr.contains(next) { expect status.stdout.lines()[at].ends_with(": weighed") }
+  }
+
+  if outcome.stdout != "" {
+    expect status.stdout == status_lines("weighed", "weighed", "weighed")
+  }
+}
+
+test "no fault loses a weight or spoils the book" with scenarios, LoadCell = SteadyCell {} {
+  replies = "tare\nweigh\n".repeat(3)
+  on_site(job_text(), () => {
+    others: List<Text> = each([], [entry_text("P9", 40, 301)])
+    if not others.is_empty() { write_file("book.json", book_text(others)) }
+
+    expect_weights_outlast_power_cut(simulate(() => run_command(book_arguments, input: replies)))
+    expect run_command(book_arguments, input: replies).exit_code == 0
+    expect_book(others + ["P1", "P2", "P3"].map(pane => entry_text(pane, 40, 310)))
+  })
+}
+
+test "a weight that a killed run left is safe once another relies on it"
+    with scenarios, LoadCell = SteadyCell {} {
+  on_site(job_text(), () => {
+    _ = simulate(only: [:crash], () => run_command(book_arguments, input: "tare\nweigh\n"))
+    expect_weights_outlast_power_cut(run_command(book_arguments))
+  })
+}
+
+test "--again removes all of its entries or none" with scenarios {
+  with_book(full_book(), () => {
+    scenarios.check_all_or_nothing("{book_arguments} --again P2 --again P3", reads: [
+      status_arguments,
+    ])
+  })
+}
+
+test "no fault brings an entry back once its pane has been asked for again" with scenarios {
+  with_book(full_book(), () => {
+    first = simulate(() => run_command("{book_arguments} --again P2"))
+    if not first.stderr.contains("P2: hang") {
+      expect run_command("{book_arguments} --again P2").stderr.contains("P2: hang")
+    }
+
+    scenarios.power_loss()
+    expect run_command(status_arguments).stdout == status_lines("weighed", "to weigh", "weighed")
+  })
+}
