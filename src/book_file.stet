@@ -15,15 +15,24 @@ pub fn read_book(path: Path) -> Book {
 
 // Reads the book for a run that will weigh panes, or creates it if it's missing.
 pub fn open_book(path: Path) -> Book {
-  source = io.read(path) catch io.Error { reason: :missing, .. } {
-    // Another run may have created it since.
-    io.update(path, found => if found is some(bytes) { copy bytes } else { Book.empty().encode() })
-    return read_book(path)
-  }
+  source = io.read(path) catch io.Error { reason: :missing, .. } { return create_book(path) }
 
   // A run that was killed as it saved may have left a book that wouldn't outlast a power cut.
   io.sync_parent(path)
   Book.parse(source)
+}
+
+fn create_book(path: Path) -> Book {
+  var book = Book.empty()
+  io.update(path, found => {
+    if found is some(source) { book = Book.parse(source) }  // Another run got there first.
+    book.encode()
+  }) catch io.Error(e) {
+    // A save can fail once the file is in place. It has no weights to lose, and the next syncs it.
+    if io.stat(path) is none { fail e }
+  }
+
+  book
 }
 
 // Starting a book that has gone missing again would hide the loss of its other entries.

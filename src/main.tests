@@ -610,3 +610,12 @@ test "no fault brings an entry back once its pane has been asked for again" with
     expect run_command(status_arguments).stdout == status_lines("weighed", "to weigh", "weighed")
   })
 }
+
+test "no fault makes a run that has changed the book exit with 2" with scenarios {
+  on_site(job_text(), () => {
+    if each(false, true) { write_file("book.json", book_text(full_book())) }
+    before = read_file("book.json")
+    outcome = simulate(() => run_command("{book_arguments} --again P2"))
+    expect outcome.exit_code != 2 or read_file("book.json") == before
+  })
+}
