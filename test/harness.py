@@ -13,8 +13,9 @@ ONE_LIFT = ["1", "P", "W", "5.000", "1900.0", "620.0", "85.0", "1195.0"]
 
 
 class Run:
-    def __init__(self, openings, panes, chart=CHART, cell_range=2000, replies=PIPE, output=PIPE):
-        folder = Path(tempfile.mkdtemp(dir="."))
+    def __init__(self, openings, panes, chart=CHART, cell_range=2000, replies=PIPE, output=PIPE,
+                 options=()):
+        self.folder = folder = Path(tempfile.mkdtemp(dir="."))
         (folder / "job.json").write_text(json.dumps({
             "crane": {"x_m": 3, "y_m": -4},
             "chart": [{"radius_m": radius, "capacity_kg": kg} for radius, kg in chart],
@@ -24,8 +25,12 @@ class Run:
         }))
         self.load_file = folder / "receiver/load"
         self.load_file.parent.mkdir()
+        self.start(*options, replies=replies, output=output)
+
+    def start(self, *options, replies=PIPE, output=PIPE):
+        """Starts the program, or starts it again in the same folder."""
         self.process = Popen(
-            [os.environ["PROGRAM"], "job.json", "--cell", "receiver"], cwd=folder,
+            [os.environ["PROGRAM"], "job.json", "--cell", "receiver", *options], cwd=self.folder,
             stdin=replies, stdout=output, stderr=PIPE, text=True, bufsize=1)
 
     def wait_for(self, *phrases):
