@@ -83,6 +83,10 @@ pub fn Book.weighing_of(self, pane: Pane, range: PositiveWeight) -> Weighing? {
 }
 
 pub fn Book.encode(self) -> List<u8> {
+  claim any json.encode<BookFile>(file) returned _ {
+    file.weighings == @entries.values() and repeats_no_pane(file.weighings)
+  }
+
   concat([json.pretty(json.encode(BookFile { weighings: @entries.values() })), "\n"])
 }
 

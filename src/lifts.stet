@@ -112,6 +112,11 @@ fn check_lift(job: Job, pane: Pane, weight: PositiveWeight, rigging: Weight, bas
 fn check_on_paper(job: Job) -> List<Pane> {
   claim succeeds == passes_on_paper(job)
   claim if succeeds { result == sequence(job.panes) }
+  claim if succeeds {
+    every later in 0..result.size {
+      every first in 0..later { not result[first].blocks.has(result[later].opening.name) }
+    }
+  }
 
   panes = sequence(job.panes)
   for pane in panes {
@@ -184,11 +189,7 @@ fn weigh_and_save(job: Job, session: Session, pane: Pane, book_path: Path?) -> W
   path = book_path else return weighing
   save_weighing(path, pane, weighing) catch not_saved {
     // The pane is on the hook, so a failed save mustn't hide that it's too heavy.
-    _ = check_measured(job, pane, weighing) catch e {
-      Crew.tell("Set it down: {e}.")
-      fail not_saved
-    }
-
+    _ = check_measured(job, pane, weighing) catch e { Crew.tell("Set it down: {e}.") }
     fail not_saved
   }
 

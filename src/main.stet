@@ -26,6 +26,16 @@ claim never uses LoadCell.read except [weighing.weigh_once]
 claim never uses weighing.weigh except [plan_lifts]
 claim never uses weighing.weigh_once except [weighing.weigh]
 
+// No file is written but the book. Only a plan saves a weighing in it.
+claim never uses files except [
+  files.read,
+  book_file.open_book,
+  book_file.save_weighing,
+  book_file.remove_entries,
+]
+
+claim never uses book_file.save_weighing except [plan_lifts]
+
 // Standard output gets only the lift order, the status or the help.
 claim never uses Stdout except [run, show_status, cli.read, cli.report]
 
@@ -123,6 +133,9 @@ fn run(options: Options, receiver: cli.File) {
   // The library checks the gross load, which only it can see, against the job's range.
   claim before LoadCell.open(_, range) { last read_job returned job and range == job.cell_range }
 
+  // The plan saves its weighings in the book that was named.
+  claim before plan_lifts(_, _, book_path, _) { book_path == options.book?.path() }
+
   // Nothing is checked on paper, or weighed, until the panes to weigh again are out of the book.
   claim before plan_lifts(_, _, _, kept) {
     every name in options.again { not kept.entries.has(name) }
@@ -190,6 +203,10 @@ fn show_status(options: Options) -> u8 {
   claim never uses LoadCell
   claim never uses files except [files.read]
   claim never uses Stdout except [io.write_stdout]
+
+  claim before io.write_stdout(text) {
+    last lifts.survey returned statuses and text == format_status(statuses).bytes
+  }
 
   claim succeeds == (io.write_stdout returned _)
   claim if io.write_stdout failed _ { fails Failure { problem: :unfinished, .. } }
