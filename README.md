@@ -33,8 +33,8 @@ The cell is taken to read zero on a bare hook, so the tare is what the rigging w
 rigging is the heavier of that and its listed rigging. A line below the table points out a pane
 that's more than 5% from its listed weight, or rigging that's more than 5% over.
 
-It exits with 1 if the job can't be lifted safely, 2 for a mistake in the command or the job file,
-and 3 if the crew stopped or the output was lost.
+It exits with 1 if the job can't be lifted safely, 2 for a mistake in the command, the job file or
+the book, and 3 if the crew stopped, the output was lost or the book couldn't be kept up to date.
 
 **JOB** is a JSON file like [example/job.json](example/job.json). Lengths are in metres, to three
 places, and weights in kilograms, to one.
@@ -47,10 +47,41 @@ places, and weights in kilograms, to one.
 | `openings` | Each opening's name, and its place on the same plan |
 | `panes` | Each pane's name, opening, weight and rigging, and the openings that it `blocks` once it's set |
 
-**FOLDER** belongs to the cell's radio receiver, which has to keep one line in FOLDER/load: the gross
-load in kilograms, or `lost` while the link is down. The C library in cell/ reads that. It's a
+**FOLDER** belongs to the cell's radio receiver, which has to keep one line in FOLDER/load: the
+gross load in kilograms, or `lost` while the link is down. The C library in cell/ reads that. It's a
 stand-in that crashes on `lost`, and has never met a real cell. To use a maker's library, call it
 from src/load_cell.c.
+
+## Weighing over several runs
+    tmp/main JOB --cell FOLDER --book FILE [--again PANE]...
+    tmp/main JOB --status [--book FILE]
+
+**`--book FILE`** keeps the weighings in a JSON file, which is created if it's missing. Each is
+saved before the next prompt, even if it's too heavy for the chart. The crew is told how many panes
+are left, and is asked only for those. With none left, the order is printed without a prompt.
+
+    {"weighings": [{"pane": "P3", "listed_kg": 410.0, "listed_rigging_kg": 60.0,
+                    "tare_kg": 60.0, "weight_kg": 412.5}]}
+
+An entry counts only if the job has a pane of exactly that name, listed weight and listed rigging,
+its weight is at least half of the listed one, and its weight and tare are each within the cell's
+range. Otherwise the pane is weighed again. Entries for panes that aren't in the job stay.
+
+Moving the crane, or changing the chart, an opening or `blocks`, voids no entry. Each one that
+counts is checked against the job as it now stands, before any prompt. One that's too heavy for the
+chart ends the run, and so does one whose tare plus weight is more than 0.1 kg over the cell's
+range.
+
+**`--again PANE`** is for a pane that's been replaced or is in doubt, and may be repeated. It
+removes the pane's entry before the job is checked on paper. If another run is under way with that
+weight, it prints no order.
+
+**`--status`** lists the panes in lift order, without the cell, and writes no file. It exits with 1
+if any is too heavy.
+
+    1. P3 for W3: weighed
+    2. P2 for W2: too heavy
+    3. P1 for W1: to weigh
 
 ## What the crew has to cover
 - **The bare hook.** Check that the cell reads zero on it. If it reads low, heavy rigging is
@@ -65,6 +96,9 @@ from src/load_cell.c.
 - **Wind and the hook block.** No allowance is added for either, so the chart has to include them.
 - **The listed weights.** They have to fit the chart too, even if the pane would measure lighter, so
   correct one that's wrong in the job file.
+- **The book.** It can't tell a figure that was edited by hand, or a pane that was swapped for one
+  listed the same. Use `--again` for either. Keep it on a disk with a journal, since on FAT or
+  exFAT, as on many memory sticks, a power cut during a save can lose the whole file.
 - **The real cell.** The library is a stand-in, so try the program against a known load first.
 
 ## What's proved
@@ -88,25 +122,43 @@ from src/load_cell.c.
   in the way of a later lift.
 - The crew isn't asked to hook anything unless some order works, and every pane's listed weight plus
   listed rigging fits both the chart and the cell's range. Planning such a job fails only if the
-  crew stops, a pane measures too heavy with its rigging, or the library says that a raised load is
-  above the cell's range.
+  crew stops, a new or kept weighing is too heavy, the library says that a raised load is above the
+  cell's range, or a weighing can't be saved.
 
 **The weighing**
-- Each lift's weight is a reading that was taken for its pane, after a successful tare of its own.
-  It's at least half of the pane's listed weight.
+- Each lift's weight is from its pane's entry in the book, or else is a reading that was taken for
+  that pane, after a successful tare of its own. It's at least half of the pane's listed weight.
 - An attempt goes in this order: the crew says that the rigging is hung, the cell is tared, they're
   asked to raise the pane and say that they have, and the cell is read. Once they've been asked to
   raise the pane, only a new attempt can tare again.
 - At the keyboard, a step counts as done only on its own word. A prompt is given up only at `stop`
   or the end of input, and isn't repeated after either.
 
+**The book**
+- A file that decodes is refused only if it repeats a pane, and its entries are just what it says.
+- An entry counts just when the rule above says so. A pane is weighed only if it has no such entry,
+  and nothing is hooked or planned if one that counts is too heavy.
+- A lift's place in the order and its figures follow from the job, its tare and its weight by the
+  same rules, whether those were kept or are new.
+- Each weighing has been handed to a save that succeeded before the next pane is asked for, and a
+  failed save ends the plan. Recording or removing a pane's entry changes no other. What the save
+  leaves in the file is only tested.
+- A run plans with no entry for a pane that `--again` names, and only once their removal has been
+  saved.
+- Before an order is printed, the book is read again, and it's checked that every lift's weight and
+  rigging still come from it.
+- `--status` never prompts, uses the cell or writes a file. It calls a pane too heavy just when its
+  entry would end a run, and once it's printed, exits with 1 just when there's such a pane. The
+  layout of its lines is only tested.
+
 **The output**
 - The table has a row for each planned lift, in order, with each figure under its own heading. It's
   written once, after every pane has passed.
-- A run with a job exits with 0 only if all of that was written, and with 3 if the write failed.
+- A run with `--cell` exits with 0 only if all of that was written, and with 3 if the write failed.
 
-The proofs stop at the crew's word and at the C library's answers, since they can't know what is on
-the hook or what it weighs. Nor do they show that a run ends, or that it never panics.
+The proofs stop at the crew's word, the C library's answers and the book's figures, since they can't
+know what is on the hook or what it weighs. Nor do they show that a run ends, or that it never
+panics.
 
 **Checked on every tare and reading:** it's no further from zero, either way, than the job's
 `cell_range_kg`. It's proved that this check has both ends, and that it and the C library are given
@@ -120,7 +172,12 @@ the job's range.
   the receiver's folder, and that the late answer of a call that timed out is never used.
 - That the command takes a sound job to its end, and that a stop at a prompt, or a load above the
   range at `weigh`, ends the whole run.
-- That the job file's unknown fields, unprintable names and numbers beyond their limits are refused.
+- That the job file's unknown fields, unprintable names and numbers beyond their limits are refused,
+  and so are a book's missing or unknown fields and bad numbers.
+- That a book reads back as it was written, and that no kill, power cut or failing disk loses a
+  saved weight, brings back a removed one or spoils the book. Power cuts and disk faults are
+  simulated.
+- That a run that exits with 2 leaves the book as it was, and that two runs can share one at once.
 - That each lift takes the first pane that's free to go, and that a reported ring of blocks is real.
 - The wording of prompts and refusals, the other exit codes, the table's spacing, and the warnings
   below it.
