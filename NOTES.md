@@ -1,11 +1,13 @@
 # Notes
 
 ## Open questions about the spec
-- **What of a kept tare and weight that are each within the cell's range, but together are over
-  it?** That takes a job whose range has been lowered, such as to 705 kg with 85 and 621 kg in the
-  book. The entry counts, but one run would have ended at that load with no order, so rule 9 rules
-  out printing one. The pane is treated as too heavy. The sum may be 0.1 kg over, since both figures
-  were rounded up.
+- **What of a pane on site that blocks a late pane's opening?** The ticket has the panes on site go
+  ahead of a late one, but this one would shut the crew out of that opening, which rule 5 forbids.
+  So it stays behind the late pane, and so does any pane that has to wait for it in turn. It isn't
+  asked for until the late pane has been weighed, since the prompts follow the lift order.
+- **Of several late panes, should one that holds up a pane on site go first?** It doesn't, since the
+  order is otherwise chosen as before, and nothing says which will come first. If P1 and P3 are late
+  and P2 blocks P3's opening, the order is P1, P3, P2, though P3, P2, P1 would work too.
 
 ## Rules that must always hold
 1. The crane is never given more capacity than its chart allows. Between two rows it gets that of
@@ -25,13 +27,19 @@
 8. With a book, once the crew is asked for the next pane, the last weight is in it. No stop, crash
    or power cut loses that weight, or leaves a book that won't open.
 9. An order that uses kept weights is exactly what those weighings would give in one run of the
-   current job.
+   current job, with the same late panes.
 10. A kept weight is never used for another pane, or after `--again` has named its pane.
 11. No run that exits with 2 changes the book, and `--status` never prompts, uses the cell or writes
     a file.
+12. A late pane is never left out of the order, and `--late` changes no figure in any row but its
+    lift number.
+13. `--status` shows the same order as a run with the same late panes.
 
 ## Other rules
-- Each lift takes the first pane in the job file that is free to go.
+- Each lift takes the first pane in the job file that is free to go and isn't late. If only late
+  panes are free, it takes the first of those.
+- A late pane moves back even if the book already has its weight.
+- A job for which no order works is refused in the same words, whichever panes are late.
 - The chart's rows may be in any order. A chart is refused if it's empty, repeats a radius, or
   allows more at a longer reach.
 - A job is refused if it has an unknown field, a repeated name, two panes for one opening, or a
@@ -67,9 +75,11 @@
 - A book's numbers have at most one place, and none of its weights may be over a million tonnes. A
   weight of zero isn't a bad number, though its entry never counts. As in a job, a number may be in
   quotes.
-- Names in a book and after `--again` are compared exactly, so a book may have both "P1" and "P1 ".
-- The command, the job file, the receiver's folder and the book are checked before the book is
-  created or `--again` removes anything. The checks on paper come after that.
+- Names in a book, and after `--again` or `--late`, are compared exactly, so a book may have both
+  "P1" and "P1 ".
+- The command and the panes that it names, the job file, the receiver's folder and the book are
+  checked before the book is created or `--again` removes anything. The checks on paper come after
+  that.
 - `--again` removes an entry even if it doesn't count. If that can't be saved, the run exits with 3
   and names the panes.
 - If a weighing can't be saved and is also too heavy, the crew is told both, and the exit is 3. It
