@@ -32,18 +32,24 @@ pub spec fn can_be_ordered(panes: [Pane]) -> Bool {
   any order: List<Pane> { is_permutation(order, panes) and keeps_access(order) }
 }
 
+fn is_free(pane: Pane, filled: Set<Name>) -> Bool {
+  pane.blocks.all(blocked => filled.has(blocked))
+}
+
 // Each lift takes the first listed pane that is free to go, so the engineer's own order is kept
-// wherever the blocks allow it.
-pub fn sequence(panes: [Pane]) -> List<Pane> {
+// wherever the blocks allow it. A pane that's named in `late` only goes when no pane on site can.
+pub fn sequence(panes: [Pane], late: [Text] = []) -> List<Pane> {
   claim if succeeds { is_permutation(result, panes) and keeps_access(result) }
   claim if fails { not can_be_ordered(panes) }
 
+  late_names = Set.of(late)
   var waiting = copy panes, order = List<Pane>(), filled = Set<Name>()
   while not waiting.is_empty() {
     invariant is_permutation(order + waiting, panes), keeps_access(order)
     invariant every opening in filled { fills(order, opening) }
 
-    next = waiting.find_where(pane => pane.blocks.all(blocked => filled.has(blocked))) else {
+    on_site = waiting.find_where(pane => is_free(pane, filled) and not late_names.has(pane.name))
+    next = on_site else waiting.find_where(pane => is_free(pane, filled)) else {
       prove every other: List<Pane> {
         if is_permutation(other, panes) { not keeps_access(other) }
       } by {

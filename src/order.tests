@@ -7,7 +7,9 @@ fn pane_blocking(name: Name, blocks: List<Name>) -> Pane {
   Pane { name, opening, listed_weight: 100, rigging: 10, blocks }
 }
 
-fn order_of(panes: [Pane]) -> Text { sequence(panes).map(pane => pane.name).join("") }
+fn order_of(panes: [Pane], late: [Text] = []) -> Text {
+  sequence(panes, late).map(pane => pane.name).join("")
+}
 
 test "a pane waits for the openings that it blocks, and the others keep their order" {
   expect order_of([]) == ""
@@ -28,6 +30,37 @@ test "a ring is reported without the panes that only wait for it" {
 
 test "a pane can't block an opening that is never set" {
   expect sequence([pane_blocking("A", ["b"]), pane_blocking("B", ["z"])]) fails :never_set("B", "z")
+}
+
+test "late panes go behind those on site, in the order that the job lists them" {
+  panes = ["A", "B", "C", "D"].map(name => pane_blocking(name, []))
+  expect order_of(panes, late: ["A"]) == "BCDA"
+  expect order_of(panes, late: ["C", "A", "C"]) == "BDAC"
+  expect order_of(panes, late: ["D", "C", "B", "A"]) == "ABCD"
+}
+
+test "a pane on site still waits for a late pane's opening, and so do those that wait for it" {
+  panes = [
+    pane_blocking("A", ["b"]),
+    pane_blocking("B", ["c"]),
+    pane_blocking("C", []),
+    pane_blocking("D", []),
+    pane_blocking("E", []),
+  ]
+
+  expect order_of(panes, late: ["C"]) == "DECBA"
+  expect order_of(panes, late: ["B"]) == "CDEBA"
+  expect order_of(panes, late: ["C", "D"]) == "ECBAD"
+}
+
+test "a late pane doesn't go ahead of another for holding up a pane on site" {
+  panes = [pane_blocking("A", []), pane_blocking("B", ["c"]), pane_blocking("C", [])]
+  expect order_of(panes, late: ["C", "A"]) == "ACB"
+}
+
+test "late panes don't change why no order works" {
+  panes = [pane_blocking("A", ["b"]), pane_blocking("B", ["a"]), pane_blocking("C", ["z"])]
+  expect sequence(panes, each(["A"], ["A", "B"], ["C"])) fails :ring(["A", "B"])
 }
 
 // Tries every order, with the first listed panes first, and returns the first one that works.
@@ -51,8 +84,13 @@ fn is_ring(panes: [Pane], ring: [Name]) -> Bool {
   not ring.is_empty() and Set.of(ring).size == ring.size
 }
 
-test "four panes get the first order that works or a true ring, however they block each other" {
+test "four panes get the first order that works or a true ring, whatever is blocked or late" {
   names: List<Name> = ["A", "B", "C", "D"]
+  var late = List<Text>()
+  for name in names {
+    if each(false, true) { late.push(name) }
+  }
+
   for pattern in 0..4096 {
     var panes = List<Pane>(), bits = pattern
     for name in names {
@@ -65,11 +103,11 @@ test "four panes get the first order that works or a true ring, however they blo
       panes.push(pane_blocking(name, blocks))
     }
 
-    order: Text? = order_of(panes) catch e {
+    order: Text? = order_of(panes, late) catch e {
       expect e is :ring(ring) and is_ring(panes, ring)
       none
     }
 
-    expect order == first_working_order(panes)
+    expect order == first_working_order(panes.sorted_by(pane => late.has(pane.name)))
   }
 }
