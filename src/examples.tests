@@ -12,6 +12,14 @@ pub fn job_text_with(original: Str, changed: Str) -> Text {
   job_text().replace(original, changed)
 }
 
+// The example with a fourth pane, P4, and with P2 as the only pane that blocks an opening, W3.
+pub fn four_pane_job() -> Text {
+  pane = `{ "name": "P4", "opening": "W4", "weight_kg": 500, "rigging_kg": 85 }`
+  job_text_with(`["W2"]`, "[]")
+    .replace(`"openings": [`, `"openings": [{ "name": "W4", "x_m": -8, "y_m": 6 },`)
+    .replace(`"rigging_kg": 60 }`, `"rigging_kg": 60 }, ` + pane)
+}
+
 // A crew that does all that it's asked.
 pub data WillingCrew {}
 
@@ -29,12 +37,13 @@ pub fn set_tares(tares: [Kg]) {
   for tare in tares { LoadCell.tare.answer_next(:ok(tare)) }
 }
 
-// An entry of a book, with the pane's listed figures from the example job if it's there.
+// An entry of a book, with the pane's listed figures from the jobs above if it's there.
 pub fn entry_text(pane: Str, tare: Kg, weight: Kg) -> Text {
   (listed, rigging): (Kg, Kg) = match pane {
     "P1" => (620, 85)
     "P2" => (480, 85)
     "P3" => (410, 60)
+    "P4" => (500, 85)
     else => (300, 40)
   }
 

@@ -109,16 +109,16 @@ fn check_lift(job: Job, pane: Pane, weight: PositiveWeight, rigging: Weight, bas
 }
 
 // Returns the panes in lift order.
-fn check_on_paper(job: Job) -> List<Pane> {
+fn check_on_paper(job: Job, late: [Text]) -> List<Pane> {
   claim succeeds == passes_on_paper(job)
-  claim if succeeds { result == sequence(job.panes) }
+  claim if succeeds { result == sequence(job.panes, late) }
   claim if succeeds {
     every later in 0..result.size {
       every first in 0..later { not result[first].blocks.has(result[later].opening.name) }
     }
   }
 
-  panes = sequence(job.panes)
+  panes = sequence(job.panes, late)
   for pane in panes {
     load = pane.listed_weight + pane.rigging
     if load > job.cell_range {
@@ -210,8 +210,9 @@ pub fn plan_lifts(
   session: Session,
   book_path: Path? = none,
   kept: Book = Book.empty(),
+  late: [Text] = [],
 ) -> List<Lift> {
-  claim if succeeds { result.map(lift => lift.pane) == sequence(job.panes) }
+  claim if succeeds { result.map(lift => lift.pane) == sequence(job.panes, late) }
   claim if succeeds { is_permutation(result.map(lift => lift.pane), job.panes) }
   claim if succeeds { keeps_access(result.map(lift => lift.pane)) }
 
@@ -299,7 +300,7 @@ pub fn plan_lifts(
         and not can_carry(job, weighed, weighing.weight, max(weighed.rigging, weighing.tare)))
   }
 
-  panes = check_on_paper(job)
+  panes = check_on_paper(job, late)
   left = check_book(job, panes, kept)
   if book_path is not none { Crew.tell("{left.with_noun("pane")} left to weigh.") }
 
@@ -337,14 +338,17 @@ spec fn progress_in(book: Book, job: Job, pane: Pane) -> Progress {
 }
 
 // Says how far the weighing has got, in lift order.
-pub fn survey(job: Job, book: Book) -> List<PaneStatus> {
+pub fn survey(job: Job, book: Book, late: [Text]) -> List<PaneStatus> {
   claim succeeds == passes_on_paper(job)
-  claim if succeeds { result.map(status => status.pane) == sequence(job.panes) }
+  claim if succeeds {
+    result.map(status => status.pane) == sequence(job.panes, late)
+  }
+
   claim if succeeds {
     every status in result { status.progress == progress_in(book, job, status.pane) }
   }
 
-  check_on_paper(job).map(pane => PaneStatus { pane, progress: progress_of(job, pane, book) })
+  check_on_paper(job, late).map(pane => PaneStatus { pane, progress: progress_of(job, pane, book) })
 }
 
 fn progress_of(job: Job, pane: Pane, book: Book) -> Progress {

@@ -1,5 +1,5 @@
-// glazing JOB --cell FOLDER [--book FILE [--again PANE]...]
-// glazing JOB --status [--book FILE]
+// glazing JOB --cell FOLDER [--book FILE [--again PANE]...] [--late PANE]...
+// glazing JOB --status [--book FILE] [--late PANE]...
 //
 // Orders a job's lifts, has the crew weigh each pane, and prints the order.
 import cli
@@ -45,6 +45,7 @@ data Options {
   cell: cli.File?,    // the folder of the load cell's radio receiver
   book: cli.File?,    // the weighings that are kept between runs, in JSON
   again: List<Text>,  // remove this pane from the book, and weigh it again
+  late: List<Text>,   // move this pane back in the lift order, for this run
   status: Bool,       // list how far the weighing has got, in place of --cell
 }
   where status or cell is not none, "--cell is needed",
@@ -53,7 +54,11 @@ data Options {
     again.is_empty() or book is not none, "--again needs --book"
 
 Options is cli.Cli {
-  job as "JOB", cell as "--cell FOLDER", book as "--book FILE", again as "--again PANE"
+  job as "JOB",
+  cell as "--cell FOLDER",
+  book as "--book FILE",
+  again as "--again PANE",
+  late as "--late PANE"
 }
 
 table Problem | exit_code: u8 {
@@ -87,10 +92,10 @@ fn bad_book(file: cli.File, reason: Str) -> Failure {
   Failure { problem: :bad_input, message: "the book {file} can't be used: {reason}" }
 }
 
-fn check_names(again: [Text], job: Job) {
-  for name in again {
+fn check_names(option: Str, names: [Text], job: Job) {
+  for name in names {
     if not job.panes.any(pane => pane.name == name) {
-      fail Failure { problem: :bad_input, message: "--again {name}: the job has no such pane" }
+      fail Failure { problem: :bad_input, message: "{option} {name}: the job has no such pane" }
     }
   }
 }
@@ -134,10 +139,10 @@ fn run(options: Options, receiver: cli.File) {
   claim before LoadCell.open(_, range) { last read_job returned job and range == job.cell_range }
 
   // The plan saves its weighings in the book that was named.
-  claim before plan_lifts(_, _, book_path, _) { book_path == options.book?.path() }
+  claim before plan_lifts(_, _, book_path, _, _) { book_path == options.book?.path() }
 
   // Nothing is checked on paper, or weighed, until the panes to weigh again are out of the book.
-  claim before plan_lifts(_, _, _, kept) {
+  claim before plan_lifts(_, _, _, kept, _) {
     every name in options.again { not kept.entries.has(name) }
       and (options.again.is_empty() or book_file.remove_entries(_, options.again) returned _)
   }
@@ -149,7 +154,7 @@ fn run(options: Options, receiver: cli.File) {
 
   // Nothing is printed but the lifts that were planned for the job that was read.
   claim never uses Stdout except [io.write_stdout]
-  claim before plan_lifts(job, _, _, _) {
+  claim before plan_lifts(job, _, _, _, _) {
     last read_job(options.job) returned read and identical(job, read)
   }
 
@@ -161,7 +166,7 @@ fn run(options: Options, receiver: cli.File) {
 
   // With a book, each of those lifts was found in it after the last prompt.
   claim before io.write_stdout(_) {
-    options.book is none or after plan_lifts(job, _, _, _) returned planned {
+    options.book is none or after plan_lifts(job, _, _, _, _) returned planned {
       last book_file.read_book returned book
         and every lift in planned { lift.is_kept_in(book, job.cell_range) }
     }
@@ -172,7 +177,8 @@ fn run(options: Options, receiver: cli.File) {
 
   job = read_job(options.job)
   check_receiver(receiver)
-  check_names(options.again, job)
+  check_names("--again", options.again, job)
+  check_names("--late", options.late, job)
   kept = if options.book is some(file) { prepare_book(file, options.again) } else { Book.empty() }
 
   session = reopen.after_crash(() => {
@@ -180,7 +186,7 @@ fn run(options: Options, receiver: cli.File) {
   })
 
   planned = with Crew = crew.Terminal {} {
-    plan_lifts(job, session, options.book?.path(), kept) catch e {
+    plan_lifts(job, session, options.book?.path(), kept, options.late) catch e {
       problem: Problem = match e {
         order.Deadlock(_) | lifts.OutOfReach(_) | lifts.Overload(_) => :unsafe_job
         lifts.TooHeavyToWeigh(_) | weighing.AboveRange(_) => :unsafe_job
@@ -216,13 +222,14 @@ fn show_status(options: Options) -> u8 {
   }
 
   job = read_job(options.job)
+  check_names("--late", options.late, job)
   kept = if options.book is some(file) {
     book_file.read_book(file.path()) catch e { fail bad_book(file, "{e}") }
   } else {
     Book.empty()
   }
 
-  statuses = lifts.survey(job, kept) catch e {
+  statuses = lifts.survey(job, kept, options.late) catch e {
     fail Failure { problem: :unsafe_job, message: "{e}" }
   }
 
