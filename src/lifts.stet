@@ -4,7 +4,7 @@ import ./book_file { save_weighing }
 import ./crew { Crew }
 import ./job { Job }
 import ./load_cell { LoadCell, Session }
-import ./order { can_be_ordered, keeps_access, sequence }
+import ./order { can_be_ordered, holds_up_no_free_pane, keeps_access, sequence }
 import ./pane { Name, Pane }
 import ./site { reach, squared_distance }
 import ./units { Kg, Metres, PositiveWeight, Weight }
@@ -215,6 +215,7 @@ pub fn plan_lifts(
   claim if succeeds { result.map(lift => lift.pane) == sequence(job.panes, late) }
   claim if succeeds { is_permutation(result.map(lift => lift.pane), job.panes) }
   claim if succeeds { keeps_access(result.map(lift => lift.pane)) }
+  claim if succeeds { holds_up_no_free_pane(result.map(lift => lift.pane), late) }
 
   // No pane that has been set is in the way of a later lift.
   claim if succeeds {

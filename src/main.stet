@@ -141,6 +141,9 @@ fn run(options: Options, receiver: cli.File) {
   // The plan saves its weighings in the book that was named.
   claim before plan_lifts(_, _, book_path, _, _) { book_path == options.book?.path() }
 
+  // The late panes are just those that were named, as they are for a status.
+  claim before plan_lifts(_, _, _, _, late) { late == options.late }
+
   // Nothing is checked on paper, or weighed, until the panes to weigh again are out of the book.
   claim before plan_lifts(_, _, _, kept, _) {
     every name in options.again { not kept.entries.has(name) }
@@ -209,6 +212,10 @@ fn show_status(options: Options) -> u8 {
   claim never uses LoadCell
   claim never uses files except [files.read]
   claim never uses Stdout except [io.write_stdout]
+
+  claim before lifts.survey(job, _, late) {
+    late == options.late and last read_job(options.job) returned read and identical(job, read)
+  }
 
   claim before io.write_stdout(text) {
     last lifts.survey returned statuses and text == format_status(statuses).bytes

@@ -32,6 +32,25 @@ pub spec fn can_be_ordered(panes: [Pane]) -> Bool {
   any order: List<Pane> { is_permutation(order, panes) and keeps_access(order) }
 }
 
+// From a late pane's turn on, each pane on site that's still to go blocks an opening that was empty
+// at that turn. So the crew never waits for a delivery while there's a pane that they could set.
+pub spec fn holds_up_no_free_pane(order: [Pane], late: [Text]) -> Bool {
+  every turn in 0..order.size {
+    every behind in turn..order.size {
+      if late.has(order[turn].name) and not late.has(order[behind].name) {
+        has_to_wait(order[behind], order, turn)
+      }
+    }
+  }
+}
+
+// The pane blocks an opening that none of the lifts before this turn has set.
+spec fn has_to_wait(pane: Pane, order: [Pane], turn: Int) -> Bool {
+  any blocked in pane.blocks {
+    every earlier in 0..turn { order[earlier].opening.name != blocked }
+  }
+}
+
 fn is_free(pane: Pane, filled: Set<Name>) -> Bool {
   pane.blocks.all(blocked => filled.has(blocked))
 }
@@ -40,6 +59,7 @@ fn is_free(pane: Pane, filled: Set<Name>) -> Bool {
 // wherever the blocks allow it. A pane that's named in `late` only goes when no pane on site can.
 pub fn sequence(panes: [Pane], late: [Text] = []) -> List<Pane> {
   claim if succeeds { is_permutation(result, panes) and keeps_access(result) }
+  claim if succeeds { holds_up_no_free_pane(result, late) }
   claim if fails { not can_be_ordered(panes) }
 
   late_names = Set.of(late)
@@ -47,6 +67,13 @@ pub fn sequence(panes: [Pane], late: [Text] = []) -> List<Pane> {
   while not waiting.is_empty() {
     invariant is_permutation(order + waiting, panes), keeps_access(order)
     invariant every opening in filled { fills(order, opening) }
+    invariant every pane in order { filled.has(pane.opening.name) }
+    invariant holds_up_no_free_pane(order, late)
+    invariant every turn in 0..order.size {
+      every pane in waiting {
+        if late.has(order[turn].name) and not late.has(pane.name) { has_to_wait(pane, order, turn) }
+      }
+    }
 
     on_site = waiting.find_where(pane => is_free(pane, filled) and not late_names.has(pane.name))
     next = on_site else waiting.find_where(pane => is_free(pane, filled)) else {
