@@ -83,6 +83,20 @@ if any is too heavy.
     2. P2 for W2: too heavy
     3. P1 for W1: to weigh
 
+## When a pane is late
+**`--late PANE`** moves a pane back in the lift order, so that the crew can carry on with those that
+are on site. It may be repeated, and goes with `--cell` or `--status` and any of their options. The
+prompts, the table, the lines below it and the status all follow the new order, and so does the
+choice of which heavy pane a refusal names. A name that isn't exactly a pane's is refused.
+
+A late pane goes only when no pane on site is free to, so it isn't always last. A pane that blocks
+its opening still has to wait for it, and so does any that waits for that one. In the example, both
+of the other panes wait for P3, so `--late P3` changes nothing.
+
+When its turn comes, a late pane is weighed and checked like any other. If it still hasn't arrived,
+the crew types `stop`, so use `--book` to keep the weights until then. The option lasts for one run
+and voids no entry. Give it again to get the same order from a later run or from `--status`.
+
 ## What the crew has to cover
 - **The bare hook.** Check that the cell reads zero on it. If it reads low, heavy rigging is
   understated by as much.
@@ -119,7 +133,11 @@ if any is too heavy.
 
 **The order**
 - Every pane is lifted once, and only after every opening that it blocks has been set. So no pane is
-  in the way of a later lift.
+  in the way of a later lift. That holds whichever panes are late.
+- A late pane is lifted ahead of a pane on site only if that one blocks an opening that's still
+  empty at the late pane's turn.
+- A run and `--status` work out the same order from the same job and `--late` options. Late panes
+  don't change whether a job passes its checks on paper, or the rules for any lift's figures.
 - The crew isn't asked to hook anything unless some order works, and every pane's listed weight plus
   listed rigging fits both the chart and the cell's range. Planning such a job fails only if the
   crew stops, a new or kept weighing is too heavy, the library says that a raised load is above the
@@ -138,8 +156,8 @@ if any is too heavy.
 - A file that decodes is refused only if it repeats a pane, and its entries are just what it says.
 - An entry counts just when the rule above says so. A pane is weighed only if it has no such entry,
   and nothing is hooked or planned if one that counts is too heavy.
-- A lift's place in the order and its figures follow from the job, its tare and its weight by the
-  same rules, whether those were kept or are new.
+- A lift's place in the order follows from the job and the late panes. Its figures follow from the
+  job, its tare and its weight by the same rules, whether those were kept or are new.
 - Each weighing has been handed to a save that succeeded before the next pane is asked for, and a
   failed save ends the plan. Recording or removing a pane's entry changes no other. What the save
   leaves in the file is only tested.
@@ -178,6 +196,9 @@ the job's range.
   saved weight, brings back a removed one or spoils the book. Power cuts and disk faults are
   simulated.
 - That a run that exits with 2 leaves the book as it was, and that two runs can share one at once.
-- That each lift takes the first pane that's free to go, and that a reported ring of blocks is real.
+- That each lift takes the first pane on site that's free to go, or else the first such late one,
+  and that a reported ring of blocks is real.
+- That the prompts come in lift order, that a refusal names the first heavy pane in that order, and
+  that `--late` refuses an unknown name and leaves the book's entries alone.
 - The wording of prompts and refusals, the other exit codes, the table's spacing, and the warnings
   below it.
