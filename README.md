@@ -118,8 +118,9 @@ and voids no entry. Give it again to get the same order from a later run or from
 ## What's proved
 **The job**
 - The crane, chart, cell range and panes are just what the job file says, and each pane has its
-  opening's listed place. A file that decodes is refused only for a chart that's empty, repeats a
-  radius or rises, a repeated name, two panes for one opening, or an opening that isn't listed.
+  opening's listed place.
+- A job file with valid fields is refused only for a repeated name, two panes for one opening, an
+  opening that isn't listed, or a chart that's empty, repeats a radius or allows more further out.
 - No two panes, or their openings, have the same name once stray spaces and invisible characters
   are left out. Leaving those out is only tested.
 
@@ -137,11 +138,13 @@ and voids no entry. Give it again to get the same order from a later run or from
 - A late pane is lifted ahead of a pane on site only if that one blocks an opening that's still
   empty at the late pane's turn.
 - A run and `--status` work out the same order from the same job and `--late` options. Late panes
-  don't change whether a job passes its checks on paper, or the rules for any lift's figures.
-- The crew isn't asked to hook anything unless some order works, and every pane's listed weight plus
-  listed rigging fits both the chart and the cell's range. Planning such a job fails only if the
-  crew stops, a new or kept weighing is too heavy, the library says that a raised load is above the
-  cell's range, or a weighing can't be saved.
+  don't change the rules for any lift's figures.
+- The crew isn't asked to hook anything unless the job passes its checks on paper: some order works,
+  and every pane's listed weight plus listed rigging fits both the chart and the cell's range. Late
+  panes don't change whether it passes.
+- Once a job has passed on paper, planning its lifts fails only if the crew stops, a new or kept
+  weighing is too heavy, the library says that a raised load is above the cell's range, or a
+  weighing can't be saved.
 
 **The weighing**
 - Each lift's weight is from its pane's entry in the book, or else is a reading that was taken for
@@ -153,21 +156,27 @@ and voids no entry. Give it again to get the same order from a later run or from
   or the end of input, and isn't repeated after either.
 
 **The book**
-- A file that decodes is refused only if it repeats a pane, and its entries are just what it says.
-- An entry counts just when the rule above says so. A pane is weighed only if it has no such entry,
-  and nothing is hooked or planned if one that counts is too heavy.
+
+These rules are proved for the entries that the program has in memory. Loading them from the file
+that `--book` names, and what a save leaves in that file, are only tested.
+- A book with valid fields is refused only if it repeats a pane, and its entries are just what it
+  says.
+- An entry counts just when "Weighing over several runs" says that it does.
+- A pane is weighed only if it has no entry that counts, and nothing is hooked or planned if one
+  that counts is too heavy. This is proved only for the entries that were there when the run began.
+  A run can miss and overwrite one that another run saves later, even if it's too heavy (see
+  [REVIEWS.md](REVIEWS.md)).
 - A lift's place in the order follows from the job and the late panes. Its figures follow from the
   job, its tare and its weight by the same rules, whether those were kept or are new.
-- Each weighing has been handed to a save that succeeded before the next pane is asked for, and a
-  failed save ends the plan. Recording or removing a pane's entry changes no other. What the save
-  leaves in the file is only tested.
-- A run plans with no entry for a pane that `--again` names, and only once their removal has been
-  saved.
+- The next pane isn't asked for until the last one's save has succeeded, and no order is planned
+  after a failed save. Recording or removing a pane's entry changes no other.
+- A run uses no entry for a pane that `--again` names, and asks for no pane until the removal has
+  been saved.
 - Before an order is printed, the book is read again, and it's checked that every lift's weight and
   rigging still come from it.
-- `--status` never prompts, uses the cell or writes a file. It calls a pane too heavy just when its
-  entry would end a run, and once it's printed, exits with 1 just when there's such a pane. The
-  layout of its lines is only tested.
+- `--status` never prompts, uses the cell or writes a file. It finds a pane too heavy just when its
+  entry would end a run. Once the status is printed, it exits with 0 just when no pane is too heavy.
+  That its lines show the right panes, in the right order and with the right words, is only tested.
 
 **The output**
 - The table has a row for each planned lift, in order, with each figure under its own heading. It's
