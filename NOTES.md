@@ -1,13 +1,7 @@
 # Notes
 
 ## Open questions about the spec
-- **What of a pane on site that blocks a late pane's opening?** The ticket has the panes on site go
-  ahead of a late one, but this one would shut the crew out of that opening, which rule 5 forbids.
-  So it stays behind the late pane, and so does any pane that has to wait for it in turn. It isn't
-  asked for until the late pane has been weighed, since the prompts follow the lift order.
-- **Of several late panes, should one that holds up a pane on site go first?** It doesn't, since the
-  order is otherwise chosen as before, and nothing says which will come first. If P1 and P3 are late
-  and P2 blocks P3's opening, the order is P1, P3, P2, though P3, P2, P1 would work too.
+None.
 
 ## Rules that must always hold
 1. The crane is never given more capacity than its chart allows. Between two rows it gets that of
@@ -38,6 +32,8 @@
 ## Other rules
 - Each lift takes the first pane in the job file that is free to go and isn't late. If only late
   panes are free, it takes the first of those.
+- Of several late panes, one that holds up a pane on site gets no priority. If P1 and P3 are late
+  and P2 blocks P3's opening, the order is P1, P3, P2.
 - A late pane moves back even if the book already has its weight.
 - A job for which no order works is refused in the same words, whichever panes are late.
 - The chart's rows may be in any order. A chart is refused if it's empty, repeats a radius, or

@@ -72,6 +72,9 @@ counts is checked against the job as it now stands, before any prompt. One that'
 chart ends the run, and so does one whose tare plus weight is more than 0.1 kg over the cell's
 range.
 
+A book doesn't know its job, so give each job its own. Otherwise one job can use or replace the
+weights of another's panes that have the same names.
+
 **`--again PANE`** is for a pane that's been replaced or is in doubt, and may be repeated. It
 removes the pane's entry before the job is checked on paper. If another run is under way with that
 weight, it prints no order.
@@ -92,6 +95,9 @@ choice of which heavy pane a refusal names. A name that isn't exactly a pane's i
 A late pane goes only when no pane on site is free to, so it isn't always last. A pane that blocks
 its opening still has to wait for it, and so does any that waits for that one. In the example, both
 of the other panes wait for P3, so `--late P3` changes nothing.
+
+One of several late panes can even move forward, since the others move back too. If P1 blocks P3's
+opening and P2 is free, the order P2, P3, P1 becomes P3, P1, P2 with `--late P1 --late P2`.
 
 When its turn comes, a late pane is weighed and checked like any other. If it still hasn't arrived,
 the crew types `stop`, so use `--book` to keep the weights until then. The option lasts for one run
