@@ -761,3 +761,64 @@ test "any late panes leave the figures alone, and the status has the run's order
     expect statuses.lines().map(line => line.words().get(1)) == rows.map(row => row.words().first())
   })
 }
+
+fn wait_to_raise(process: HostProcess, pane: Str) {
+  expect becomes_true(1s, () => process.stderr().contains("{pane}: raise"))
+}
+
+// Gives the last replies, and returns all that the run says from then on.
+fn expect_no_order(process: HostProcess, replies: Str, exit_code: Int) -> Text {
+  said = process.stderr()
+  process.type_text(replies)
+  expect process.wait_for_exit(1s) == exit_code and process.stdout() == ""
+  process.stderr().trim_prefix(said)
+}
+
+const p2_overload = "glazing: pane P2's measured weight plus rigging is 1000.0 kg, "
+  + "but the capacity at 7.500 m is 900.0 kg\n"
+
+const p3_overload = "glazing: pane P3's measured weight plus rigging is 660.0 kg, "
+  + "but the capacity at 10.817 m is 550.0 kg\n"
+
+test "no pane is raised once another run has saved an overload" with scenarios {
+  set_tares([60, 85, 60, 85, 85])
+  set_readings([412.5, 915, 412.5, 478, 621])
+  on_site(job_text(), () => {
+    process = start_command(book_arguments)
+    wait_for_prompt(process, "P3")
+    expect run_command(book_arguments, input: "tare\nweigh\n".repeat(2)).exit_code == 1
+
+    expect expect_no_order(process, "tare\nweigh\n".repeat(3), 1) == p2_overload
+    expect_book([entry_text("P3", 60, 412.5), entry_text("P2", 85, 915)])
+  })
+}
+
+test "the pane on the hook doesn't replace its own overload" with scenarios {
+  set_tares([60, 60])
+  set_readings([600, 412.5])
+  on_site(job_text(), () => {
+    process = start_command(book_arguments)
+    process.type_text("tare\n")
+    wait_to_raise(process, "P3")
+    expect run_command(book_arguments, input: "tare\nweigh\n").exit_code == 1
+
+    expect expect_no_order(process, "weigh\n", 1)
+      == "The run can't go on with P3. Set it down.\n" + p3_overload
+    expect_book([entry_text("P3", 60, 600)])
+  })
+}
+
+test "an overload of an earlier pane ends the run, once the last one is saved" with scenarios {
+  set_tares([60, 85, 85, 60])
+  set_readings([412.5, 478, 600, 621])
+  on_site(job_text(), () => {
+    process = start_command(book_arguments)
+    process.type_text("tare\nweigh\n".repeat(2) + "tare\n")
+    wait_to_raise(process, "P1")
+    expect run_command("{book_arguments} --again P3", input: "tare\nweigh\n").exit_code == 1
+
+    expect expect_no_order(process, "weigh\n", 1)
+      == "The run can't go on with P1. Set it down.\n" + p3_overload
+    expect_book([entry_text("P3", 60, 600), entry_text("P2", 85, 478), entry_text("P1", 85, 621)])
+  })
+}
