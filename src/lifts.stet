@@ -267,6 +267,9 @@ pub fn plan_lifts(
   claim before weigh(_, _, _) { not has_too_heavy(kept, job) }
   claim if has_too_heavy(kept, job) { fails }
 
+  // No overload is ever written over.
+  claim before Book.record(book, pane, _) { progress_in(book, job, pane) != :too_heavy }
+
   // No weight is lost and taken again.
   claim before weigh(_, _, pane) { kept.weighing_of(pane, job.cell_range) is none }
   claim if succeeds {

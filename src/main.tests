@@ -822,3 +822,50 @@ test "an overload of an earlier pane ends the run, once the last one is saved" w
     expect_book([entry_text("P3", 60, 600), entry_text("P2", 85, 478), entry_text("P1", 85, 621)])
   })
 }
+
+// What a run meets at the prompt that it's waiting at.
+type Turn = done | mistyped | stopped | garbled | above_range | too_heavy | disk_full
+
+fn reply_for(turn: Turn, word: Str) -> Text {
+  match turn {
+    :done => {}
+    :mistyped => return "what\n"
+    :stopped => return "stop\n"
+    :garbled => LoadCell.read.answer_next(:failed(:garbled))
+    :above_range => LoadCell.read.answer_next(:failed(:above_range))
+    :too_heavy => set_readings([1500])
+    :disk_full => set_disk_fault(:full)
+  }
+
+  "{word}\n"
+}
+
+test "whenever an overload is saved, and whatever happens next, the run ends with it"
+    with scenarios, LoadCell = SteadyCell {} {
+  panes = ["P3", "P2", "P1"]
+  (heavy, done, is_raised) = (each("P1", "P2", "P3"), each(0..3), each(false, true))
+  turn = each(Turn.all)
+  on_site(job_text(), () => {
+    process = start_command(book_arguments)
+    process.type_text("tare\nweigh\n".repeat(done))
+    wait_for_prompt(process, panes[done])
+    if is_raised {
+      process.type_text("tare\n")
+      wait_to_raise(process, panes[done])
+    }
+
+    var entries = [entry_text(heavy, 85, 1600)]
+      + panes[..done].filter(pane => pane != heavy).map(pane => entry_text(pane, 40, 310))
+    write_file("book.json", book_text(entries))
+
+    said = expect_no_order(process, reply_for(turn, if is_raised { "weigh" } else { "tare" }), 1)
+    expect not said.contains("Then type") and said.contains("Set it down") == is_raised
+    expect said.contains("glazing: pane {heavy}'s measured weight plus rigging is 1685.0 kg")
+
+    if is_raised and panes[done] != heavy and turn is :done | :too_heavy {
+      entries.push(entry_text(panes[done], 40, if turn is :done { 310 } else { 1500 }))
+    }
+
+    expect_book(entries)
+  })
+}
