@@ -28,6 +28,8 @@ None.
 12. A late pane is never left out of the order, and `--late` changes no figure in any row but its
     lift number.
 13. `--status` shows the same order as a run with the same late panes.
+14. No run replaces an entry that's too heavy for its job, or prints an order past one, unless
+    `--again` has removed it.
 
 ## Other rules
 - Each lift takes the first pane in the job file that is free to go and isn't late. If only late
@@ -80,6 +82,9 @@ None.
   and names the panes.
 - If a weighing can't be saved and is also too heavy, the crew is told both, and the exit is 3. It
   can't be saved if the book has been removed or damaged during the run.
+- An overload in the book outranks a stop, a failed save and a load above the cell's range: the exit
+  is 1, and the last line names the overload's pane. Of several, it's the first in lift order.
+- If the book is there but can't be read before a prompt, the run exits with 3 and asks for nothing.
 - Runs may share a book at the same time, and each save changes only its own pane's entry. If a
   weight that a run's order uses has been removed or changed meanwhile, it exits with 3 and prints
   no order.

@@ -72,6 +72,11 @@ counts is checked against the job as it now stands, before any prompt. One that'
 chart ends the run, and so does one whose tare plus weight is more than 0.1 kg over the cell's
 range.
 
+Runs may share a book, so it's read again before every prompt and before the order. Once it has an
+entry that's too heavy for a run's job, that run asks for nothing more, leaves the entry alone and
+exits with 1. If a pane is on the hook, the crew is told to set it down, and its weighing is saved
+unless that would replace the entry. A prompt that's already showing isn't taken back.
+
 A book doesn't know its job, so give each job its own. Otherwise one job can use or replace the
 weights of another's panes that have the same names.
 
@@ -149,8 +154,8 @@ and voids no entry. Give it again to get the same order from a later run or from
   and every pane's listed weight plus listed rigging fits both the chart and the cell's range. Late
   panes don't change whether it passes.
 - Once a job has passed on paper, planning its lifts fails only if the crew stops, a new or kept
-  weighing is too heavy, the library says that a raised load is above the cell's range, or a
-  weighing can't be saved.
+  weighing is too heavy, the library says that a raised load is above the cell's range, a
+  weighing can't be saved, or the book can't be read.
 
 **The weighing**
 - Each lift's weight is from its pane's entry in the book, or else is a reading that was taken for
@@ -168,18 +173,19 @@ that `--book` names, and what a save leaves in that file, are only tested.
 - A book with valid fields is refused only if it repeats a pane, and its entries are just what it
   says.
 - An entry counts just when "Weighing over several runs" says that it does.
-- A pane is weighed only if it has no entry that counts, and nothing is hooked or planned if one
-  that counts is too heavy. This is proved only for the entries that were there when the run began.
-  A run can miss and overwrite one that another run saves later, even if it's too heavy (see
-  [REVIEWS.md](REVIEWS.md)).
+- A pane is weighed only if it had no entry that counts as the run began, and nothing is hooked or
+  planned if one of those is too heavy.
+- The crew is only asked for something if the book has been read since their last reply, and has
+  shown no entry that's too heavy. No save replaces such an entry, and no order is planned once a
+  save has found one.
 - A lift's place in the order follows from the job and the late panes. Its figures follow from the
   job, its tare and its weight by the same rules, whether those were kept or are new.
 - The next pane isn't asked for until the last one's save has succeeded, and no order is planned
   after a failed save. Recording or removing a pane's entry changes no other.
 - A run uses no entry for a pane that `--again` names, and asks for no pane until the removal has
   been saved.
-- Before an order is printed, the book is read again, and it's checked that every lift's weight and
-  rigging still come from it.
+- Before an order is printed, the book is read again, and it's checked that no entry is too heavy,
+  and that every lift's weight and rigging still come from it.
 - `--status` never prompts, uses the cell or writes a file. It finds a pane too heavy just when its
   entry would end a run. Once the status is printed, it exits with 0 just when no pane is too heavy.
   That its lines show the right panes, in the right order and with the right words, is only tested.
@@ -210,6 +216,7 @@ the job's range.
 - That a book reads back as it was written, and that no kill, power cut or failing disk loses a
   saved weight, brings back a removed one or spoils the book. Power cuts and disk faults are
   simulated.
+- That another run's overload ends a run with 1, names its pane and has a raised pane set down.
 - That a run that exits with 2 leaves the book as it was, and that two runs can share one at once.
 - That each lift takes the first pane on site that's free to go, or else the first such late one,
   and that a reported ring of blocks is real.

@@ -2,6 +2,8 @@
 // can't undo another's changes, and replaces the file whole, so that a crash can't tear it.
 import io
 import ./book { Book }
+import ./job { Job }
+import ./lifts { progress_of }
 import ./pane { Name, Pane }
 import ./weighing { Weighing }
 
@@ -35,13 +37,18 @@ fn create_book(path: Path) -> Book {
   book
 }
 
-// Starting a book that has gone missing again would hide the loss of its other entries.
-fn change_book(path: Path, change: readonly fn(edit Book)) {
+// Returns the book as it was before the change. Starting one that has gone missing again would hide
+// the loss of its other entries.
+fn change_book(path: Path, change: readonly fn(edit Book)) -> Book {
+  var before = Book.empty()
   io.update(path, found => {
-    var book = Book.parse(found else fail io.error(path, :missing))
+    before = Book.parse(found else fail io.error(path, :missing))
+    var book = copy before
     change(edit book)
     book.encode()
   })
+
+  before
 }
 
 pub data NotSaved { pane: Name, reason: Text }
@@ -52,10 +59,13 @@ NotSaved is Shown {
   }
 }
 
-pub fn save_weighing(path: Path, pane: Pane, weighing: Weighing) {
+// Saves nothing in place of an entry that's too heavy for the job. Returns the book that it found.
+pub fn save_weighing(path: Path, job: Job, pane: Pane, weighing: Weighing) -> Book {
   claim succeeds == (io.update(path) returned _)
 
-  change_book(path, book => book.record(pane, weighing)) catch e {
+  change_book(path, book => {
+    if progress_of(job, pane, book) is not :too_heavy { book.record(pane, weighing) }
+  }) catch e {
     fail NotSaved { pane: pane.name, reason: "{e}" }
   }
 }
@@ -64,5 +74,5 @@ pub fn save_weighing(path: Path, pane: Pane, weighing: Weighing) {
 pub fn remove_entries(path: Path, panes: [Text]) {
   claim succeeds == (io.update(path) returned _)
 
-  change_book(path, book => book.forget(panes))
+  _ = change_book(path, book => book.forget(panes))
 }

@@ -7,7 +7,7 @@ pub type Request =
   | raise_pane(Name)    // Put this pane's whole weight on the hook.
 
 pub port Crew {
-  ask(request: Request) within forever -> done | stopped
+  ask(request: Request) within forever -> done | stopped | unclear
   tell(message: Str)
 }
 
@@ -30,23 +30,20 @@ pub Terminal is Crew {
       == (last read_reply returned some(reply)
         and reply.trim().equals_no_case_ascii(word_for(request)))
 
-    // It only gives up when the crew stops, and then it doesn't ask again.
-    claim result == :done or (last read_reply returned reply and means_stop(reply))
-    claim before read_reply() {
-      every read_reply() returned reply { not means_stop(reply) }
-    }
+    // It only gives up when the crew stops. Any other reply leaves the caller to ask again.
+    claim (result == :stopped) == (last read_reply returned reply and means_stop(reply))
+    claim result is :done | :stopped | :unclear
+    claim read_reply.calls.size == 1
 
     (instruction, word) = match request {
       :hang_rigging(pane) => ("{pane}: hang its rigging on the hook, with no pane.", "tare")
       :raise_pane(pane) => ("{pane}: raise it just clear of the stillage.", "weigh")
     }
 
-    loop {
-      io.print_error("{instruction} Then type {word}, or stop.")
-      reply = read_reply() else return :stopped
-      if reply.trim().equals_no_case_ascii(word) { return :done }
-      if reply.trim().equals_no_case_ascii("stop") { return :stopped }
-    }
+    io.print_error("{instruction} Then type {word}, or stop.")
+    reply = read_reply() else return :stopped
+    if reply.trim().equals_no_case_ascii(word) { return :done }
+    if reply.trim().equals_no_case_ascii("stop") { :stopped } else { :unclear }
   }
 
   fn tell(self, message: Str) { io.print_error(message) }

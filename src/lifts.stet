@@ -8,7 +8,8 @@ import ./order { can_be_ordered, holds_up_no_free_pane, keeps_access, sequence }
 import ./pane { Name, Pane }
 import ./site { reach, squared_distance }
 import ./units { Kg, Metres, PositiveWeight, Weight }
-import ./weighing { Weighing, weigh }
+import ./watch { Alarm, Watch, tell_to_set_down }
+import ./weighing { AboveRange, Weighing, weigh }
 
 pub type Lift {
   pub readonly pane: Pane,
@@ -161,12 +162,12 @@ fn check_kept(job: Job, pane: Pane, weighing: Weighing) {
   }
 }
 
-spec fn has_too_heavy(book: Book, job: Job) -> Bool {
-  any pane in job.panes { progress_in(book, job, pane) == :too_heavy }
+pub spec fn has_too_heavy(book: Book, job: Job, panes: [Pane]) -> Bool {
+  any pane in panes { progress_in(book, job, pane) == :too_heavy }
 }
 
 // Returns how many of the panes are left to weigh.
-fn check_book(job: Job, panes: [Pane], book: Book) -> Int {
+pub fn check_book(job: Job, panes: [Pane], book: Book) -> Int {
   claim fails == any pane in panes { progress_in(book, job, pane) == :too_heavy }
   claim if succeeds {
     result == panes.count(pane => book.weighing_of(pane, job.cell_range) is none)
@@ -184,16 +185,40 @@ fn check_book(job: Job, panes: [Pane], book: Book) -> Int {
   left
 }
 
-fn weigh_and_save(job: Job, session: Session, pane: Pane, book_path: Path?) -> Weighing {
-  weighing = weigh(session, job.cell_range, pane)
-  path = book_path else return weighing
-  save_weighing(path, pane, weighing) catch not_saved {
-    // The pane is on the hook, so a failed save mustn't hide that it's too heavy.
+fn weigh_and_save(job: Job, session: Session, pane: Pane, watch: Watch?) -> Weighing {
+  book = watch else return weigh(session, job.cell_range, pane)
+  weighing = weigh(session, job.cell_range, pane, watch) catch AboveRange(above) {
+    end_with_any_overload(book, pane, "{above}")
+    fail above
+  }
+
+  // The pane is on the hook, so nothing that's wrong with the book may hide that it's too heavy.
+  found = save_weighing(book.path, job, pane, weighing) catch not_saved {
     _ = check_measured(job, pane, weighing) catch e { Crew.tell("Set it down: {e}.") }
+    end_with_any_overload(book, pane, "{not_saved}")
     fail not_saved
   }
 
+  if book.alarm_in(found) is some(alarm) {
+    _ = check_measured(job, pane, weighing) catch e { Crew.tell("Set it down: {e}.") }
+    tell_to_set_down(pane.name)
+    fail alarm
+  }
+
+  _ = check_measured(job, pane, weighing) catch e {
+    tell_to_set_down(pane.name)
+    fail e
+  }
+
   weighing
+}
+
+// An overload in the book outranks the reason that the run was about to end for.
+fn end_with_any_overload(book: Watch, pane: Pane, reason: Str) {
+  some(:overload(message)) = book.alarm() else return
+  Crew.tell("As well as the overload below, {reason}")
+  tell_to_set_down(pane.name)
+  fail Alarm.overload(message)
 }
 
 pub spec fn is_from(lift: Lift, weighing: Weighing) -> Bool {
@@ -237,7 +262,7 @@ pub fn plan_lifts(
       if kept.weighing_of(lift.pane, job.cell_range) is some(weighing) {
         is_from(lift, weighing)
       } else {
-        any weigh(_, _, pane) returned weighing { pane == lift.pane and is_from(lift, weighing) }
+        any weigh(_, _, pane, _) returned weighing { pane == lift.pane and is_from(lift, weighing) }
       }
     }
   }
@@ -248,7 +273,7 @@ pub fn plan_lifts(
       if kept.weighing_of(lift.pane, job.cell_range) is some(weighing) {
         keeps_margin(lift, weighing)
       } else {
-        any weigh(_, _, pane) returned weighing {
+        any weigh(_, _, pane, _) returned weighing {
           pane == lift.pane and keeps_margin(lift, weighing)
         }
       }
@@ -256,50 +281,64 @@ pub fn plan_lifts(
   }
 
   // Each tare and reading is checked against this job's own range.
-  claim before weigh(_, range, _) { range == job.cell_range }
+  claim before weigh(_, range, _, _) { range == job.cell_range }
   claim before LoadCell.tare(_, range) { range == job.cell_range }
   claim before LoadCell.read(_, range) { range == job.cell_range }
 
   // A job that fails on paper is refused before the crew hooks anything.
-  claim before weigh(_, _, _) { passes_on_paper(job) }
+  claim before weigh(_, _, _, _) { passes_on_paper(job) }
 
   // So is one with a kept weighing that's too heavy for it as it now stands.
-  claim before weigh(_, _, _) { not has_too_heavy(kept, job) }
-  claim if has_too_heavy(kept, job) { fails }
+  claim before weigh(_, _, _, _) { not has_too_heavy(kept, job, job.panes) }
+  claim if has_too_heavy(kept, job, job.panes) { fails }
 
-  // No overload is ever written over.
+  // Every attempt watches this book for an overload of this job, and none is ever written over.
+  claim before weigh(_, _, _, watch) {
+    watch?.path == book_path
+      and if watch is some(watched) {
+        identical(watched.job, job) and is_permutation(watched.panes, job.panes)
+      }
+  }
+
   claim before Book.record(book, pane, _) { progress_in(book, job, pane) != :too_heavy }
 
   // No weight is lost and taken again.
-  claim before weigh(_, _, pane) { kept.weighing_of(pane, job.cell_range) is none }
+  claim before weigh(_, _, pane, _) { kept.weighing_of(pane, job.cell_range) is none }
   claim if succeeds {
     weigh.calls.size == result.count(lift => kept.weighing_of(lift.pane, job.cell_range) is none)
   }
 
   // With a book, every weighing is saved in it before the next begins or the plan ends.
-  claim before weigh(_, _, _) {
-    after weigh(_, _, pane) returned weighing {
-      book_path is none or save_weighing(_, pane, weighing) returned _
+  claim before weigh(_, _, _, _) {
+    after weigh(_, _, pane, _) returned weighing {
+      book_path is none or save_weighing(_, _, pane, weighing) returned _
     }
   }
 
-  claim after weigh(_, _, pane) returned weighing {
-    book_path is none or save_weighing(_, pane, weighing) called
+  claim after weigh(_, _, pane, _) returned weighing {
+    book_path is none or save_weighing(_, _, pane, weighing) called
   }
 
-  claim (fails book_file.NotSaved) == (save_weighing failed _)
+  claim if fails book_file.NotSaved(_) { save_weighing failed _ }
+  claim if save_weighing failed _ { fails book_file.NotSaved or fails Alarm.overload(_) }
+
+  // An overload that a save finds ends the plan.
+  claim if succeeds {
+    every save_weighing(_, _, _, _) returned found { not has_too_heavy(found, job, job.panes) }
+  }
 
   // Nothing else is saved.
-  claim before save_weighing(path, pane, weighing) {
+  claim before save_weighing(path, _, pane, weighing) {
     path == book_path and last weigh(pane: pane) returned weighing
   }
 
   // Any other job is planned, unless the crew stops, a save fails, or a load is too much for the
-  // cell or crane.
-  claim if fails and passes_on_paper(job) and not has_too_heavy(kept, job) {
+  // cell or crane, whichever run weighed it.
+  claim if fails and passes_on_paper(job) and not has_too_heavy(kept, job, job.panes) {
     weigh failed _
       or save_weighing failed _
-      or (last weigh(_, _, weighed) returned weighing
+      or (last save_weighing returned found and has_too_heavy(found, job, job.panes))
+      or (last weigh(_, _, weighed, _) returned weighing
         and job.panes.has(weighed)
         and not can_carry(job, weighed, weighing.weight, max(weighed.rigging, weighing.tare)))
   }
@@ -308,12 +347,12 @@ pub fn plan_lifts(
   left = check_book(job, panes, kept)
   if book_path is not none { Crew.tell("{left.with_noun("pane")} left to weigh.") }
 
+  watch = book_path.map(path => Watch { path, job, panes })
   var lifts = List<Lift>()
   for at, pane in panes {
     invariant lifts.map(lift => lift.pane) == panes[..at]
 
-    weighing =
-      kept.weighing_of(pane, job.cell_range) else weigh_and_save(job, session, pane, book_path)
+    weighing = kept.weighing_of(pane, job.cell_range) else weigh_and_save(job, session, pane, watch)
     lifts.push(check_measured(job, pane, weighing))
   }
 
@@ -355,7 +394,7 @@ pub fn survey(job: Job, book: Book, late: [Text]) -> List<PaneStatus> {
   check_on_paper(job, late).map(pane => PaneStatus { pane, progress: progress_of(job, pane, book) })
 }
 
-fn progress_of(job: Job, pane: Pane, book: Book) -> Progress {
+pub fn progress_of(job: Job, pane: Pane, book: Book) -> Progress {
   weighing = book.weighing_of(pane, job.cell_range) else return :to_weigh
   check_kept(job, pane, weighing) catch _ { return :too_heavy }
   :weighed

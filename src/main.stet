@@ -15,6 +15,7 @@ import ./lifts { Lift, plan_lifts }
 import ./load_cell { LoadCell, Session }
 import ./order
 import ./report { format_lifts, format_status }
+import ./watch
 import ./weighing
 
 // Every request, tare and reading goes through the function that is proved to keep them in order.
@@ -120,12 +121,28 @@ fn prepare_book(file: cli.File, again: [Text]) -> Book {
   kept
 }
 
-// While this run waited for the crew, another may have removed a weight that it uses.
-fn check_still_kept(file: cli.File, job: Job, planned: [Lift]) {
+// While this run waited for the crew, another may have saved an overload.
+fn check_book_again(file: cli.File, job: Job, planned: [Lift]) -> Book {
+  proved require is_permutation(planned.map(lift => lift.pane), job.panes)
+
+  claim if succeeds {
+    book_file.read_book(file.path()) returned result
+      and not lifts.has_too_heavy(result, job, job.panes)
+  }
+
   book = book_file.read_book(file.path()) catch e {
     fail Failure { problem: :unfinished, message: "the book {file} can no longer be read: {e}" }
   }
 
+  _ = lifts.check_book(job, planned.map(lift => lift.pane), book) catch e {
+    fail Failure { problem: :unsafe_job, message: "{e}" }
+  }
+
+  book
+}
+
+// It may also have removed a weight that this one uses.
+fn check_still_kept(book: Book, job: Job, planned: [Lift]) {
   if planned.first_where(lift => not lift.is_kept_in(book, job.cell_range)) is some(lift) {
     fail Failure {
       problem: :unfinished,
@@ -167,10 +184,11 @@ fn run(options: Options, receiver: cli.File) {
       and text == format_lifts(planned).bytes
   }
 
-  // With a book, each of those lifts was found in it after the last prompt.
+  // With a book, each of those lifts was found in it after the last prompt, and no overload was.
   claim before io.write_stdout(_) {
     options.book is none or after plan_lifts(job, _, _, _, _) returned planned {
-      last book_file.read_book returned book
+      last check_book_again returned book
+        and not lifts.has_too_heavy(book, job, job.panes)
         and every lift in planned { lift.is_kept_in(book, job.cell_range) }
     }
   }
@@ -194,13 +212,18 @@ fn run(options: Options, receiver: cli.File) {
         order.Deadlock(_) | lifts.OutOfReach(_) | lifts.Overload(_) => :unsafe_job
         lifts.TooHeavyToWeigh(_) | weighing.AboveRange(_) => :unsafe_job
         weighing.Stopped(_) | book_file.NotSaved(_) => :unfinished
+        watch.Alarm(:overload(_)) => :unsafe_job
+        watch.Alarm(:unreadable(_)) => :unfinished
       }
 
       fail Failure { problem, message: "{e}" }
     }
   }
 
-  if options.book is some(file) { check_still_kept(file, job, planned) }
+  if options.book is some(file) {
+    check_still_kept(check_book_again(file, job, planned), job, planned)
+  }
+
   io.write_stdout(format_lifts(planned)) catch e {
     fail Failure { problem: :unfinished, message: "the lift order wasn't printed in full: {e}" }
   }

@@ -781,8 +781,8 @@ const p3_overload = "glazing: pane P3's measured weight plus rigging is 660.0 kg
   + "but the capacity at 10.817 m is 550.0 kg\n"
 
 test "no pane is raised once another run has saved an overload" with scenarios {
-  set_tares([60, 85, 60, 85, 85])
-  set_readings([412.5, 915, 412.5, 478, 621])
+  set_tares([60, 85, 60])
+  set_readings([412.5, 915])
   on_site(job_text(), () => {
     process = start_command(book_arguments)
     wait_for_prompt(process, "P3")
@@ -834,7 +834,7 @@ fn reply_for(turn: Turn, word: Str) -> Text {
     :garbled => LoadCell.read.answer_next(:failed(:garbled))
     :above_range => LoadCell.read.answer_next(:failed(:above_range))
     :too_heavy => set_readings([1500])
-    :disk_full => set_disk_fault(:full)
+    :disk_full => set_disk_fault(:full, optional: true)
   }
 
   "{word}\n"
@@ -867,5 +867,25 @@ test "whenever an overload is saved, and whatever happens next, the run ends wit
     }
 
     expect_book(entries)
+  })
+}
+
+test "a run that saves an overload itself has the pane set down" with scenarios {
+  set_tares([60])
+  set_readings([600])
+  on_site(job_text(), () => {
+    expect run_command(book_arguments, input: "tare\nweigh\n").stderr
+      .ends_with(weigh_prompt + "The run can't go on with P3. Set it down.\n" + p3_overload)
+  })
+}
+
+test "no pane is raised while the book can't be read" with scenarios {
+  on_site(job_text(), () => {
+    process = start_command(book_arguments)
+    wait_for_prompt(process, "P3")
+    remove_file("book.json")
+    write_file("book.json/other", "")
+    expect expect_no_order(process, "tare\nweigh\n", 3)
+      == "glazing: the book can no longer be read: \"book.json\": it's a folder\n"
   })
 }

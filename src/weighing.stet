@@ -1,9 +1,12 @@
 // Weighs one pane, and starts again from the tare whenever that goes wrong.
 import tasks
+import ./book_file
 import ./crew { Crew, Request }
+import ./lifts { has_too_heavy }
 import ./load_cell { Fault, LoadCell, Session }
 import ./pane { Name, Pane }
 import ./units { Kg, PositiveWeight }
+import ./watch { Alarm, Watch, tell_to_set_down }
 
 // What the cell showed in one attempt. Together, they're the gross load with the pane raised.
 pub data Weighing { tare: Kg, weight: PositiveWeight }
@@ -34,24 +37,33 @@ fn Setback.of_fault(fault: Fault) -> Setback {
 const no_answer = Setback { reason: "the cell gave no usable answer" }
 
 // There's no limit on attempts, since each waits for the crew, who can stop instead.
-pub fn weigh(session: Session, range: PositiveWeight, pane: Pane) -> Weighing {
+pub fn weigh(
+  session: Session,
+  range: PositiveWeight,
+  pane: Pane,
+  watch: Watch? = none,
+) -> Weighing {
   claim if succeeds {
     weigh_once(pane: pane) returned result and result.weight <= range
   }
 
   claim if succeeds { result.weight * 2 >= pane.listed_weight }
 
-  // Only the crew, or a load above the range, can make it give up.
-  claim if fails { weigh_once failed Stopped or weigh_once failed AboveRange }
-
-  // Once an attempt reports either of those, there's no other.
-  claim before weigh_once(_, _, _) {
-    attempt never failed Stopped and attempt never failed AboveRange
+  // Only the crew, a load above the range or the book can make it give up.
+  claim if fails {
+    weigh_once failed Stopped or weigh_once failed AboveRange or weigh_once failed Alarm
   }
+
+  // Once an attempt reports any of those, there's no other.
+  claim before weigh_once(_, _, _, _) {
+    attempt never failed Stopped and attempt never failed AboveRange and attempt never failed Alarm
+  }
+
+  claim before weigh_once(_, _, _, watched) { identical(watched, watch) }
 
   loop {
     reason = {
-      return attempt(session, range, pane)
+      return attempt(session, range, pane, watch)
     } catch e {
       match e {
         Setback(setback) => {
@@ -61,6 +73,7 @@ pub fn weigh(session: Session, range: PositiveWeight, pane: Pane) -> Weighing {
         tasks.StopReport(_) => "the cell's library crashed, or read outside the cell's range"
         Stopped(stopped) => fail stopped
         AboveRange(above) => fail above
+        Alarm(alarm) => fail alarm
       }
     }
 
@@ -69,8 +82,8 @@ pub fn weigh(session: Session, range: PositiveWeight, pane: Pane) -> Weighing {
 }
 
 // The isolation turns a crash of the library, or a broken guard on a reading, into a failure.
-fn attempt(session: Session, range: PositiveWeight, pane: Pane) -> Weighing {
-  tasks.isolated(() => weigh_once(session, range, pane))
+fn attempt(session: Session, range: PositiveWeight, pane: Pane, watch: Watch?) -> Weighing {
+  tasks.isolated(() => weigh_once(session, range, pane, watch))
 }
 
 // The next tare starts the library again and reopens the session, as it does after a crash. If the
@@ -79,13 +92,28 @@ fn restart_library() {
   _ = tasks.isolated(() => LoadCell.end_process()) catch _ { return }
 }
 
+// Asks until the crew has done the step or stops. The book may change whenever they're waited for.
+fn is_done(step: Request, watch: Watch?) -> Bool {
+  if watch?.alarm() is some(alarm) { fail alarm }
+  loop {
+    answer = Crew.ask(step)
+    if answer is :done { return true }
+    if watch?.alarm() is some(alarm) {
+      if step is :raise_pane(pane) { tell_to_set_down(pane) }
+      fail alarm
+    }
+
+    if answer is not :unclear { return false }
+  }
+}
+
 // This is the last thing that the crew was asked to do, and they said that it's done.
 spec fn has_just_done(step: Request) -> Bool {
   last Crew.ask(request) returned :done and request == step
 }
 
 // The rigging is tared out, so the reading is the pane's weight alone.
-pub fn weigh_once(session: Session, range: PositiveWeight, pane: Pane) -> Weighing {
+pub fn weigh_once(session: Session, range: PositiveWeight, pane: Pane, watch: Watch?) -> Weighing {
   // The steps go in this order: hang the rigging, tare, raise the pane, read.
   claim before LoadCell.tare(_, _) { has_just_done(:hang_rigging(pane.name)) }
   claim before Crew.ask(request) {
@@ -102,12 +130,29 @@ pub fn weigh_once(session: Session, range: PositiveWeight, pane: Pane) -> Weighi
     every Crew.ask(request) returned _ { request is not :raise_pane(_) }
   }
 
+  // The crew is only asked for something if the book has been read since their last reply, and has
+  // shown no overload.
+  claim before Crew.ask(_) {
+    if watch is some(watched) {
+      book_file.read_book(watched.path) called
+        and after Crew.ask(_) returned _ { book_file.read_book(watched.path) called }
+        and every book_file.read_book(_) returned book {
+          not has_too_heavy(book, watched.job, watched.panes)
+        }
+    }
+  }
+
+  // Nor are they asked again once they've stopped.
+  claim before Crew.ask(_) { Crew.ask never returned :stopped }
+
   // No reading gets in from beyond either end of the range.
   claim every LoadCell.read(_, _) returned answer {
     if answer is :ok(load) { -range <= load <= range }
   }
 
-  claim (fails Stopped) == (last Crew.ask returned answer and answer != :done)
+  claim (fails Alarm) == (any Watch.alarm(_) returned alarm { alarm is not none })
+  claim fails Alarm or (fails Stopped) == (last Crew.ask returned answer and answer != :done)
+  claim if fails Stopped(_) { last Crew.ask returned answer and answer != :unclear }
   claim (fails AboveRange) == (LoadCell.read returned :failed(:above_range))
 
   // A reading is used just when it's at least half of the listed weight.
@@ -123,14 +168,14 @@ pub fn weigh_once(session: Session, range: PositiveWeight, pane: Pane) -> Weighi
     LoadCell.tare returned :ok(result.tare) and -range <= result.tare <= range
   }
 
-  if Crew.ask(:hang_rigging(pane.name)) is not :done { fail Stopped { pane: pane.name } }
+  if not is_done(:hang_rigging(pane.name), watch) { fail Stopped { pane: pane.name } }
   tare = match session.tare(range) {
     :ok(load) => load
     :failed(fault) => fail Setback.of_fault(fault)
     :timed_out | :canceled | :malformed => fail no_answer
   }
 
-  if Crew.ask(:raise_pane(pane.name)) is not :done { fail Stopped { pane: pane.name } }
+  if not is_done(:raise_pane(pane.name), watch) { fail Stopped { pane: pane.name } }
   weight = match session.read(range) {
     :ok(load) => load
     :failed(:above_range) => fail AboveRange { pane: pane.name, range }

@@ -87,6 +87,23 @@ def a_pane_that_is_too_heavy_is_kept_until_the_crane_moves():
     assert run.rows()[0] == ["1", "P3", "W3", "7.500", "900.0", "495.0", "60.0", "345.0"]
 
 
+def an_overload_ends_every_run_that_shares_its_book():
+    run = example_job()
+    run.expect_prompt("tare")
+    waiting = run.process
+
+    run.start(*BOOK)
+    weigh(run, "P3", 60, 472.5)
+    weigh(run, "P2", 85, 1000)
+    refusal = run.refusal()
+
+    run.process = waiting
+    run.load_file.write_text("60\n")
+    run.type("tare")
+    assert run.refusal() == refusal
+    assert [entry["weight_kg"] for entry in entries(run)] == [412.5, 915]
+
+
 def a_failed_attempt_is_not_kept():
     run = example_job()
     weigh(run, "P3", 60, 472.5)
@@ -147,6 +164,7 @@ def a_large_facade_gives_the_same_order_in_one_run_or_many(count):
 
 a_job_is_finished_after_a_stop_or_a_kill_and_a_pane_is_weighed_again()
 a_pane_that_is_too_heavy_is_kept_until_the_crane_moves()
+an_overload_ends_every_run_that_shares_its_book()
 a_failed_attempt_is_not_kept()
 a_load_at_the_range_is_still_used_once_its_figures_are_rounded_up()
 a_large_facade_gives_the_same_order_in_one_run_or_many(500)
