@@ -889,3 +889,31 @@ test "no pane is raised while the book can't be read" with scenarios {
       == "glazing: the book can no longer be read: \"book.json\": it's a folder\n"
   })
 }
+
+const job_changed = "glazing: the job job.json changed during this run, so run it again\n"
+
+// Starts a run, and makes this change once P3 has been weighed.
+fn change_after_p3(command: Str, change: fn()) -> HostProcess {
+  set_tares([60, 85, 85])
+  set_readings([412.5, 478, 621])
+  process = start_command(command)
+  process.type_text("tare\nweigh\n")
+  wait_for_prompt(process, "P2")
+  change()
+  process
+}
+
+test "no order is printed for where the crane used to be" with scenarios {
+  on_site(job_text(), () => {
+    process = change_after_p3(book_arguments, () => {
+      write_file("job.json", job_text_with(`"x_m": 0, "y_m": 0`, `"x_m": 4.5, "y_m": 0`))
+    })
+
+    expect expect_no_order(process, "tare\nweigh\n".repeat(2), 3).ends_with(job_changed)
+
+    outcome = run_command(book_arguments)
+    expect outcome.exit_code == 0 and outcome.stderr == "0 panes left to weigh.\n"
+    expect outcome.stdout.lines()[1]
+      == "   1  P3    W3         7.500        900.0        412.5        60.0      427.5"
+  })
+}
