@@ -917,3 +917,62 @@ test "no order is printed for where the crane used to be" with scenarios {
       == "   1  P3    W3         7.500        900.0        412.5        60.0      427.5"
   })
 }
+
+// The example, with an opening that no pane is for.
+fn job_with_spare_opening() -> Text {
+  job_text_with(`"openings": [`, `"openings": [{ "name": "W0", "x_m": 1, "y_m": 1 },`)
+}
+
+test "no order is printed once any figure or name in the job has changed" with scenarios {
+  text = job_with_spare_opening()
+  at = each(List.filled_by(text.size, index => index).filter(index => text[index].is_digit()))
+  digit = if text[at] == '8' { "7" } else { "8" }
+  on_site(text, () => {
+    process = change_after_p3(arguments, () => {
+      write_file("job.json", text[..at] + digit + text[at + 1..])
+    })
+
+    expect expect_no_order(process, "tare\nweigh\n".repeat(2), 3)
+      .contains("glazing: the job job.json changed during this run")
+  })
+}
+
+test "nor once its panes have changed, or it's no longer a job" with scenarios {
+  lines = job_text().lines()
+  changed = each(
+    four_pane_job(),
+    job_text_with(`, "blocks": ["W2"]`, ""),
+    (lines[..14] + [lines[15], lines[14]] + lines[16..]).join("\n"),  // P2 is listed before P1.
+    job_text_with(`"crane"`, `"note": "", "crane"`),
+    job_text()[..100],
+    "",
+  )
+  on_site(job_text(), () => {
+    process =
+      change_after_p3(each(arguments, book_arguments), () => { write_file("job.json", changed) })
+
+    expect expect_no_order(process, "tare\nweigh\n".repeat(2), 3)
+      .contains("glazing: the job job.json changed during this run")
+  })
+}
+
+test "the order is printed if the job is only laid out differently, or has gone" with scenarios {
+  lines = job_text().lines()
+  changed: Text? = each(
+    job_text().replace("  ", "\t").replace("\n", "\r\n"),
+    job_text_with(`"x_m": 0, "y_m": 0`, `"y_m": 0.000, "x_m": "0"`),
+    job_text_with(`60 }`, `60, "blocks": [] }`),
+    (lines[..3] + [lines[4], lines[3]] + lines[5..9] + [lines[10], lines[9]] + lines[11..]).join(
+      "\n"
+    ),  // Two rows of the chart are swapped, and so are two openings.
+    none,
+  )
+  on_site(job_text(), () => {
+    process = change_after_p3(each(arguments, book_arguments), () => {
+      if changed is some(text) { write_file("job.json", text) } else { remove_file("job.json") }
+    })
+
+    process.type_text("tare\nweigh\n".repeat(2))
+    expect process.wait_for_exit(1s) == 0 and process.stdout() == example_order
+  })
+}
