@@ -42,6 +42,10 @@ None.
   allows more at a longer reach.
 - A job is refused if it has an unknown field, a repeated name, two panes for one opening, or a
   number with too many places. Nothing in it is rounded. No weight may be over a million tonnes.
+- A job hasn't changed if only its spacing, the spelling of its numbers or the order of its fields,
+  chart rows or openings has. Anything else is a change, even to an opening with no pane or to the
+  order of a pane's `blocks`. So is a file that's there but can't be read.
+- If the job has changed and the book has an overload for the job as it was, the exit is 1.
 - A name is repeated if it only differs in its spaces at either end, the width of a gap, invisible
   characters or how an accent was typed. Case counts, and so do look-alike letters of another
   alphabet. A pane has to spell an opening's name exactly as it's listed.

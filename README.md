@@ -34,7 +34,8 @@ rigging is the heavier of that and its listed rigging. A line below the table po
 that's more than 5% from its listed weight, or rigging that's more than 5% over.
 
 It exits with 1 if the job can't be lifted safely, 2 for a mistake in the command, the job file or
-the book, and 3 if the crew stopped, the output was lost or the book couldn't be kept up to date.
+the book, and 3 if the crew stopped, the job changed, the output was lost or the book couldn't be
+kept up to date.
 
 **JOB** is a JSON file like [example/job.json](example/job.json). Lengths are in metres, to three
 places, and weights in kilograms, to one.
@@ -46,6 +47,10 @@ places, and weights in kilograms, to one.
 | `cell_range_kg` | The most that the load cell is stated to measure |
 | `openings` | Each opening's name, and its place on the same plan |
 | `panes` | Each pane's name, opening, weight and rigging, and the openings that it `blocks` once it's set |
+
+The file is read again once every pane has been weighed. If it then says something different, or
+isn't a valid job, no order is printed, so run it again. A book keeps the weights for that. Layout
+alone isn't a change, and a job that came from a pipe, or whose file has gone, gets its order.
 
 **FOLDER** belongs to the cell's radio receiver, which has to keep one line in FOLDER/load: the
 gross load in kilograms, or `lost` while the link is down. The C library in cell/ reads that. It's a
@@ -193,6 +198,8 @@ that `--book` names, and what a save leaves in that file, are only tested.
 **The output**
 - The table has a row for each planned lift, in order, with each figure under its own heading. It's
   written once, after every pane has passed.
+- Before it's written, the job file is read again, and it's checked that it still gives the same
+  job, unless it has gone or wasn't a plain file.
 - A run with `--cell` exits with 0 only if all of that was written, and with 3 if the write failed.
 
 The proofs stop at the crew's word, the C library's answers and the book's figures, since they can't
@@ -213,6 +220,7 @@ the job's range.
   range at `weigh`, ends the whole run.
 - That the job file's unknown fields, unprintable names and numbers beyond their limits are refused,
   and so are a book's missing or unknown fields and bad numbers.
+- Which edits to the job file count as a change, and that the run then exits with 3.
 - That a book reads back as it was written, and that no kill, power cut or failing disk loses a
   saved weight, brings back a removed one or spoils the book. Power cuts and disk faults are
   simulated.

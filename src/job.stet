@@ -5,11 +5,14 @@ import ./pane { Name, Opening, Pane, appearance }
 import ./site { Coordinate, Point }
 import ./units { PositiveWeight, Weight }
 
+// Two jobs are equal if their files say the same, whatever the order of their charts' rows or of
+// their openings.
 pub type Job {
   pub readonly crane: Point,
   pub readonly chart: Chart,
   pub readonly cell_range: PositiveWeight,
   pub readonly panes: List<Pane>,
+  places: Map<Name, Point>,  // Of every opening, even one with no pane.
 }
   // The crew can tell any two panes apart by their names, and by those of their openings.
   claim are_distinct(@panes)
@@ -126,8 +129,9 @@ pub fn Job.parse(source: [u8]) -> Job {
   // Unknown fields are refused, since a misspelled "blocks" would otherwise drop a constraint.
   file = json.decode_strict<JobFile>(source)
   chart = Chart(file.chart)
-  panes = match_panes(file.panes, places_by_name(file.openings))
-  Job { crane: file.crane, chart, cell_range: file.cell_range_kg, panes }
+  places = places_by_name(file.openings)
+  panes = match_panes(file.panes, places)
+  Job { crane: file.crane, chart, cell_range: file.cell_range_kg, panes, places }
 }
 
 fn places_by_name(openings: [OpeningEntry]) -> Map<Name, Point> {

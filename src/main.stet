@@ -81,6 +81,38 @@ fn read_job(file: cli.File) -> Job {
   Job.parse(source) catch e { fail Failure { problem: :bad_input, message: "{file}: {e}" } }
 }
 
+// A pipe can't be read twice, and opening one again could wait forever.
+fn is_plain_file(file: cli.File) -> Bool {
+  found = io.stat(file.path()) catch e { fail Failure { problem: :bad_input, message: "{e}" } }
+  found is none or found?.kind == :file
+}
+
+// The engineer may have changed the job while the crew was weighing.
+fn check_job_again(file: cli.File, job: Job) {
+  claim if succeeds {
+    io.stat(file.path()) returned none or any io.read(path, _) returned source {
+      path == file.path() and Job.parse(source) returns current and current == job
+    }
+  }
+
+  is_same = {
+    found = io.stat(file.path()) else return
+    found.kind is :file and Job.parse(io.read(file.path())) == job
+  } catch e {
+    fail Failure {
+      problem: :unfinished,
+      message: "the job {file} changed during this run, and can't be used now: {e}",
+    }
+  }
+
+  if not is_same {
+    fail Failure {
+      problem: :unfinished,
+      message: "the job {file} changed during this run, so run it again",
+    }
+  }
+}
+
 // A mistyped folder would otherwise only show once the crew had hung the first rigging.
 fn check_receiver(folder: cli.File) {
   found = io.stat(folder.path()) catch e { fail Failure { problem: :bad_input, message: "{e}" } }
@@ -141,7 +173,7 @@ fn check_book_again(file: cli.File, job: Job, planned: [Lift]) -> Book {
   book
 }
 
-// It may also have removed a weight that this one uses.
+// Another run may also have removed a weight that this one uses.
 fn check_still_kept(book: Book, job: Job, planned: [Lift]) {
   if planned.first_where(lift => not lift.is_kept_in(book, job.cell_range)) is some(lift) {
     fail Failure {
@@ -184,6 +216,15 @@ fn run(options: Options, receiver: cli.File) {
       and text == format_lifts(planned).bytes
   }
 
+  // Unless it came from a pipe, that job's file was checked against it after the last prompt.
+  claim before io.write_stdout(_) {
+    is_plain_file(options.job) returned false or after plan_lifts(job, _, _, _, _) returned _ {
+      any check_job_again(file, checked) returned _ {
+        file == options.job and identical(checked, job)
+      }
+    }
+  }
+
   // With a book, each of those lifts was found in it after the last prompt, and no overload was.
   claim before io.write_stdout(_) {
     options.book is none or after plan_lifts(job, _, _, _, _) returned planned {
@@ -196,6 +237,7 @@ fn run(options: Options, receiver: cli.File) {
   claim succeeds == (io.write_stdout returned _)
   claim if io.write_stdout failed _ { fails Failure { problem: :unfinished, .. } }
 
+  is_job_in_file = is_plain_file(options.job)
   job = read_job(options.job)
   check_receiver(receiver)
   check_names("--again", options.again, job)
@@ -220,9 +262,9 @@ fn run(options: Options, receiver: cli.File) {
     }
   }
 
-  if options.book is some(file) {
-    check_still_kept(check_book_again(file, job, planned), job, planned)
-  }
+  latest = options.book.map(file => check_book_again(file, job, planned))
+  if is_job_in_file { check_job_again(options.job, job) }
+  if latest is some(book) { check_still_kept(book, job, planned) }
 
   io.write_stdout(format_lifts(planned)) catch e {
     fail Failure { problem: :unfinished, message: "the lift order wasn't printed in full: {e}" }
