@@ -7,7 +7,7 @@ from harness import ONE_LIFT, one_pane
 
 def from_a_pipe():
     run = one_pane()
-    run.process.communicate("stop\n", timeout=60)
+    run.stop()
     job = run.folder / "job.json"
     text = job.read_text()
     job.unlink()

@@ -27,11 +27,16 @@ class Run:
         self.load_file.parent.mkdir()
         self.start(*options, replies=replies, output=output)
 
-    def start(self, *options, replies=PIPE, output=PIPE):
+    def start(self, *options, replies=PIPE, output=PIPE, program=None, cell="receiver", env=None):
         """Starts the program, or starts it again in the same folder."""
         self.process = Popen(
-            [os.environ["PROGRAM"], "job.json", "--cell", "receiver", *options], cwd=self.folder,
-            stdin=replies, stdout=output, stderr=PIPE, text=True, bufsize=1)
+            [program or os.environ["PROGRAM"], "job.json", "--cell", cell, *options],
+            cwd=self.folder, env=env, stdin=replies, stdout=output, stderr=PIPE, text=True,
+            errors="replace", bufsize=1)
+
+    def stop(self):
+        _, errors = self.process.communicate("stop\n", timeout=60)
+        assert self.process.returncode == 3, errors
 
     def wait_for(self, *phrases):
         """Returns the next line that has one of these, skipping others such as a crash report."""
