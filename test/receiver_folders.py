@@ -1,10 +1,11 @@
 #!/usr/bin/env python3
 """Wherever the receiver's folder is, a run reads it, or says why it can't before any prompt."""
+import itertools
 import os
 import tempfile
 from pathlib import Path
 
-from harness import one_pane
+from harness import ONE_LIFT, one_pane
 
 KEPT_OUT = "the cell's library isn't allowed into"
 NOT_UTF8 = "isn't UTF-8"
@@ -44,5 +45,59 @@ def a_folder_that_the_library_cannot_read_is_refused(shared_memory):
     expect_refusal(run, LINK_OUT)
 
 
+# Each of these makes a load file in a folder, and returns the file that the receiver writes.
+def plain(folder, _site):
+    return folder / "load"
+
+
+def linked_within(folder, _site):
+    (folder / "load").symlink_to("latest")
+    return folder / "latest"
+
+
+def linked_within_by_full_path(folder, _site):
+    (folder / "load").symlink_to(folder / "latest")
+    return folder / "latest"
+
+
+def linked_out(folder, site):
+    (folder / "load").symlink_to(site / "elsewhere")
+    return site / "elsewhere"
+
+
+def any_folder_is_read_or_refused(shared_memory):
+    usable = ["receiver", "users/me/rx", "users/you", "-r x", "é\n"]
+    others = ["users/me", "users", os.fsdecode(b"rx\xff"), "rx\U0010fe80", shared_memory]
+    for name, spelling, make_file, load in itertools.product(
+            usable + others, ["relative", "full", "linked"],
+            [plain, linked_within, linked_within_by_full_path, linked_out], [None, "lost", "85"]):
+        run, site = new_site()
+        (site / "users/me").mkdir(parents=True)
+        folder = Path(tempfile.mkdtemp(dir=name)) if name == shared_memory else site / name
+        folder.mkdir(exist_ok=True)
+        load_file = make_file(folder, site)
+        if load:
+            load_file.write_text(f"{load}\n")
+
+        (site / "link").symlink_to(folder)
+        relative = "./" + os.path.relpath(folder, site)
+        start(run, site, {"relative": relative, "full": folder, "linked": "link"}[spelling])
+        case = (name, spelling, make_file.__name__, load)
+        said = ""
+        for line in run.process.stderr:
+            said = line
+            if "left to weigh" in line:
+                run.load_file = load_file
+                run.reply("tare", 85)
+                run.reply("weigh", 705)
+                assert run.rows() == [ONE_LIFT], case
+                break
+        else:
+            assert name in others or make_file == linked_out, (case, said)
+            assert run.process.wait(timeout=60) == 2 and not (site / "book.json").exists(), case
+            assert any(reason in said for reason in [KEPT_OUT, NOT_UTF8, LINK_OUT]), (case, said)
+
+
 with tempfile.TemporaryDirectory(dir="/dev/shm") as folder:
     a_folder_that_the_library_cannot_read_is_refused(Path(folder))
+    any_folder_is_read_or_refused(Path(folder))
