@@ -30,6 +30,7 @@ None.
 13. `--status` shows the same order as a run with the same late panes.
 14. No run replaces an entry that's too heavy for its job, or prints an order past one, unless
     `--again` has removed it.
+15. Wherever the receiver's folder is, the run reads it or says why it can't.
 
 ## Other rules
 - Each lift takes the first pane in the job file that is free to go and isn't late. If only late
@@ -66,6 +67,8 @@ None.
   that tare is refused as busy. If the crew stops instead, the exit waits up to 10 s.
 - The library is restarted when it's busy, or can't open the receiver's file. That prints the same
   kind of report as a crash.
+- A load file that's a link out of its folder is refused even if it leads to nothing yet. A folder
+  with no load file is refused if the user may not list it.
 - A load exactly at the cell's range is a reading. A tare beyond either end of the range, or a load
   below its negative end, is taken again.
 - An attempt that's taken again doesn't count against the chart, and no line mentions it.

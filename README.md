@@ -57,6 +57,11 @@ gross load in kilograms, or `lost` while the link is down. The C library in cell
 stand-in that crashes on `lost`, and has never met a real cell. To use a maker's library, call it
 from src/load_cell.c.
 
+The library runs in a sandbox, which keeps it out of the user's home folder itself, any folder above
+that, and shared memory (/dev/shm). Such a FOLDER is refused with the reason, before any prompt or
+change to the book. So is one whose name isn't UTF-8, or whose load file is a link out of it or is
+one that the user may not read. A load that's just missing, garbled or `lost` isn't a reason.
+
 ## Weighing over several runs
     tmp/main JOB --cell FOLDER --book FILE [--again PANE]...
     tmp/main JOB --status [--book FILE]
@@ -216,6 +221,7 @@ the job's range.
 - That a tare and its reading add up to no less than the receiver's gross load, to the nearest gram.
 - That the session and the earlier weights survive a crash or a hang of the library, or the loss of
   the receiver's folder, and that the late answer of a call that timed out is never used.
+- That a receiver's folder is either read or refused with a reason.
 - That the command takes a sound job to its end, and that a stop at a prompt, or a load above the
   range at `weigh`, ends the whole run.
 - That the job file's unknown fields, unprintable names and numbers beyond their limits are refused,

@@ -1,8 +1,11 @@
 // The C side of load_cell.stet. To use another cell's library, call it from here.
 // files: cell
 // cc: -Icell cell/cell.c -lm
+#include <errno.h>
 #include <stdatomic.h>
+#include <stdio.h>
 #include <stdlib.h>
+#include <string.h>
 
 #include "cell.h"
 #include "stet.h"
@@ -18,6 +21,8 @@ struct Session {
   // A call that has timed out may still be running. Later ones are refused and not queued, since a
   // tare that ran late could find a pane on the hook.
   atomic_bool is_busy;
+
+  char folder[];
 };
 
 static StetOutcome fail_with_status(CellStatus status) {
@@ -36,14 +41,36 @@ static Kg round_up(int64_t grams) {
 }
 
 static Session *load_cell_Session_open(Text receiver, Kg range) {
-  Session *self = malloc(sizeof *self);
+  Session *self = malloc(sizeof *self + receiver.size + 1);
   Cell *cell = cell_open(receiver.data, range.units * GRAMS_PER_UNIT);
   if (!self || !cell) abort();
 
   self->cell = cell;
   self->is_tared = false;
   atomic_init(&self->is_busy, false);
+  memcpy(self->folder, receiver.data, receiver.size + 1);
   return self;
+}
+
+// Returns 0, or the reason why this name in the receiver's folder can't be opened.
+static int try_to_open(const Session *self, const char *name) {
+  size_t size = strlen(self->folder) + strlen(name) + sizeof "/";
+  char *path = malloc(size);
+  if (!path) abort();
+
+  snprintf(path, size, "%s/%s", self->folder, name);
+  FILE *file = fopen(path, "r");
+  int error = file ? 0 : errno;
+  if (file) fclose(file);
+  free(path);
+  return error;
+}
+
+static bool load_cell_Session_is_let_in(Session *self, bool has_plain_file) {
+  // A receiver may remove its file each time that it writes it, or even make its folder again.
+  int error = has_plain_file ? try_to_open(self, "load") : ENOENT;
+  if (error == ENOENT) error = try_to_open(self, ".");
+  return error != EACCES;
 }
 
 static StetOutcome load_cell_Session_tare(Session *self, Kg range, StetOutcome ok(Kg result)) {

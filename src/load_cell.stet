@@ -13,12 +13,36 @@ pub table Fault | needs_restart: Bool | message: Str {
   above_range   | false               | "the load is outside the cell's range"
   below_range   | false               | "the load is outside the cell's range"
   untared       | false               | "the cell hasn't been tared"
+  no_folder     | false               | "the receiver's load file can't be opened: no such folder"
+  not_utf8      | false               | "the name of the receiver's folder isn't UTF-8"
+  link_out      | false               | "the receiver's load file is a link out of its folder"
+  kept_out      | false               | "the cell's library isn't allowed into the receiver's folder"
+  no_library    | false               | "the cell's library can't be started"
 }
+
+// What has to be done before another attempt can work, if the fault won't pass by itself.
+pub fn Fault.remedy(self) -> Str? {
+  match self {
+    :no_folder => "Put the folder back, or if it has moved, leave a link to it at its old name."
+    :not_utf8 => "Rename the folder, or name it by a link."
+    :link_out => "Have the receiver write that file inside the folder."
+    :kept_out => kept_out_remedy
+    :no_library => "Put the program and its .foreign folder back where they were."
+    :busy | :no_receiver | :garbled | :above_range | :below_range | :untared => none
+  }
+}
+
+const kept_out_remedy: Text = "Put the receiver in a folder that isn't your home folder, above it "
+  + "or in shared memory, and let this user read that folder and its load file."
 
 // `tare` and `read` panic if the library crashes, as it can when the radio link drops.
 pub port LoadCell {
   // `receiver` is the radio receiver's folder, and `range` is the most that the cell can measure.
   Session.open(receiver: grants.Readable, range: PositiveWeight) -> Session
+
+  // Whether the library may open the receiver's load file, or else its folder. It reads no load.
+  // Opening a pipe could hang, so the file is only tried if `has_plain_file`.
+  Session.is_let_in(self, has_plain_file: Bool) within 10s -> Bool
 
   // Returns the gross load that it has made the zero, rounded up.
   Session.tare(self, range: PositiveWeight) within 10s -> ok(Kg) | failed(Fault)

@@ -14,6 +14,7 @@ import ./job { Job }
 import ./lifts { Lift, plan_lifts }
 import ./load_cell { LoadCell, Session }
 import ./order
+import ./receiver { find_obstacle }
 import ./report { format_lifts, format_status }
 import ./watch
 import ./weighing
@@ -113,11 +114,17 @@ fn check_job_again(file: cli.File, job: Job) {
   }
 }
 
-// A mistyped folder would otherwise only show once the crew had hung the first rigging.
-fn check_receiver(folder: cli.File) {
+// A folder that can't be read would otherwise only show once the crew had hung the first rigging.
+fn check_receiver(session: Session, folder: cli.File) {
   found = io.stat(folder.path()) catch e { fail Failure { problem: :bad_input, message: "{e}" } }
   if found?.kind != :folder {
     fail Failure { problem: :bad_input, message: "{folder}: no such folder" }
+  }
+
+  // A crash of the library says nothing about the folder, and mustn't end the run.
+  fault = find_obstacle(session, folder.path()) else return
+  if fault is not :no_library and fault.remedy() is some(remedy) {
+    fail Failure { problem: :bad_input, message: "{folder}: {fault.message}. {remedy}" }
   }
 }
 
@@ -239,14 +246,14 @@ fn run(options: Options, receiver: cli.File) {
 
   is_job_in_file = is_plain_file(options.job)
   job = read_job(options.job)
-  check_receiver(receiver)
-  check_names("--again", options.again, job)
-  check_names("--late", options.late, job)
-  kept = if options.book is some(file) { prepare_book(file, options.again) } else { Book.empty() }
-
   session = reopen.after_crash(() => {
     Session.open(grants.readable(receiver.path()), job.cell_range)
   })
+
+  check_receiver(session, receiver)
+  check_names("--again", options.again, job)
+  check_names("--late", options.late, job)
+  kept = if options.book is some(file) { prepare_book(file, options.again) } else { Book.empty() }
 
   planned = with Crew = crew.Terminal {} {
     plan_lifts(job, session, options.book?.path(), kept, options.late) catch e {

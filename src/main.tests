@@ -540,7 +540,7 @@ fn one_pane_job(name: Str) -> Text {
 data SteadyCell {}
 
 SteadyCell is LoadCell {
-  forward open, end_process
+  forward open, is_let_in, end_process
 
   fn tare(self, _session: Session, _range: PositiveWeight) -> LoadCell.tare { :ok(40) }
   fn read(self, _session: Session, _range: PositiveWeight) -> LoadCell.read { :ok(310) }

@@ -40,6 +40,7 @@ Hook is Crew {
 Hook is LoadCell {
   forward open
 
+  fn is_let_in(self, _session: Session, _has_plain_file: Bool) -> LoadCell.is_let_in { :ok(true) }
   fn end_process(self) -> LoadCell.end_process { :ok }
 
   fn tare(edit self, _session: Session, _range: PositiveWeight) -> LoadCell.tare {
@@ -115,7 +116,7 @@ test "the least weight that's used is half of the listed one" with Crew, LoadCel
 data FixedTare { load: Kg }
 
 FixedTare is LoadCell {
-  forward open, end_process
+  forward open, is_let_in, end_process
 
   fn tare(self, _session: Session, _range: PositiveWeight) -> LoadCell.tare { :ok(@load) }
   fn read(self, _session: Session, _range: PositiveWeight) -> LoadCell.read { :ok(620) }
