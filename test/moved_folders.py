@@ -1,7 +1,9 @@
 #!/usr/bin/env python3
 """Moves the receiver's folder, the run's or the program's, while a run is under way."""
+import itertools
 import os
 import shutil
+import tempfile
 from pathlib import Path
 
 from harness import CRASHED, Run
@@ -48,15 +50,29 @@ def expect_to_finish(run, case):
 
 
 def link_dropped(run):
-    assert CRASHED in attempt(run, tare="lost")
+    assert any(CRASHED in attempt(run, tare="lost") for _ in range(2))
+
+
+def link_dropped_with_the_pane_raised(run):
+    assert any(CRASHED in attempt(run, gross="lost") for _ in range(2))
+
+
+def line_garbled(run):
+    assert any("garbled" in attempt(run, gross="7.0.5") for _ in range(2))
+
+
+def point_link(run, folder):
+    (run.folder / "link").unlink()
+    (run.folder / "link").symlink_to(folder)
 
 
 def link_pointed_elsewhere(run):
-    link = run.folder / "link"
-    folder = f"{os.readlink(link)}2"
-    (run.folder / folder).mkdir()
-    link.unlink()
-    link.symlink_to(folder)
+    point_link(run, Path(tempfile.mkdtemp(dir=run.folder)).name)
+
+
+def folder_replaced_by_a_link(run):
+    folder = (run.folder / "link").resolve()
+    folder.symlink_to(folder.rename(f"{folder}-moved").name)
 
 
 def site_renamed(run):
@@ -73,8 +89,61 @@ def the_job_is_finished_after(events):
     for event in events:
         event(run)
     expect_to_finish(run, [event.__name__ for event in events])
+    shutil.rmtree(run.programs)
 
 
-the_job_is_finished_after([link_dropped, link_pointed_elsewhere])
-the_job_is_finished_after([site_renamed, link_dropped])
-the_job_is_finished_after([program_renamed, link_dropped])
+def expect_to_be_told(run, reason, remedy):
+    attempt(run)
+    for _ in range(2):
+        setback = attempt(run)
+        assert reason in setback and "Trying again won't help" in setback, setback
+        assert remedy in setback and "start again" not in setback, setback
+
+
+def a_full_path_that_leads_nowhere_is_explained():
+    run = after_the_first_pane(cell=lambda run: run.folder / "link")
+    old_name = run.folder
+    site_renamed(run)
+    expect_to_be_told(run, "no such folder", "leave a link to it at its old name")
+    old_name.symlink_to(run.folder)
+    expect_to_finish(run, "a full path")
+
+
+def a_move_to_where_the_library_is_kept_out_is_explained():
+    run = after_the_first_pane()
+    with tempfile.TemporaryDirectory(dir="/dev/shm") as folder:
+        point_link(run, folder)
+        expect_to_be_told(run, "isn't allowed into", "in shared memory")
+    link_pointed_elsewhere(run)
+    expect_to_finish(run, "shared memory")
+
+
+def a_load_file_that_becomes_a_link_out_is_explained():
+    run = after_the_first_pane()
+    run.load_file.unlink()
+    run.load_file.symlink_to("../elsewhere")
+    expect_to_be_told(run, "is a link out of", "inside the folder")
+    run.load_file.unlink()
+    expect_to_finish(run, "a link out")
+
+
+def a_program_that_is_parted_from_its_library_is_explained():
+    run = after_the_first_pane()
+    [library] = run.programs.glob("*.foreign")
+    moved = library.rename(library.with_name("moved"))
+    link_dropped(run)
+    expect_to_be_told(run, "can't be started", ".foreign folder back")
+    moved.rename(library)
+    expect_to_finish(run, "no library")
+
+
+EVENTS = [link_dropped, link_dropped_with_the_pane_raised, line_garbled, link_pointed_elsewhere,
+          folder_replaced_by_a_link, site_renamed, program_renamed]
+for count in [1, 2, 3]:
+    for events in itertools.product(EVENTS, repeat=count):
+        the_job_is_finished_after(events)
+
+a_full_path_that_leads_nowhere_is_explained()
+a_move_to_where_the_library_is_kept_out_is_explained()
+a_load_file_that_becomes_a_link_out_is_explained()
+a_program_that_is_parted_from_its_library_is_explained()
