@@ -17,7 +17,7 @@ None.
    of the pane's listed weight.
 7. A dropped link, a hung call, a garbled line or a missing receiver doesn't end the run, or lose
    the weights that were already taken. Once the receiver works again, at most one more attempt
-   fails.
+   fails, or else the crew is told by the second that trying again won't help, and what will.
 8. With a book, once the crew is asked for the next pane, the last weight is in it. No stop, crash
    or power cut loses that weight, or leaves a book that won't open.
 9. An order that uses kept weights is exactly what those weighings would give in one run of the
@@ -31,6 +31,8 @@ None.
 14. No run replaces an entry that's too heavy for its job, or prints an order past one, unless
     `--again` has removed it.
 15. Wherever the receiver's folder is, the run reads it or says why it can't.
+16. The cell's library stays in its sandbox, and may read no file of the user's but what the command
+    line names.
 
 ## Other rules
 - Each lift takes the first pane in the job file that is free to go and isn't late. If only late
@@ -66,7 +68,7 @@ None.
 - The late answer of a call that timed out is never used. If it's still running at the next tare,
   that tare is refused as busy. If the crew stops instead, the exit waits up to 10 s.
 - The library is restarted when it's busy, or can't open the receiver's file. That prints the same
-  kind of report as a crash.
+  kind of report as a crash, and so may following a move.
 - A load file that's a link out of its folder is refused even if it leads to nothing yet. A folder
   with no load file is refused if the user may not list it.
 - A load exactly at the cell's range is a reading. A tare beyond either end of the range, or a load

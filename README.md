@@ -62,6 +62,21 @@ that, and shared memory (/dev/shm). Such a FOLDER is refused with the reason, be
 change to the book. So is one whose name isn't UTF-8, or whose load file is a link out of it or is
 one that the user may not read. A load that's just missing, garbled or `lost` isn't a reason.
 
+## When a folder moves during a run
+A run follows FOLDER if it's a link that's pointed somewhere new, and carries on if its own folder
+or the program's is renamed. At most one more attempt fails. The sandbox can't follow such a move,
+so the run starts a second copy of the program, with `--relay`, and reads the cell through that.
+The copy's library may read only FOLDER. This needs Linux's /proc.
+
+A run can't follow these moves:
+- **FOLDER no longer leads to the receiver,** as when it's a full path and a folder on it is
+  renamed. Put that back, or leave a link at its old name.
+- **FOLDER has become one that would be refused,** as above. Move the receiver or its load file.
+- **The program has been parted from main.foreign.** Put them back together.
+
+By the second attempt, the crew is told that trying again won't help, and what will. The run waits
+with its weights, and carries on once that's done.
+
 ## Weighing over several runs
     tmp/main JOB --cell FOLDER --book FILE [--again PANE]...
     tmp/main JOB --status [--book FILE]
@@ -221,6 +236,8 @@ the job's range.
 - That a tare and its reading add up to no less than the receiver's gross load, to the nearest gram.
 - That the session and the earlier weights survive a crash or a hang of the library, or the loss of
   the receiver's folder, and that the late answer of a call that timed out is never used.
+- That a run follows a move or says why it can't, and all that's passed to and from a relay. The
+  proofs about an attempt stop at the cell's answers, whether or not a relay brought them.
 - That a receiver's folder is either read or refused with a reason.
 - That the command takes a sound job to its end, and that a stop at a prompt, or a load above the
   range at `weigh`, ends the whole run.

@@ -4,5 +4,7 @@ stet 55 sha384:26ddffcae810c9e652173bd82c143449b901fbec22662ef3d37be99e9c436ea6b
 limits src/main.stet
   may read args
   may edit $--book
+  may run /proc/self/exe --relay *
+  only src/relay may use programs, exec.any_argument, exec.any_input
 
 foreign src/load_cell sandboxed

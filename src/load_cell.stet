@@ -4,7 +4,7 @@ import ./units { Kg, PositiveWeight }
 
 pub foreign type Session
 
-// Two faults can last as long as the library's process does. A call that hangs may never end, and
+// Some faults can last as long as the library's process does. A call that hangs may never end, and
 // the sandbox only lets a process into the receiver's folder that was there when it started.
 pub table Fault | needs_restart: Bool | message: Str {
   busy          | true                | "the cell is still busy with an earlier call"
@@ -13,11 +13,12 @@ pub table Fault | needs_restart: Bool | message: Str {
   above_range   | false               | "the load is outside the cell's range"
   below_range   | false               | "the load is outside the cell's range"
   untared       | false               | "the cell hasn't been tared"
-  no_folder     | false               | "the receiver's load file can't be opened: no such folder"
+  crashed       | false               | "the cell's library crashed, or read outside the cell's range"
+  no_folder     | true                | "the receiver's load file can't be opened: no such folder"
   not_utf8      | false               | "the name of the receiver's folder isn't UTF-8"
   link_out      | false               | "the receiver's load file is a link out of its folder"
-  kept_out      | false               | "the cell's library isn't allowed into the receiver's folder"
-  no_library    | false               | "the cell's library can't be started"
+  kept_out      | true                | "the cell's library isn't allowed into the receiver's folder"
+  no_library    | true                | "the cell's library can't be started"
 }
 
 // What has to be done before another attempt can work, if the fault won't pass by itself.
@@ -28,7 +29,7 @@ pub fn Fault.remedy(self) -> Str? {
     :link_out => "Have the receiver write that file inside the folder."
     :kept_out => kept_out_remedy
     :no_library => "Put the program and its .foreign folder back where they were."
-    :busy | :no_receiver | :garbled | :above_range | :below_range | :untared => none
+    :busy | :no_receiver | :garbled | :above_range | :below_range | :untared | :crashed => none
   }
 }
 

@@ -3,6 +3,7 @@
 //
 // Orders a job's lifts, has the crew weigh each pane, and prints the order.
 import cli
+import exec
 import grants
 import io
 import reopen
@@ -10,36 +11,41 @@ import system
 import ./book { Book }
 import ./book_file
 import ./crew { Crew }
+import ./follower { Follower, Relays }
 import ./job { Job }
 import ./lifts { Lift, plan_lifts }
 import ./load_cell { LoadCell, Session }
 import ./order
 import ./receiver { find_obstacle }
+import ./relay
 import ./report { format_lifts, format_status }
 import ./watch
 import ./weighing
 
 // Every request, tare and reading goes through the function that is proved to keep them in order.
+// A relay only passes on that function's calls.
 claim never uses Crew.ask except [weighing.weigh_once]
-claim never uses LoadCell.tare except [weighing.weigh_once]
-claim never uses LoadCell.read except [weighing.weigh_once]
+claim never uses LoadCell.tare except [weighing.weigh_once, relay.serve]
+claim never uses LoadCell.read except [weighing.weigh_once, relay.serve]
 
 // A pane is only weighed as part of a plan, which is proved to check the job first.
 claim never uses weighing.weigh except [plan_lifts]
 claim never uses weighing.weigh_once except [weighing.weigh]
 
-// No file is written but the book. Only a plan saves a weighing in it.
+// No file is written but the book. Only a plan saves a weighing in it. The only program that may be
+// started is a relay, which is claimed to write none.
 claim never uses files except [
   files.read,
   book_file.open_book,
   book_file.save_weighing,
   book_file.remove_entries,
+  exec.start,
 ]
 
 claim never uses book_file.save_weighing except [plan_lifts]
 
-// Standard output gets only the lift order, the status or the help.
-claim never uses Stdout except [run, show_status, cli.read, cli.report]
+// Standard output gets only the lift order, the status or the help, or in a relay its answers.
+claim never uses Stdout except [run, show_status, cli.read, cli.report, relay.serve]
 
 // Orders the lifts of glass panes, weighing each on the crane's load cell.
 data Options {
@@ -49,11 +55,13 @@ data Options {
   again: List<Text>,  // remove this pane from the book, and weigh it again
   late: List<Text>,   // move this pane back in the lift order, for this run
   status: Bool,       // list how far the weighing has got, in place of --cell
+  relay: Bool,        // only for a run's own use, to reach a cell that has moved
 }
   where status or cell is not none, "--cell is needed",
     not status or cell is none, "--status can't be used with --cell",
     not status or again.is_empty(), "--status can't be used with --again",
-    again.is_empty() or book is not none, "--again needs --book"
+    again.is_empty() or book is not none, "--again needs --book",
+    not relay or (not status and book is none), "--relay is only for a run's own use"
 
 Options is cli.Cli {
   job as "JOB",
@@ -255,7 +263,9 @@ fn run(options: Options, receiver: cli.File) {
   check_names("--late", options.late, job)
   kept = if options.book is some(file) { prepare_book(file, options.again) } else { Book.empty() }
 
-  planned = with Crew = crew.Terminal {} {
+  planned = with Crew = crew.Terminal {},
+      Relays = follower.Slot {},
+      LoadCell = Follower { folder: receiver.path() } {
     plan_lifts(job, session, options.book?.path(), kept, options.late) catch e {
       problem: Problem = match e {
         order.Deadlock(_) | lifts.OutOfReach(_) | lifts.Overload(_) => :unsafe_job
@@ -326,14 +336,20 @@ fn show_status(options: Options) -> u8 {
 fn main() -> u8 {
   // Once the command line is accepted, 0 means that the whole order or status was printed. Only a
   // status is printed with any other code.
-  claim cli.read<Options> failed _
+  claim relay.serve called
+    or cli.read<Options> failed _
     or (result == 0) == (io.write_stdout returned _ and show_status never returned 1)
   claim if io.write_stdout failed _ { result == 3 }
 
   options = cli.read<Options>("glazing") catch e { return cli.report(e) }
   {
     receiver = options.cell else return show_status(options)
-    run(options, receiver)
+    if options.relay {
+      relay.serve(receiver.path()) catch e { fail Failure { problem: :unfinished, message: "{e}" } }
+    } else {
+      run(options, receiver)
+    }
+
     0
   } catch failure {
     io.report(failure.problem.exit_code, "glazing: {system.unquoted_line(failure.message)}")

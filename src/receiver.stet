@@ -18,15 +18,13 @@ pub fn find_obstacle(session: Session, folder: Path) -> Fault? {
     none
   }
 
-  answer = tasks.isolated(() => session.is_let_in(load_kind == :file)) catch _ {
-    return :no_library
-  }
+  ask_library(session, has_plain_file: load_kind == :file)
+}
 
-  match answer {
-    :ok(true) => none
-    :ok(false) => :kept_out
-    :timed_out | :canceled | :malformed => :no_library
-  }
+// Returns what the library itself can tell of an obstacle. If it hangs, that's left to the tare.
+pub fn ask_library(session: Session, has_plain_file: Bool) -> Fault? {
+  answer = tasks.isolated(() => session.is_let_in(has_plain_file)) catch _ { return :no_library }
+  if answer is :ok(false) { :kept_out } else { none }
 }
 
 fn is_link(path: Path) -> Bool {

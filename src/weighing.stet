@@ -27,11 +27,11 @@ AboveRange is Shown {
   }
 }
 
-// Something that another attempt may get past.
-type Setback { reason: Text, needs_restart: Bool = false }
+// Something that another attempt may get past, after the remedy if there is one.
+type Setback { reason: Text, needs_restart: Bool = false, remedy: Text? = none }
 
 fn Setback.of_fault(fault: Fault) -> Setback {
-  Setback { reason: fault.message, needs_restart: fault.needs_restart }
+  Setback { reason: fault.message, needs_restart: fault.needs_restart, remedy: fault.remedy() }
 }
 
 const no_answer = Setback { reason: "the cell gave no usable answer" }
@@ -62,22 +62,27 @@ pub fn weigh(
   claim before weigh_once(_, _, _, watched) { identical(watched, watch) }
 
   loop {
-    reason = {
+    setback = {
       return attempt(session, range, pane, watch)
     } catch e {
       match e {
-        Setback(setback) => {
-          if setback.needs_restart { restart_library() }
-          setback.reason
-        }
-        tasks.StopReport(_) => "the cell's library crashed, or read outside the cell's range"
+        Setback(found) => found
+        tasks.StopReport(_) => Setback.of_fault(:crashed)
         Stopped(stopped) => fail stopped
         AboveRange(above) => fail above
         Alarm(alarm) => fail alarm
       }
     }
 
-    Crew.tell("{pane.name} wasn't weighed: {reason}. Set it down and start again.")
+    if setback.needs_restart { restart_library() }
+    advice = if setback.remedy is some(remedy) {
+      "Set it down. Trying again won't help until that's put right. {remedy} "
+        + "This run keeps its weights while it waits."
+    } else {
+      "Set it down and start again."
+    }
+
+    Crew.tell("{pane.name} wasn't weighed: {setback.reason}. {advice}")
   }
 }
 

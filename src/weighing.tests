@@ -163,7 +163,19 @@ test "the library is restarted only for a fault that may last" with Crew, LoadCe
   }
 
   expect weigh(open_session(), 2000, pane_named("P1")) == weighed
-  expect LoadCell.end_process.calls.size == if fault is :busy | :no_receiver { 1 } else { 0 }
+  may_last = fault is :busy | :no_receiver | :no_folder | :kept_out | :no_library
+  expect LoadCell.end_process.calls.size == if may_last { 1 } else { 0 }
+}
+
+test "the crew is told when trying again won't help, and what will" with Crew, LoadCell = Hook {} {
+  LoadCell.tare.answer_next(:failed(:link_out))
+  expect weigh(open_session(), 2000, pane_named("P1")) == weighed
+  expect Crew.tell.calls.map(call => call.args.message) == [
+    "P1 wasn't weighed: the receiver's load file is a link out of its folder. Set it down. "
+      + "Trying again won't help until that's put right. "
+      + "Have the receiver write that file inside the folder. "
+      + "This run keeps its weights while it waits.",
+  ]
 }
 
 test "a reading above the range is never tried again" with Crew, LoadCell = Hook {} {

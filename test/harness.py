@@ -1,4 +1,5 @@
 """Runs the built program for the scripts here, which play the crew and the radio receiver."""
+import errno
 import json
 import os
 import tempfile
@@ -86,8 +87,20 @@ class Run:
 
 
 def children(parent):
-    listed = Path(f"/proc/{parent}/task/{parent}/children").read_text()
+    try:
+        listed = Path(f"/proc/{parent}/task/{parent}/children").read_text()
+    except (FileNotFoundError, ProcessLookupError):  # A relay may have just been ended.
+        return []
     return [int(child) for child in listed.split()]
+
+
+def has_reader(pipe):
+    try:
+        os.close(os.open(pipe, os.O_WRONLY | os.O_NONBLOCK))
+    except OSError as error:
+        assert error.errno == errno.ENXIO, error
+        return False
+    return True
 
 
 def one_pane(**options):

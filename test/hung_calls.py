@@ -1,11 +1,10 @@
 #!/usr/bin/env python3
 """Makes the real C library hang, by having it open a named pipe in place of the load file."""
-import errno
 import os
 import time
 from concurrent.futures import ThreadPoolExecutor
 
-from harness import CRASHED, ONE_LIFT, one_pane
+from harness import CRASHED, ONE_LIFT, has_reader, one_pane
 
 BUSY = "the cell is still busy with an earlier call"
 
@@ -20,15 +19,6 @@ def hang(run, word):
     run.expect_setback("the cell gave no usable answer")
     assert time.monotonic() - start >= 9.9, "the cell is allowed 10 seconds"
     return run.load_file.rename(run.load_file.with_name("pipe"))
-
-
-def has_reader(pipe):
-    try:
-        os.close(os.open(pipe, os.O_WRONLY | os.O_NONBLOCK))
-    except OSError as error:
-        assert error.errno == errno.ENXIO, error
-        return False
-    return True
 
 
 def weigh_once_free(run, meanwhile=(BUSY,)):

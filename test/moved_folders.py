@@ -3,10 +3,18 @@
 import itertools
 import os
 import shutil
+import signal
 import tempfile
+from concurrent.futures import ThreadPoolExecutor
+from contextlib import suppress
 from pathlib import Path
 
-from harness import CRASHED, Run
+from harness import CRASHED, Run, has_reader
+
+# A file that one thread is still copying can't be run, so each run links to this copy.
+BUILT = Path(os.environ["PROGRAM"])
+shutil.copytree(f"{BUILT}.foreign", f"installed/{BUILT.name}.foreign")
+shutil.copy(BUILT, "installed")
 
 
 def after_the_first_pane(cell=lambda run: "link"):
@@ -17,12 +25,11 @@ def after_the_first_pane(cell=lambda run: "link"):
     run.stop()
     run.folder = run.folder.resolve()
     run.programs = run.folder.with_suffix(".bin")
-    built = Path(os.environ["PROGRAM"])
-    shutil.copytree(f"{built}.foreign", run.programs / f"{built.name}.foreign")
+    shutil.copytree("installed", run.programs, copy_function=os.link)
     (run.folder / "link").symlink_to("receiver")
     run.load_file = run.folder / "link/load"
 
-    run.start(program=shutil.copy(built, run.programs), cell=cell(run))
+    run.start(program=run.programs / BUILT.name, cell=cell(run))
     run.reply("tare", 85)
     run.reply("weigh", 485)
     assert run.expect_prompt("tare") == "Q"
@@ -61,6 +68,12 @@ def line_garbled(run):
     assert any("garbled" in attempt(run, gross="7.0.5") for _ in range(2))
 
 
+def library_killed(run):
+    for process_id in run.library_processes():
+        with suppress(ProcessLookupError):  # It may have just crashed by itself.
+            os.kill(process_id, signal.SIGKILL)
+
+
 def point_link(run, folder):
     (run.folder / "link").unlink()
     (run.folder / "link").symlink_to(folder)
@@ -89,7 +102,6 @@ def the_job_is_finished_after(events):
     for event in events:
         event(run)
     expect_to_finish(run, [event.__name__ for event in events])
-    shutil.rmtree(run.programs)
 
 
 def expect_to_be_told(run, reason, remedy):
@@ -137,13 +149,40 @@ def a_program_that_is_parted_from_its_library_is_explained():
     expect_to_finish(run, "no library")
 
 
-EVENTS = [link_dropped, link_dropped_with_the_pane_raised, line_garbled, link_pointed_elsewhere,
-          folder_replaced_by_a_link, site_renamed, program_renamed]
-for count in [1, 2, 3]:
-    for events in itertools.product(EVENTS, repeat=count):
-        the_job_is_finished_after(events)
+def a_late_answer_is_never_used_after_a_move():
+    run = after_the_first_pane()
+    link_pointed_elsewhere(run)
+    os.mkfifo(run.load_file)
+    run.type("tare")
+    run.expect_setback("the cell gave no usable answer")
+    run.expect_prompt("tare")
+    pipe = run.load_file.rename(run.load_file.with_name("pipe"))
+    expect_to_finish(run, "a hang")
+    assert not has_reader(pipe), "the hung call outlived the run"
 
-a_full_path_that_leads_nowhere_is_explained()
-a_move_to_where_the_library_is_kept_out_is_explained()
-a_load_file_that_becomes_a_link_out_is_explained()
-a_program_that_is_parted_from_its_library_is_explained()
+
+def a_load_above_the_range_still_ends_the_run_after_a_move():
+    run = after_the_first_pane()
+    link_pointed_elsewhere(run)
+    run.load_file.write_text("85\n")
+    run.type("tare")
+    run.reply("weigh", 2000.001)
+    assert "over the cell's range of 2000.0 kg" in run.refusal()
+
+
+EVENTS = [link_dropped, link_dropped_with_the_pane_raised, line_garbled, library_killed,
+          link_pointed_elsewhere, folder_replaced_by_a_link, site_renamed, program_renamed]
+cases = [
+    a_late_answer_is_never_used_after_a_move,
+    a_load_above_the_range_still_ends_the_run_after_a_move,
+    a_full_path_that_leads_nowhere_is_explained,
+    a_move_to_where_the_library_is_kept_out_is_explained,
+    a_load_file_that_becomes_a_link_out_is_explained,
+    a_program_that_is_parted_from_its_library_is_explained,
+]
+with ThreadPoolExecutor(4) as pool:
+    outcomes = [pool.submit(case) for case in cases] + [
+        pool.submit(the_job_is_finished_after, events)
+        for count in [1, 2, 3] for events in itertools.product(EVENTS, repeat=count)]
+    for outcome in outcomes:
+        outcome.result()
