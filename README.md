@@ -73,6 +73,7 @@ A run can't follow these moves:
   renamed. Put that back, or leave a link at its old name.
 - **FOLDER has become one that would be refused,** as above. Move the receiver or its load file.
 - **The program has been parted from main.foreign.** Put them back together.
+- **The program has been installed again, as well as something moved.** Undo the move.
 
 By the second attempt, the crew is told that trying again won't help, and what will. The run waits
 with its weights, and carries on once that's done.

@@ -28,13 +28,16 @@ pub fn Fault.remedy(self) -> Str? {
     :not_utf8 => "Rename the folder, or name it by a link."
     :link_out => "Have the receiver write that file inside the folder."
     :kept_out => kept_out_remedy
-    :no_library => "Put the program and its .foreign folder back where they were."
+    :no_library => no_library_remedy
     :busy | :no_receiver | :garbled | :above_range | :below_range | :untared | :crashed => none
   }
 }
 
 const kept_out_remedy: Text = "Put the receiver in a folder that isn't your home folder, above it "
   + "or in shared memory, and let this user read that folder and its load file."
+
+const no_library_remedy: Text = "Put the program and its .foreign folder back as they were, and "
+  + "the receiver too if it has moved. Failing that, only a new run will work."
 
 // `tare` and `read` panic if the library crashes, as it can when the radio link drops.
 pub port LoadCell {

@@ -149,6 +149,16 @@ def a_program_that_is_parted_from_its_library_is_explained():
     expect_to_finish(run, "no library")
 
 
+def a_move_after_the_program_is_installed_again_is_explained():
+    run = after_the_first_pane()
+    (run.programs / BUILT.name).unlink()
+    shutil.copy(BUILT, run.programs)
+    link_pointed_elsewhere(run)
+    expect_to_be_told(run, "can't be started", "the receiver too if it has moved")
+    point_link(run, "receiver")
+    expect_to_finish(run, "installed again")
+
+
 def a_late_answer_is_never_used_after_a_move():
     run = after_the_first_pane()
     link_pointed_elsewhere(run)
@@ -179,6 +189,7 @@ cases = [
     a_move_to_where_the_library_is_kept_out_is_explained,
     a_load_file_that_becomes_a_link_out_is_explained,
     a_program_that_is_parted_from_its_library_is_explained,
+    a_move_after_the_program_is_installed_again_is_explained,
 ]
 with ThreadPoolExecutor(4) as pool:
     outcomes = [pool.submit(case) for case in cases] + [
