@@ -33,9 +33,9 @@ The cell is taken to read zero on a bare hook, so the tare is what the rigging w
 rigging is the heavier of that and its listed rigging. A line below the table points out a pane
 that's more than 5% from its listed weight, or rigging that's more than 5% over.
 
-It exits with 1 if the job can't be lifted safely, 2 for a mistake in the command, the job file or
-the book, and 3 if the crew stopped, the job changed, the output was lost or the book couldn't be
-kept up to date.
+It exits with 1 if the job can't be lifted safely, 2 for a mistake in the command, the job file, the
+receiver's folder or the book, and 3 if the crew stopped, the job changed, the output was lost or
+the book couldn't be kept up to date.
 
 **JOB** is a JSON file like [example/job.json](example/job.json). Lengths are in metres, to three
 places, and weights in kilograms, to one.
@@ -180,8 +180,8 @@ and voids no entry. Give it again to get the same order from a later run or from
   and every pane's listed weight plus listed rigging fits both the chart and the cell's range. Late
   panes don't change whether it passes.
 - Once a job has passed on paper, planning its lifts fails only if the crew stops, a new or kept
-  weighing is too heavy, the library says that a raised load is above the cell's range, a
-  weighing can't be saved, or the book can't be read.
+  weighing is too heavy, the library says that a raised load is above the cell's range, a weighing
+  can't be saved, or the book can't be read.
 
 **The weighing**
 - Each lift's weight is from its pane's entry in the book, or else is a reading that was taken for
@@ -201,9 +201,9 @@ that `--book` names, and what a save leaves in that file, are only tested.
 - An entry counts just when "Weighing over several runs" says that it does.
 - A pane is weighed only if it had no entry that counts as the run began, and nothing is hooked or
   planned if one of those is too heavy.
-- The crew is only asked for something if the book has been read since their last reply, and has
-  shown no entry that's too heavy. No save replaces such an entry, and no order is planned once a
-  save has found one.
+- The crew is only asked for something if the program has tried to read the book since their last
+  reply, and found no entry that's too heavy. That it stops if the file can't be read is only
+  tested. No save replaces such an entry, and no order is planned once a save has found one.
 - A lift's place in the order follows from the job and the late panes. Its figures follow from the
   job, its tare and its weight by the same rules, whether those were kept or are new.
 - The next pane isn't asked for until the last one's save has succeeded, and no order is planned
@@ -222,6 +222,7 @@ that `--book` names, and what a save leaves in that file, are only tested.
 - Before it's written, the job file is read again, and it's checked that it still gives the same
   job, unless it has gone or wasn't a plain file.
 - A run with `--cell` exits with 0 only if all of that was written, and with 3 if the write failed.
+  A relay isn't such a run.
 
 The proofs stop at the crew's word, the C library's answers and the book's figures, since they can't
 know what is on the hook or what it weighs. Nor do they show that a run ends, or that it never
