@@ -98,6 +98,7 @@ fn is_plain_file(file: cli.File) -> Bool {
 
 // The engineer may have changed the job while the crew was weighing.
 fn check_job_again(file: cli.File, job: Job) {
+  claim if fails { fails Failure { problem: :unfinished, .. } }
   claim if succeeds {
     io.stat(file.path()) returned none or any io.read(path, _) returned source {
       path == file.path() and Job.parse(source) returns current and current == job
@@ -172,6 +173,7 @@ fn prepare_book(file: cli.File, again: [Text]) -> Book {
 fn check_book_again(file: cli.File, job: Job, planned: [Lift]) -> Book {
   proved require is_permutation(planned.map(lift => lift.pane), job.panes)
 
+  claim never (fails Failure { problem: :bad_input, .. })
   claim if succeeds {
     book_file.read_book(file.path()) returned result
       and not lifts.has_too_heavy(result, job, job.panes)
@@ -190,6 +192,9 @@ fn check_book_again(file: cli.File, job: Job, planned: [Lift]) -> Book {
 
 // Another run may also have removed a weight that this one uses.
 fn check_still_kept(book: Book, job: Job, planned: [Lift]) {
+  claim if fails { fails Failure { problem: :unfinished, .. } }
+  claim succeeds == every lift in planned { lift.is_kept_in(book, job.cell_range) }
+
   if planned.first_where(lift => not lift.is_kept_in(book, job.cell_range)) is some(lift) {
     fail Failure {
       problem: :unfinished,
@@ -279,7 +284,7 @@ fn run(options: Options, receiver: cli.File) {
     }
   }
 
-  latest = options.book.map(file => check_book_again(file, job, planned))
+  latest = if options.book is some(file) { check_book_again(file, job, planned) } else { none }
   if is_job_in_file { check_job_again(options.job, job) }
   if latest is some(book) { check_still_kept(book, job, planned) }
 

@@ -575,6 +575,7 @@ fn expect_weights_outlast_power_cut(outcome: CommandResult) {
 }
 
 test "no fault loses a weight or spoils the book" with scenarios, LoadCell = SteadyCell {} {
+  set_time_limit(120s)
   replies = "tare\nweigh\n".repeat(3)
   on_site(job_text(), () => {
     others: List<Text> = each([], [entry_text("P9", 40, 301)])
