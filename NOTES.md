@@ -1,37 +1,29 @@
 # Notes
 
-## Open questions about the spec
-None.
-
 ## Rules that must always hold
-1. The crane is never given more capacity than its chart allows. Between two rows it gets that of
-   the longer reach, and past the last row it gets none.
-2. A reach is never understated.
-3. No lift is printed whose measured weight plus rigging is over the capacity at its reach. Nor is
+1. The crane is never given more capacity than its chart allows. A reach is never understated.
+   Between two rows it gets the capacity of the longer reach, and past the last row it gets none.
+2. No lift is printed whose measured weight plus rigging is over the capacity at its reach. Nor is
    one whose weight came from a gross load over that capacity, and no margin is more than that load
    leaves.
-4. Every pane is lifted exactly once.
-5. No pane is set while an opening that it blocks is still empty.
-6. Every weight that a lift uses was read after a tare of its own, and is within the cell's range.
-   That tare was finished before the crew was asked to raise the pane. The weight is at least half
-   of the pane's listed weight.
-7. A dropped link, a hung call, a garbled line or a missing receiver doesn't end the run, or lose
-   the weights that were already taken. Once the receiver works again, at most one more attempt
-   fails, or else the crew is told by the second that trying again won't help, and what will.
-8. With a book, once the crew is asked for the next pane, the last weight is in it. No stop, crash
+3. Every pane is lifted exactly once, even a late one, and none is set while an opening that it
+   blocks is still empty.
+4. The same job and late panes give the same order, in a run or in `--status`. A lift's figures are
+   the same whether its weighing is kept or new, and `--late` changes only its number.
+5. Every weight that a lift uses was read for that pane after a tare of its own, which was finished
+   before the crew was asked to raise the pane. It's within the cell's range, and is at least half
+   of the listed weight. A kept weight is never used after `--again` has named its pane.
+6. Wherever the receiver's folder is, the run reads it or says why it can't. A dropped link, a hung
+   call, a garbled line or a missing receiver doesn't end a run that's under way, or lose its
+   weights. Once the receiver works again, at most one more attempt fails, or else the crew is told
+   by the second that trying again won't help, and what will.
+7. With a book, once the crew is asked for the next pane, the last weight is in it. No stop, crash
    or power cut loses that weight, or leaves a book that won't open.
-9. An order that uses kept weights is exactly what those weighings would give in one run of the
-   current job, with the same late panes.
-10. A kept weight is never used for another pane, or after `--again` has named its pane.
-11. No run that exits with 2 changes the book, and `--status` never prompts, uses the cell or writes
-    a file.
-12. A late pane is never left out of the order, and `--late` changes no figure in any row but its
-    lift number.
-13. `--status` shows the same order as a run with the same late panes.
-14. No run replaces an entry that's too heavy for its job, or prints an order past one, unless
-    `--again` has removed it.
-15. Wherever the receiver's folder is, the run reads it or says why it can't.
-16. The cell's library stays in its sandbox, and may read no file of the user's but what the command
+8. No run replaces an entry that's too heavy for its job, or prints an order past one, unless
+   `--again` has removed it.
+9. No run that exits with 2 changes the book, and `--status` never prompts, uses the cell or writes
+   a file.
+10. The cell's library stays in its sandbox, and may read no file of the user's but what the command
     line names.
 
 ## Other rules
@@ -40,7 +32,6 @@ None.
 - Of several late panes, one that holds up a pane on site gets no priority. If P1 and P3 are late
   and P2 blocks P3's opening, the order is P1, P3, P2.
 - A late pane moves back even if the book already has its weight.
-- A job for which no order works is refused in the same words, whichever panes are late.
 - The chart's rows may be in any order. A chart is refused if it's empty, repeats a radius, or
   allows more at a longer reach.
 - A job is refused if it has an unknown field, a repeated name, two panes for one opening, or a
