@@ -234,6 +234,7 @@ test "options that don't go together are refused" with scenarios {
     ("{arguments} --status", "--status can't be used with --cell"),
     ("{status_arguments} --again P2", "--status can't be used with --again"),
     ("{arguments} --again P2", "--again needs --book"),
+    ("{book_arguments} --relay", "--relay is only for a run's own use"),
   )
   on_site(job_text(), () => {
     expect run_command(command)
@@ -975,5 +976,109 @@ test "the order is printed if the job is only laid out differently, or has gone"
 
     process.type_text("tare\nweigh\n".repeat(2))
     expect process.wait_for_exit(1s) == 0 and process.stdout() == example_order
+  })
+}
+
+// Each figure is at an edge: of a chart row, of the capacity, or of what's pointed out.
+const job_at_the_edges = """
+  \{"crane": \{"x_m": 0, "y_m": 0}, "cell_range_kg": 2000,
+   "chart": [\{"radius_m": 14, "capacity_kg": 550}, \{"radius_m": 6, "capacity_kg": 1500},
+             \{"radius_m": 10, "capacity_kg": 900}],
+   "openings": [\{"name": "W1", "x_m": 0, "y_m": 6}, \{"name": "W2", "x_m": 0.001, "y_m": 6},
+                \{"name": "W3", "x_m": -8.4, "y_m": 11.2}],
+   "panes": [\{"name": "A1", "opening": "W1", "weight_kg": 600, "rigging_kg": 80, "blocks": ["W3"]},
+             \{"name": "A2", "opening": "W2", "weight_kg": 800, "rigging_kg": 100},
+             \{"name": "A3", "opening": "W3", "weight_kg": 400, "rigging_kg": 60}]}
+  """
+
+const book_at_the_edges = """
+  \{"weighings": [
+   \{"pane": "A1", "listed_kg": 600, "listed_rigging_kg": 80, "tare_kg": 84.1, "weight_kg": 569.9},
+   \{"pane": "A2", "listed_kg": 800, "listed_rigging_kg": 100, "tare_kg": 105, "weight_kg": 795},
+   \{"pane": "A3", "listed_kg": 400, "listed_rigging_kg": 60, "tare_kg": -2, "weight_kg": 420}]}
+  """
+
+test "a full book gives its order while the link is down" with scenarios {
+  on_site(job_at_the_edges, () => {
+    write_file("book.json", book_at_the_edges)
+    write_file("testdata/dropped/load", "lost\n")
+    expect run_command("job.json --cell testdata/dropped --book book.json") == CommandResult {
+      stdout: headings
+        + "   1  A2    W2         6.001        900.0        795.0       105.0        0.0\n"
+        + "   2  A3    W3        14.000        550.0        420.0        60.0       70.0\n"
+        + "   3  A1    W1         6.000       1500.0        569.9        84.1      846.0\n"
+        + "Check A1: it measured 569.9 kg, but is listed at 600.0 kg.\n"
+        + "Check A1: its rigging measured 84.1 kg, but is listed at 80.0 kg.\n",
+      stderr: "0 panes left to weigh.\n",
+    }
+  })
+}
+
+test "a job file with a rising chart or a misspelled field has no status" with scenarios {
+  (original, changed, named) =
+    each(("550", "900.1", "14.000"), (`"blocks": ["W3"]`, `"block": ["W3"]`, "block"))
+  on_site(job_text_with(original, changed), () => {
+    outcome = run_command("job.json --status")
+    expect outcome.exit_code == 2 and outcome.stdout == "" and outcome.stderr.contains(named)
+  })
+}
+
+test "the status allows each kept load 0.1 kg of rounding over the range" with scenarios {
+  entries = [entry_text("P2", 85, 620.1), entry_text("P1", 85, 620.2)]
+  with_book(entries, job_text_with("2000", "705"), () => {
+    expect run_command(status_arguments)
+      == CommandResult { exit_code: 1, stdout: status_lines("to weigh", "weighed", "too heavy") }
+  })
+}
+
+test "a pane to weigh again keeps its entry if the receiver's folder is missing" with scenarios {
+  entries = [entry_text("P3", 60, 412.5)]
+  with_book(entries, () => {
+    expect run_command("job.json --cell radio --book book.json --again P3", input: "stop\n")
+      == CommandResult { exit_code: 2, stderr: "glazing: radio: no such folder\n" }
+    expect read_file("book.json") == book_text(entries)
+    expect run_command(status_arguments)
+      == CommandResult { stdout: status_lines("weighed", "to weigh", "to weigh") }
+  })
+}
+
+test "a raised pane is set down for another's overload, and all else that's wrong is told"
+    with scenarios, LoadCell = SteadyCell {} {
+  too_heavy = "Set it down: pane P3's measured weight plus rigging is 1560.0 kg, "
+    + "but the capacity at 10.817 m is 550.0 kg.\n"
+  above_range = "As well as the overload below, "
+    + "the load with pane P3 is over the cell's range of 2000.0 kg. Set it down.\n"
+  not_saved = "As well as the overload below, "
+    + "pane P3's weight couldn't be saved in the book: \"book.json\": the disk is full\n"
+  (turn, is_disk_full, told_first): (Turn, Bool, Text) = each(
+    (:stopped, false, ""),
+    (:done, false, ""),
+    (:too_heavy, false, too_heavy),
+    (:above_range, false, above_range),
+    (:done, true, not_saved),
+    (:too_heavy, true, too_heavy + not_saved),
+  )
+  on_site(job_text(), () => {
+    process = start_command(book_arguments)
+    process.type_text("tare\n")
+    wait_to_raise(process, "P3")
+    write_file("book.json", book_text([entry_text("P2", 85, 915)]))
+    if is_disk_full { set_disk_fault(:full) }
+
+    expect expect_no_order(process, reply_for(turn, "weigh"), 1)
+      == told_first + "The run can't go on with P3. Set it down.\n" + p2_overload
+  })
+}
+
+test "an overload outranks a changed job, and that outranks a changed entry" with scenarios {
+  (p3_weight, exit_code, message): (Kg, Int, Text) =
+    each((600, 1, p3_overload), (410, 3, job_changed))
+  on_site(job_text(), () => {
+    process = change_after_p3(book_arguments, () => {
+      write_file("job.json", job_text_with("2000", "1900"))
+      write_file("book.json", book_text([entry_text("P3", 60, p3_weight)]))
+    })
+
+    expect expect_no_order(process, "tare\nweigh\n".repeat(2), exit_code).ends_with(message)
   })
 }
