@@ -3,7 +3,7 @@
 import io
 import ./book { Book }
 import ./job { Job }
-import ./lifts { progress_of }
+import ./lifts { overload_of }
 import ./pane { Name, Pane }
 import ./weighing { Weighing }
 
@@ -64,7 +64,7 @@ pub fn save_weighing(path: Path, job: Job, pane: Pane, weighing: Weighing) -> Bo
   claim succeeds == (io.update(path) returned _)
 
   change_book(path, book => {
-    if progress_of(job, pane, book) is not :too_heavy { book.record(pane, weighing) }
+    if overload_of(job, pane, book) is none { book.record(pane, weighing) }
   }) catch e {
     fail NotSaved { pane: pane.name, reason: "{e}" }
   }

@@ -8,7 +8,7 @@ import ./order { can_be_ordered, holds_up_no_free_pane, keeps_access, sequence }
 import ./pane { Name, Pane }
 import ./site { reach, squared_distance }
 import ./units { Kg, Metres, PositiveWeight, Weight }
-import ./watch { Alarm, Watch, tell_to_set_down }
+import ./watch { Unreadable, Watch, tell_to_set_down }
 import ./weighing { AboveRange, Weighing, weigh }
 
 pub type Lift {
@@ -28,27 +28,24 @@ pub fn Lift.margin(self) -> Kg {
 }
 
 pub type Basis = listed | measured
-pub data OutOfReach { pane: Name, reach: Metres }
-pub data TooHeavyToWeigh { pane: Name, basis: Basis, load: Kg, range: Kg }
-pub data Overload { pane: Name, basis: Basis, load: Kg, reach: Metres, capacity: Kg }
 
-OutOfReach is Shown {
-  fn text(self) -> Text {
-    "pane {@pane} needs a reach of {@reach} m, which is past the load chart"
-  }
-}
+// What a load is too much for.
+pub type Limit =
+  | capacity(reach: Metres, capacity: Kg)
+  | past_chart(reach: Metres)  // The crane may lift nothing there.
+  | cell_range(Kg)
 
-TooHeavyToWeigh is Shown {
-  fn text(self) -> Text {
-    "pane {@pane}'s {@basis.name} weight plus rigging is {@load} kg, "
-      + "but the cell's range is {@range} kg"
-  }
-}
+// `load` is the pane's weight plus its rigging.
+pub data Overload { pane: Name, basis: Basis, load: Kg, limit: Limit }
 
 Overload is Shown {
   fn text(self) -> Text {
-    "pane {@pane}'s {@basis.name} weight plus rigging is {@load} kg, "
-      + "but the capacity at {@reach} m is {@capacity} kg"
+    load = "pane {@pane}'s {@basis.name} weight plus rigging is {@load} kg"
+    match @limit {
+      :capacity(reach, capacity) => "{load}, but the capacity at {reach} m is {capacity} kg"
+      :past_chart(reach) => "pane {@pane} needs a reach of {reach} m, which is past the load chart"
+      :cell_range(range) => "{load}, but the cell's range is {range} kg"
+    }
   }
 }
 
@@ -100,10 +97,11 @@ fn check_lift(job: Job, pane: Pane, weight: PositiveWeight, rigging: Weight, bas
   }
 
   radius = reach(job.crane, pane.opening.place)
-  capacity = job.chart.capacity_at(radius) else fail OutOfReach { pane: pane.name, reach: radius }
   load = weight + rigging
+  capacity = job.chart.capacity_at(radius)
+    else fail Overload { pane: pane.name, basis, load, limit: :past_chart(radius) }
   if load > capacity {
-    fail Overload { pane: pane.name, basis, load, reach: radius, capacity }
+    fail Overload { pane: pane.name, basis, load, limit: :capacity(radius, capacity) }
   }
 
   Lift { pane, reach: radius, capacity, weight, rigging }
@@ -123,7 +121,7 @@ fn check_on_paper(job: Job, late: [Text]) -> List<Pane> {
   for pane in panes {
     load = pane.listed_weight + pane.rigging
     if load > job.cell_range {
-      fail TooHeavyToWeigh { pane: pane.name, basis: :listed, load, range: job.cell_range }
+      fail Overload { pane: pane.name, basis: :listed, load, limit: :cell_range(job.cell_range) }
     }
   }
 
@@ -149,40 +147,38 @@ spec fn is_too_heavy(job: Job, pane: Pane, kept: Weighing) -> Bool {
     or kept.tare + kept.weight >= job.cell_range + 0.2
 }
 
-// The library only compared the gross load with the range that the job had then.
-fn check_kept(job: Job, pane: Pane, weighing: Weighing) {
-  proved require weighing.weight * 2 >= pane.listed_weight
+// Returns why the pane's entry is too heavy, or none if it isn't or doesn't count.
+pub fn overload_of(job: Job, pane: Pane, book: Book) -> Overload? {
+  claim (result is not none) == (progress_in(book, job, pane) == :too_heavy)
 
-  claim fails == is_too_heavy(job, pane, weighing)
+  weighing = try book.weighing_of(pane, job.cell_range)
+  _ = check_measured(job, pane, weighing) catch overload { return overload }
 
-  _ = check_measured(job, pane, weighing)
+  // The library only compared the gross load with the range that the job had then.
   load = weighing.tare + weighing.weight
-  if load > job.cell_range + rounding_allowance {
-    fail TooHeavyToWeigh { pane: pane.name, basis: :measured, load, range: job.cell_range }
-  }
+  if load <= job.cell_range + rounding_allowance { return none }
+  Overload { pane: pane.name, basis: :measured, load, limit: :cell_range(job.cell_range) }
 }
 
 pub spec fn has_too_heavy(book: Book, job: Job, panes: [Pane]) -> Bool {
   any pane in panes { progress_in(book, job, pane) == :too_heavy }
 }
 
-// Returns how many of the panes are left to weigh.
-pub fn check_book(job: Job, panes: [Pane], book: Book) -> Int {
-  claim fails == any pane in panes { progress_in(book, job, pane) == :too_heavy }
-  claim if succeeds {
-    result == panes.count(pane => book.weighing_of(pane, job.cell_range) is none)
-  }
+// `panes` are in lift order, which decides which of several overloads the crew hears of.
+pub fn first_overload(job: Job, panes: [Pane], book: Book) -> Overload? {
+  claim (result is not none) == has_too_heavy(book, job, panes)
 
-  var left = 0
   for pane in panes {
-    if book.weighing_of(pane, job.cell_range) is some(weighing) {
-      check_kept(job, pane, weighing)
-    } else {
-      left += 1
-    }
+    if overload_of(job, pane, book) is some(overload) { return overload }
   }
 
-  left
+  none
+}
+
+fn count_left(job: Job, panes: [Pane], book: Book) -> Int {
+  claim result == panes.count(pane => progress_in(book, job, pane) == :to_weigh)
+
+  panes.count(pane => book.weighing_of(pane, job.cell_range) is none)
 }
 
 fn weigh_and_save(job: Job, session: Session, pane: Pane, watch: Watch?) -> Weighing {
@@ -199,10 +195,10 @@ fn weigh_and_save(job: Job, session: Session, pane: Pane, watch: Watch?) -> Weig
     fail not_saved
   }
 
-  if book.alarm_in(found) is some(alarm) {
+  if first_overload(job, book.panes, found) is some(overload) {
     _ = check_measured(job, pane, weighing) catch e { Crew.tell("Set it down: {e}.") }
     tell_to_set_down(pane.name)
-    fail alarm
+    fail overload
   }
 
   _ = check_measured(job, pane, weighing) catch e {
@@ -215,10 +211,10 @@ fn weigh_and_save(job: Job, session: Session, pane: Pane, watch: Watch?) -> Weig
 
 // An overload in the book outranks the reason that the run was about to end for.
 fn end_with_any_overload(book: Watch, pane: Pane, reason: Str) {
-  some(:overload(message)) = book.alarm() else return
+  overload = (book.find_overload() catch Unreadable(_) { none }) else return
   Crew.tell("As well as the overload below, {reason}")
   tell_to_set_down(pane.name)
-  fail Alarm.overload(message)
+  fail overload
 }
 
 pub spec fn is_from(lift: Lift, weighing: Weighing) -> Bool {
@@ -320,7 +316,10 @@ pub fn plan_lifts(
   }
 
   claim if fails book_file.NotSaved(_) { save_weighing failed _ }
-  claim if save_weighing failed _ { fails book_file.NotSaved or fails Alarm.overload(_) }
+  claim after save_weighing(_, _, _, _) failed _ {
+    fails book_file.NotSaved
+      or (last Watch.find_overload returned some(overload) and fails Overload(overload))
+  }
 
   // An overload that a save finds ends the plan.
   claim if succeeds {
@@ -344,8 +343,10 @@ pub fn plan_lifts(
   }
 
   panes = check_on_paper(job, late)
-  left = check_book(job, panes, kept)
-  if book_path is not none { Crew.tell("{left.with_noun("pane")} left to weigh.") }
+  if first_overload(job, panes, kept) is some(overload) { fail overload }
+  if book_path is not none {
+    Crew.tell("{count_left(job, panes, kept).with_noun("pane")} left to weigh.")
+  }
 
   watch = book_path.map(path => Watch { path, job, panes })
   var lifts = List<Lift>()
@@ -394,8 +395,7 @@ pub fn survey(job: Job, book: Book, late: [Text]) -> List<PaneStatus> {
   check_on_paper(job, late).map(pane => PaneStatus { pane, progress: progress_of(job, pane, book) })
 }
 
-pub fn progress_of(job: Job, pane: Pane, book: Book) -> Progress {
-  weighing = book.weighing_of(pane, job.cell_range) else return :to_weigh
-  check_kept(job, pane, weighing) catch _ { return :too_heavy }
-  :weighed
+fn progress_of(job: Job, pane: Pane, book: Book) -> Progress {
+  if book.weighing_of(pane, job.cell_range) is none { return :to_weigh }
+  if overload_of(job, pane, book) is none { :weighed } else { :too_heavy }
 }

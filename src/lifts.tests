@@ -36,8 +36,7 @@ test "a pane that measures too heavy stops the job at once" {
     pane: "P2",
     basis: :measured,
     load: 900.1,
-    reach: 7.5,
-    capacity: 900,
+    limit: :capacity(7.5, 900),
   }
 
   expect LoadCell.tare.calls.size == 2
@@ -52,17 +51,19 @@ test "a pane that measures under half starts again, even if its tare is over the
 
 test "a job that fails on paper is refused before anything is hooked" {
   expect plan(job_text_with("620", "1415.1"), []) fails Overload { pane: "P1", basis: :listed, .. }
-  expect plan(job_text_with(`"x_m": 0, "y_m": 6`, `"x_m": 0.001, "y_m": 14`), []) fails OutOfReach {
+  expect plan(job_text_with(`"x_m": 0, "y_m": 6`, `"x_m": 0.001, "y_m": 14`), []) fails Overload {
     pane: "P1",
-    reach: 14.001,
+    basis: :listed,
+    load: 705,
+    limit: :past_chart(14.001),
   }
 
   // This pane is over the chart as well.
-  expect plan(job_text_with("620", "1915.1"), []) fails TooHeavyToWeigh {
+  expect plan(job_text_with("620", "1915.1"), []) fails Overload {
     pane: "P1",
     basis: :listed,
     load: 2000.1,
-    range: 2000,
+    limit: :cell_range(2000),
   }
 
   expect Crew.ask never called

@@ -183,8 +183,8 @@ fn check_book_again(file: cli.File, job: Job, planned: [Lift]) -> Book {
     fail Failure { problem: :unfinished, message: "the book {file} can no longer be read: {e}" }
   }
 
-  _ = lifts.check_book(job, planned.map(lift => lift.pane), book) catch e {
-    fail Failure { problem: :unsafe_job, message: "{e}" }
+  if lifts.first_overload(job, planned.map(lift => lift.pane), book) is some(overload) {
+    fail Failure { problem: :unsafe_job, message: "{overload}" }
   }
 
   book
@@ -273,11 +273,8 @@ fn run(options: Options, receiver: cli.File) {
       LoadCell = Follower { folder: receiver.path() } {
     plan_lifts(job, session, options.book?.path(), kept, options.late) catch e {
       problem: Problem = match e {
-        order.Deadlock(_) | lifts.OutOfReach(_) | lifts.Overload(_) => :unsafe_job
-        lifts.TooHeavyToWeigh(_) | weighing.AboveRange(_) => :unsafe_job
-        weighing.Stopped(_) | book_file.NotSaved(_) => :unfinished
-        watch.Alarm(:overload(_)) => :unsafe_job
-        watch.Alarm(:unreadable(_)) => :unfinished
+        order.Deadlock(_) | lifts.Overload(_) | weighing.AboveRange(_) => :unsafe_job
+        weighing.Stopped(_) | book_file.NotSaved(_) | watch.Unreadable(_) => :unfinished
       }
 
       fail Failure { problem, message: "{e}" }

@@ -5,38 +5,27 @@ import ./book { Book }
 import ./book_file
 import ./crew { Crew }
 import ./job { Job }
-import ./lifts { check_book, has_too_heavy }
+import ./lifts { Overload, first_overload }
 import ./pane { Name, Pane }
 
 // `panes` are the job's, in lift order, which decides which of several overloads is named.
 pub data Watch { path: Path, job: Job, panes: List<Pane> }
 
-pub type Alarm = overload(Text) | unreadable(Text)
+pub data Unreadable { reason: Text }
 
-Alarm is Shown {
-  fn text(self) -> Text {
-    match self {
-      :overload(message) => message
-      :unreadable(reason) => "the book can no longer be read: {reason}"
-    }
-  }
-}
-
-pub fn Watch.alarm_in(self, book: Book) -> Alarm? {
-  claim (result is not none) == has_too_heavy(book, @job, @panes)
-
-  _ = check_book(@job, @panes, book) catch e { return :overload("{e}") }
-  none
+Unreadable is Shown {
+  fn text(self) -> Text { "the book can no longer be read: {@reason}" }
 }
 
 // Reads the book again. A damaged one has no entries that count, and it's left to the next save to
-// report that. But one that can't be read may be hiding an overload.
-pub fn Watch.alarm(self) -> Alarm? {
+// report that. But one that can't be read may be hiding an overload, so then this fails.
+pub fn Watch.find_overload(self) -> Overload? {
   book = book_file.read_book(@path) catch e {
-    return if e is io.Error(error) { :unreadable("{error}") } else { none }
+    if e is io.Error(error) { fail Unreadable { reason: "{error}" } }
+    return none
   }
 
-  @alarm_in(book)
+  first_overload(@job, @panes, book)
 }
 
 pub fn tell_to_set_down(pane: Name) { Crew.tell("The run can't go on with {pane}. Set it down.") }

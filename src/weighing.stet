@@ -2,11 +2,11 @@
 import tasks
 import ./book_file
 import ./crew { Crew, Request }
-import ./lifts { has_too_heavy }
+import ./lifts { Overload, has_too_heavy }
 import ./load_cell { Fault, LoadCell, Session }
 import ./pane { Name, Pane }
 import ./units { Kg, PositiveWeight }
-import ./watch { Alarm, Watch, tell_to_set_down }
+import ./watch { Unreadable, Watch, tell_to_set_down }
 
 // What the cell showed in one attempt. Together, they're the gross load with the pane raised.
 pub data Weighing { tare: Kg, weight: PositiveWeight }
@@ -51,12 +51,18 @@ pub fn weigh(
 
   // Only the crew, a load above the range or the book can make it give up.
   claim if fails {
-    weigh_once failed Stopped or weigh_once failed AboveRange or weigh_once failed Alarm
+    weigh_once failed Stopped
+      or weigh_once failed AboveRange
+      or weigh_once failed Overload
+      or weigh_once failed Unreadable
   }
 
   // Once an attempt reports any of those, there's no other.
   claim before weigh_once(_, _, _, _) {
-    attempt never failed Stopped and attempt never failed AboveRange and attempt never failed Alarm
+    attempt never failed Stopped
+      and attempt never failed AboveRange
+      and attempt never failed Overload
+      and attempt never failed Unreadable
   }
 
   claim before weigh_once(_, _, _, watched) { identical(watched, watch) }
@@ -70,7 +76,8 @@ pub fn weigh(
         tasks.StopReport(_) => Setback.of_fault(:crashed)
         Stopped(stopped) => fail stopped
         AboveRange(above) => fail above
-        Alarm(alarm) => fail alarm
+        Overload(overload) => fail overload
+        Unreadable(unreadable) => fail unreadable
       }
     }
 
@@ -99,17 +106,21 @@ fn restart_library() {
 
 // Asks until the crew has done the step or stops. The book may change whenever they're waited for.
 fn is_done(step: Request, watch: Watch?) -> Bool {
-  if watch?.alarm() is some(alarm) { fail alarm }
+  check_book(watch)
   loop {
     answer = Crew.ask(step)
     if answer is :done { return true }
-    if watch?.alarm() is some(alarm) {
+    check_book(watch) catch e {
       if step is :raise_pane(pane) { tell_to_set_down(pane) }
-      fail alarm
+      fail e
     }
 
     if answer is not :unclear { return false }
   }
+}
+
+fn check_book(watch: Watch?) {
+  if watch?.find_overload() is some(overload) { fail overload }
 }
 
 // This is the last thing that the crew was asked to do, and they said that it's done.
@@ -155,8 +166,11 @@ pub fn weigh_once(session: Session, range: PositiveWeight, pane: Pane, watch: Wa
     if answer is :ok(load) { -range <= load <= range }
   }
 
-  claim (fails Alarm) == (any Watch.alarm(_) returned alarm { alarm is not none })
-  claim fails Alarm or (fails Stopped) == (last Crew.ask returned answer and answer != :done)
+  claim (fails Overload) == (Watch.find_overload returned some(_))
+  claim (fails Unreadable) == (Watch.find_overload failed _)
+  claim fails Overload
+    or fails Unreadable
+    or (fails Stopped) == (last Crew.ask returned answer and answer != :done)
   claim if fails Stopped(_) { last Crew.ask returned answer and answer != :unclear }
   claim (fails AboveRange) == (LoadCell.read returned :failed(:above_range))
 
