@@ -1,8 +1,7 @@
 // The weighings that are kept from one run to the next.
 import json { Json }
-import ./pane { Pane }
+import ./pane { Pane, Weighing }
 import ./units { Kg, PositiveWeight, Weight }
-import ./weighing { Weighing }
 
 // The listed figures say which pane was weighed, since a later job may reuse its name.
 pub data Entry {

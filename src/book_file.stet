@@ -2,10 +2,9 @@
 // can't undo another's changes, and replaces the file whole, so that a crash can't tear it.
 import io
 import ./book { Book }
+import ./book_checks { overload_of }
 import ./job { Job }
-import ./lifts { overload_of }
-import ./pane { Name, Pane }
-import ./weighing { Weighing }
+import ./pane { Name, Pane, Weighing }
 
 // A book that doesn't exist yet has no entries.
 pub fn read_book(path: Path) -> Book {

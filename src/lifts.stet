@@ -1,15 +1,16 @@
 // Turns a job into lifts that have been ordered, weighed and checked against the chart.
 import ./book { Book }
+import ./book_checks { first_overload, has_too_heavy, progress_in }
 import ./book_file { save_weighing }
 import ./crew { Crew }
 import ./job { Job }
 import ./load_cell { LoadCell, Session }
 import ./order { can_be_ordered, holds_up_no_free_pane, keeps_access, sequence }
-import ./pane { Name, Pane }
+import ./pane { Name, Pane, Weighing }
 import ./site { reach, squared_distance }
 import ./units { Kg, Metres, PositiveWeight, Weight }
 import ./watch { Unreadable, Watch, tell_to_set_down }
-import ./weighing { AboveRange, Weighing, weigh }
+import ./weighing { AboveRange, weigh }
 
 pub type Lift {
   pub readonly pane: Pane,
@@ -74,12 +75,12 @@ pub proof fn the_crane_is_never_overloaded(job: Job, lift: Lift) {
   }
 }
 
-spec fn can_carry(job: Job, pane: Pane, weight: PositiveWeight, rigging: Kg) -> Bool {
+pub spec fn can_carry(job: Job, pane: Pane, weight: PositiveWeight, rigging: Kg) -> Bool {
   job.chart.capacity_at(reach(job.crane, pane.opening.place)) is some(allowed)
     and weight + rigging <= allowed
 }
 
-spec fn passes_on_paper(job: Job) -> Bool {
+pub spec fn passes_on_paper(job: Job) -> Bool {
   can_be_ordered(job.panes)
     and every pane in job.panes { pane.listed_weight + pane.rigging <= job.cell_range }
     and every pane in job.panes { can_carry(job, pane, pane.listed_weight, pane.rigging) }
@@ -108,7 +109,7 @@ fn check_lift(job: Job, pane: Pane, weight: PositiveWeight, rigging: Weight, bas
 }
 
 // Returns the panes in lift order.
-fn check_on_paper(job: Job, late: [Text]) -> List<Pane> {
+pub fn check_on_paper(job: Job, late: [Text]) -> List<Pane> {
   claim succeeds == passes_on_paper(job)
   claim if succeeds { result == sequence(job.panes, late) }
   claim if succeeds {
@@ -132,47 +133,10 @@ fn check_on_paper(job: Job, late: [Text]) -> List<Pane> {
   panes
 }
 
-fn check_measured(job: Job, pane: Pane, weighing: Weighing) -> Lift {
+pub fn check_measured(job: Job, pane: Pane, weighing: Weighing) -> Lift {
   proved require weighing.weight * 2 >= pane.listed_weight
 
   check_lift(job, pane, weighing.weight, max(pane.rigging, weighing.tare), :measured)
-}
-
-// A tare and a weight are each rounded up, so their sum can be this far over a range that the gross
-// load was within.
-const rounding_allowance: Kg = 0.1
-
-spec fn is_too_heavy(job: Job, pane: Pane, kept: Weighing) -> Bool {
-  not can_carry(job, pane, kept.weight, max(pane.rigging, kept.tare))
-    or kept.tare + kept.weight >= job.cell_range + 0.2
-}
-
-// Returns why the pane's entry is too heavy, or none if it isn't or doesn't count.
-pub fn overload_of(job: Job, pane: Pane, book: Book) -> Overload? {
-  claim (result is not none) == (progress_in(book, job, pane) == :too_heavy)
-
-  weighing = try book.weighing_of(pane, job.cell_range)
-  _ = check_measured(job, pane, weighing) catch overload { return overload }
-
-  // The library only compared the gross load with the range that the job had then.
-  load = weighing.tare + weighing.weight
-  if load <= job.cell_range + rounding_allowance { return none }
-  Overload { pane: pane.name, basis: :measured, load, limit: :cell_range(job.cell_range) }
-}
-
-pub spec fn has_too_heavy(book: Book, job: Job, panes: [Pane]) -> Bool {
-  any pane in panes { progress_in(book, job, pane) == :too_heavy }
-}
-
-// `panes` are in lift order, which decides which of several overloads the crew hears of.
-pub fn first_overload(job: Job, panes: [Pane], book: Book) -> Overload? {
-  claim (result is not none) == has_too_heavy(book, job, panes)
-
-  for pane in panes {
-    if overload_of(job, pane, book) is some(overload) { return overload }
-  }
-
-  none
 }
 
 fn count_left(job: Job, panes: [Pane], book: Book) -> Int {
@@ -366,36 +330,4 @@ pub fn Lift.is_kept_in(self, book: Book, range: PositiveWeight) -> Bool {
 
   weighing = book.weighing_of(@pane, range) else return false
   @weight == weighing.weight and @rigging == max(@pane.rigging, weighing.tare)
-}
-
-pub table Progress | words: Str {
-  weighed          | "weighed"
-  too_heavy        | "too heavy"
-  to_weigh         | "to weigh"
-}
-
-pub data PaneStatus { pane: Pane, progress: Progress }
-
-spec fn progress_in(book: Book, job: Job, pane: Pane) -> Progress {
-  weighing = book.weighing_of(pane, job.cell_range) else return :to_weigh
-  if is_too_heavy(job, pane, weighing) { :too_heavy } else { :weighed }
-}
-
-// Says how far the weighing has got, in lift order.
-pub fn survey(job: Job, book: Book, late: [Text]) -> List<PaneStatus> {
-  claim succeeds == passes_on_paper(job)
-  claim if succeeds {
-    result.map(status => status.pane) == sequence(job.panes, late)
-  }
-
-  claim if succeeds {
-    every status in result { status.progress == progress_in(book, job, status.pane) }
-  }
-
-  check_on_paper(job, late).map(pane => PaneStatus { pane, progress: progress_of(job, pane, book) })
-}
-
-fn progress_of(job: Job, pane: Pane, book: Book) -> Progress {
-  if book.weighing_of(pane, job.cell_range) is none { return :to_weigh }
-  if overload_of(job, pane, book) is none { :weighed } else { :too_heavy }
 }

@@ -9,6 +9,7 @@ import io
 import reopen
 import system
 import ./book { Book }
+import ./book_checks { first_overload, has_too_heavy }
 import ./book_file
 import ./crew { Crew }
 import ./follower { Follower, Relays }
@@ -19,6 +20,7 @@ import ./order
 import ./receiver { find_obstacle }
 import ./relay
 import ./report { format_lifts, format_status }
+import ./status { survey }
 import ./watch
 import ./weighing
 
@@ -175,15 +177,14 @@ fn check_book_again(file: cli.File, job: Job, planned: [Lift]) -> Book {
 
   claim never (fails Failure { problem: :bad_input, .. })
   claim if succeeds {
-    book_file.read_book(file.path()) returned result
-      and not lifts.has_too_heavy(result, job, job.panes)
+    book_file.read_book(file.path()) returned result and not has_too_heavy(result, job, job.panes)
   }
 
   book = book_file.read_book(file.path()) catch e {
     fail Failure { problem: :unfinished, message: "the book {file} can no longer be read: {e}" }
   }
 
-  if lifts.first_overload(job, planned.map(lift => lift.pane), book) is some(overload) {
+  if first_overload(job, planned.map(lift => lift.pane), book) is some(overload) {
     fail Failure { problem: :unsafe_job, message: "{overload}" }
   }
 
@@ -249,7 +250,7 @@ fn run(options: Options, receiver: cli.File) {
   claim before io.write_stdout(_) {
     options.book is none or after plan_lifts(job, _, _, _, _) returned planned {
       last check_book_again returned book
-        and not lifts.has_too_heavy(book, job, job.panes)
+        and not has_too_heavy(book, job, job.panes)
         and every lift in planned { lift.is_kept_in(book, job.cell_range) }
     }
   }
@@ -297,18 +298,18 @@ fn show_status(options: Options) -> u8 {
   claim never uses files except [files.read]
   claim never uses Stdout except [io.write_stdout]
 
-  claim before lifts.survey(job, _, late) {
+  claim before survey(job, _, late) {
     late == options.late and last read_job(options.job) returned read and identical(job, read)
   }
 
   claim before io.write_stdout(text) {
-    last lifts.survey returned statuses and text == format_status(statuses).bytes
+    last survey returned statuses and text == format_status(statuses).bytes
   }
 
   claim succeeds == (io.write_stdout returned _)
   claim if io.write_stdout failed _ { fails Failure { problem: :unfinished, .. } }
   claim if succeeds {
-    last lifts.survey returned statuses
+    last survey returned statuses
       and result == if statuses.any(status => status.progress == :too_heavy) { 1 } else { 0 }
   }
 
@@ -320,7 +321,7 @@ fn show_status(options: Options) -> u8 {
     Book.empty()
   }
 
-  statuses = lifts.survey(job, kept, options.late) catch e {
+  statuses = survey(job, kept, options.late) catch e {
     fail Failure { problem: :unsafe_job, message: "{e}" }
   }
 

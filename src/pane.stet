@@ -1,7 +1,7 @@
-// A pane of glass, and the opening that it's for.
+// A pane of glass, the opening that it's for, and what the cell shows for it.
 import unicode
 import ./site { Point }
-import ./units { PositiveWeight, Weight }
+import ./units { Kg, PositiveWeight, Weight }
 
 // Names are shown to the crew, so one mustn't be able to forge a line of a prompt or of the order.
 pub type Name = Text where is_printable(it), "must be one line of visible text"
@@ -30,3 +30,6 @@ pub data Pane {
   rigging: Weight,
   blocks: List<Name>,  // The openings that can't be reached once this pane is set.
 }
+
+// What the cell showed in one attempt. Together, they're the gross load with the pane raised.
+pub data Weighing { tare: Kg, weight: PositiveWeight }

@@ -1,6 +1,7 @@
 // Lays out the lift order, or how far the weighing has got, for printing.
 import unicode
-import ./lifts { Lift, PaneStatus }
+import ./lifts { Lift }
+import ./status { PaneStatus }
 
 const tolerance_percent = 5
 

@@ -1,11 +1,11 @@
 // Watches a run's book for an entry that's too heavy for its job. Another run may save one at any
 // time, so what the book held as this one began isn't enough.
 import io
-import ./book { Book }
+import ./book_checks { first_overload }
 import ./book_file
 import ./crew { Crew }
 import ./job { Job }
-import ./lifts { Overload, first_overload }
+import ./lifts { Overload }
 import ./pane { Name, Pane }
 
 // `panes` are the job's, in lift order, which decides which of several overloads is named.

@@ -1,15 +1,13 @@
 // Weighs one pane, and starts again from the tare whenever that goes wrong.
 import tasks
+import ./book_checks { has_too_heavy }
 import ./book_file
 import ./crew { Crew, Request }
-import ./lifts { Overload, has_too_heavy }
+import ./lifts { Overload }
 import ./load_cell { Fault, LoadCell, Session }
-import ./pane { Name, Pane }
+import ./pane { Name, Pane, Weighing }
 import ./units { Kg, PositiveWeight }
 import ./watch { Unreadable, Watch, tell_to_set_down }
-
-// What the cell showed in one attempt. Together, they're the gross load with the pane raised.
-pub data Weighing { tare: Kg, weight: PositiveWeight }
 
 // The crew ended the run before this pane had been weighed.
 pub data Stopped { pane: Name }
