@@ -1,9 +1,9 @@
 // Judges a book's entries against a job as it now stands.
 import ./book { Book }
 import ./job { Job }
-import ./lifts { Overload, can_carry, check_measured }
+import ./lifts { Lift, Overload, can_carry, check_measured, is_from }
 import ./pane { Pane, Weighing }
-import ./units { Kg }
+import ./units { Kg, PositiveWeight }
 
 pub table Progress | words: Str {
   weighed          | "weighed"
@@ -51,4 +51,12 @@ pub fn first_overload(job: Job, panes: [Pane], book: Book) -> Overload? {
   }
 
   none
+}
+
+// Whether the book has the weighing that this lift was worked out from.
+pub fn is_kept_in(book: Book, lift: Lift, range: PositiveWeight) -> Bool {
+  claim result == (book.weighing_of(lift.pane, range) is some(weighing) and is_from(lift, weighing))
+
+  weighing = book.weighing_of(lift.pane, range) else return false
+  lift.weight == weighing.weight and lift.rigging == max(lift.pane.rigging, weighing.tare)
 }

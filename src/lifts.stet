@@ -1,16 +1,9 @@
-// Turns a job into lifts that have been ordered, weighed and checked against the chart.
-import ./book { Book }
-import ./book_checks { first_overload, has_too_heavy, progress_in }
-import ./book_file { save_weighing }
-import ./crew { Crew }
+// Checks a lift against the crane's chart, and a whole job on paper.
 import ./job { Job }
-import ./load_cell { LoadCell, Session }
-import ./order { can_be_ordered, holds_up_no_free_pane, keeps_access, sequence }
+import ./order { can_be_ordered, sequence }
 import ./pane { Name, Pane, Weighing }
 import ./site { reach, squared_distance }
 import ./units { Kg, Metres, PositiveWeight, Weight }
-import ./watch { Unreadable, Watch, tell_to_set_down }
-import ./weighing { AboveRange, weigh }
 
 pub type Lift {
   pub readonly pane: Pane,
@@ -51,7 +44,7 @@ Overload is Shown {
 }
 
 // The lift's reach and capacity are those of its pane's opening, and the crane can carry it there.
-spec fn is_within_chart(job: Job, lift: Lift) -> Bool {
+pub spec fn is_within_chart(job: Job, lift: Lift) -> Bool {
   lift.reach == reach(job.crane, lift.pane.opening.place)
     and job.chart.capacity_at(lift.reach) == lift.capacity
     and lift.weight + lift.rigging <= lift.capacity
@@ -139,195 +132,6 @@ pub fn check_measured(job: Job, pane: Pane, weighing: Weighing) -> Lift {
   check_lift(job, pane, weighing.weight, max(pane.rigging, weighing.tare), :measured)
 }
 
-fn count_left(job: Job, panes: [Pane], book: Book) -> Int {
-  claim result == panes.count(pane => progress_in(book, job, pane) == :to_weigh)
-
-  panes.count(pane => book.weighing_of(pane, job.cell_range) is none)
-}
-
-fn weigh_and_save(job: Job, session: Session, pane: Pane, watch: Watch?) -> Weighing {
-  book = watch else return weigh(session, job.cell_range, pane)
-  weighing = weigh(session, job.cell_range, pane, watch) catch AboveRange(above) {
-    end_with_any_overload(book, pane, "{above}")
-    fail above
-  }
-
-  // The pane is on the hook, so nothing that's wrong with the book may hide that it's too heavy.
-  found = save_weighing(book.path, job, pane, weighing) catch not_saved {
-    _ = check_measured(job, pane, weighing) catch e { Crew.tell("Set it down: {e}.") }
-    end_with_any_overload(book, pane, "{not_saved}")
-    fail not_saved
-  }
-
-  if first_overload(job, book.panes, found) is some(overload) {
-    _ = check_measured(job, pane, weighing) catch e { Crew.tell("Set it down: {e}.") }
-    tell_to_set_down(pane.name)
-    fail overload
-  }
-
-  _ = check_measured(job, pane, weighing) catch e {
-    tell_to_set_down(pane.name)
-    fail e
-  }
-
-  weighing
-}
-
-// An overload in the book outranks the reason that the run was about to end for.
-fn end_with_any_overload(book: Watch, pane: Pane, reason: Str) {
-  overload = (book.find_overload() catch Unreadable(_) { none }) else return
-  Crew.tell("As well as the overload below, {reason}")
-  tell_to_set_down(pane.name)
-  fail overload
-}
-
 pub spec fn is_from(lift: Lift, weighing: Weighing) -> Bool {
   lift.weight == weighing.weight and lift.rigging == max(lift.pane.rigging, weighing.tare)
-}
-
-spec fn keeps_margin(lift: Lift, weighing: Weighing) -> Bool {
-  0 <= lift.margin() <= lift.capacity - (weighing.tare + weighing.weight)
-}
-
-// `kept` is what the book held as the run began.
-pub fn plan_lifts(
-  job: Job,
-  session: Session,
-  book_path: Path? = none,
-  kept: Book = Book.empty(),
-  late: [Text] = [],
-) -> List<Lift> {
-  claim if succeeds { result.map(lift => lift.pane) == sequence(job.panes, late) }
-  claim if succeeds { is_permutation(result.map(lift => lift.pane), job.panes) }
-  claim if succeeds { keeps_access(result.map(lift => lift.pane)) }
-  claim if succeeds { holds_up_no_free_pane(result.map(lift => lift.pane), late) }
-
-  // No pane that has been set is in the way of a later lift.
-  claim if succeeds {
-    every later in 0..result.size {
-      every first in 0..later {
-        not result[first].pane.blocks.has(result[later].pane.opening.name)
-      }
-    }
-  }
-
-  claim if succeeds {
-    every lift in result { is_within_chart(job, lift) }
-  }
-
-  // A lift's weight and its rigging come from the same weighing of its pane, whether that was kept
-  // or is new.
-  claim if succeeds {
-    every lift in result {
-      if kept.weighing_of(lift.pane, job.cell_range) is some(weighing) {
-        is_from(lift, weighing)
-      } else {
-        any weigh(_, _, pane, _) returned weighing { pane == lift.pane and is_from(lift, weighing) }
-      }
-    }
-  }
-
-  // No margin is more than the load on the hook leaves, and so no load was over the capacity.
-  claim if succeeds {
-    every lift in result {
-      if kept.weighing_of(lift.pane, job.cell_range) is some(weighing) {
-        keeps_margin(lift, weighing)
-      } else {
-        any weigh(_, _, pane, _) returned weighing {
-          pane == lift.pane and keeps_margin(lift, weighing)
-        }
-      }
-    }
-  }
-
-  // Each tare and reading is checked against this job's own range.
-  claim before weigh(_, range, _, _) { range == job.cell_range }
-  claim before LoadCell.tare(_, range) { range == job.cell_range }
-  claim before LoadCell.read(_, range) { range == job.cell_range }
-
-  // A job that fails on paper is refused before the crew hooks anything.
-  claim before weigh(_, _, _, _) { passes_on_paper(job) }
-
-  // So is one with a kept weighing that's too heavy for it as it now stands.
-  claim before weigh(_, _, _, _) { not has_too_heavy(kept, job, job.panes) }
-  claim if has_too_heavy(kept, job, job.panes) { fails }
-
-  // Every attempt watches this book for an overload of this job, and none is ever written over.
-  claim before weigh(_, _, _, watch) {
-    watch?.path == book_path
-      and if watch is some(watched) {
-        identical(watched.job, job) and is_permutation(watched.panes, job.panes)
-      }
-  }
-
-  claim before Book.record(book, pane, _) { progress_in(book, job, pane) != :too_heavy }
-
-  // No weight is lost and taken again.
-  claim before weigh(_, _, pane, _) { kept.weighing_of(pane, job.cell_range) is none }
-  claim if succeeds {
-    weigh.calls.size == result.count(lift => kept.weighing_of(lift.pane, job.cell_range) is none)
-  }
-
-  // With a book, every weighing is saved in it before the next begins or the plan ends.
-  claim before weigh(_, _, _, _) {
-    after weigh(_, _, pane, _) returned weighing {
-      book_path is none or save_weighing(_, _, pane, weighing) returned _
-    }
-  }
-
-  claim after weigh(_, _, pane, _) returned weighing {
-    book_path is none or save_weighing(_, _, pane, weighing) called
-  }
-
-  claim if fails book_file.NotSaved(_) { save_weighing failed _ }
-  claim after save_weighing(_, _, _, _) failed _ {
-    fails book_file.NotSaved
-      or (last Watch.find_overload returned some(overload) and fails Overload(overload))
-  }
-
-  // An overload that a save finds ends the plan.
-  claim if succeeds {
-    every save_weighing(_, _, _, _) returned found { not has_too_heavy(found, job, job.panes) }
-  }
-
-  // Nothing else is saved.
-  claim before save_weighing(path, _, pane, weighing) {
-    path == book_path and last weigh(pane: pane) returned weighing
-  }
-
-  // Any other job is planned, unless the crew stops, a save fails, or a load is too much for the
-  // cell or crane, whichever run weighed it.
-  claim if fails and passes_on_paper(job) and not has_too_heavy(kept, job, job.panes) {
-    weigh failed _
-      or save_weighing failed _
-      or (last save_weighing returned found and has_too_heavy(found, job, job.panes))
-      or (last weigh(_, _, weighed, _) returned weighing
-        and job.panes.has(weighed)
-        and not can_carry(job, weighed, weighing.weight, max(weighed.rigging, weighing.tare)))
-  }
-
-  panes = check_on_paper(job, late)
-  if first_overload(job, panes, kept) is some(overload) { fail overload }
-  if book_path is not none {
-    Crew.tell("{count_left(job, panes, kept).with_noun("pane")} left to weigh.")
-  }
-
-  watch = book_path.map(path => Watch { path, job, panes })
-  var lifts = List<Lift>()
-  for at, pane in panes {
-    invariant lifts.map(lift => lift.pane) == panes[..at]
-
-    weighing = kept.weighing_of(pane, job.cell_range) else weigh_and_save(job, session, pane, watch)
-    lifts.push(check_measured(job, pane, weighing))
-  }
-
-  lifts
-}
-
-// Whether the book has the weighing that this lift was worked out from.
-pub fn Lift.is_kept_in(self, book: Book, range: PositiveWeight) -> Bool {
-  claim result == (book.weighing_of(@pane, range) is some(weighing) and is_from(self, weighing))
-
-  weighing = book.weighing_of(@pane, range) else return false
-  @weight == weighing.weight and @rigging == max(@pane.rigging, weighing.tare)
 }

@@ -9,14 +9,15 @@ import io
 import reopen
 import system
 import ./book { Book }
-import ./book_checks { first_overload, has_too_heavy }
+import ./book_checks { first_overload, has_too_heavy, is_kept_in }
 import ./book_file
 import ./crew { Crew }
 import ./follower { Follower, Relays }
 import ./job { Job }
-import ./lifts { Lift, plan_lifts }
+import ./lifts { Lift }
 import ./load_cell { LoadCell, Session }
 import ./order
+import ./plan { plan_lifts }
 import ./receiver { find_obstacle }
 import ./relay
 import ./report { format_lifts, format_status }
@@ -194,9 +195,9 @@ fn check_book_again(file: cli.File, job: Job, planned: [Lift]) -> Book {
 // Another run may also have removed a weight that this one uses.
 fn check_still_kept(book: Book, job: Job, planned: [Lift]) {
   claim if fails { fails Failure { problem: :unfinished, .. } }
-  claim succeeds == every lift in planned { lift.is_kept_in(book, job.cell_range) }
+  claim succeeds == every lift in planned { is_kept_in(book, lift, job.cell_range) }
 
-  if planned.first_where(lift => not lift.is_kept_in(book, job.cell_range)) is some(lift) {
+  if planned.first_where(lift => not is_kept_in(book, lift, job.cell_range)) is some(lift) {
     fail Failure {
       problem: :unfinished,
       message: "pane {lift.pane.name}'s entry in the book changed during this run, so run it again",
@@ -251,7 +252,7 @@ fn run(options: Options, receiver: cli.File) {
     options.book is none or after plan_lifts(job, _, _, _, _) returned planned {
       last check_book_again returned book
         and not has_too_heavy(book, job, job.panes)
-        and every lift in planned { lift.is_kept_in(book, job.cell_range) }
+        and every lift in planned { is_kept_in(book, lift, job.cell_range) }
     }
   }
 

@@ -2,8 +2,8 @@ import grants
 import ./crew { Crew }
 import ./examples { WillingCrew, job_text, set_readings, set_tares }
 import ./job { Job }
-import ./lifts { plan_lifts }
 import ./load_cell { Session }
+import ./plan { plan_lifts }
 import ./units { Kg }
 
 with Crew = WillingCrew {}

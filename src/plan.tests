@@ -1,8 +1,8 @@
 import grants
-import ./crew { Crew }
 import ./examples {
   WillingCrew, book_text, entry_text, job_text, job_text_with, set_readings, set_tares,
 }
+import ./units { Kg }
 
 with Crew = WillingCrew {}
 
@@ -13,8 +13,8 @@ fn plan(text: Str, readings: [Kg], tares: [Kg] = [60, 85, 85]) -> List<Lift> {
 }
 
 test "the panes are weighed in lift order, and the margins come from what was measured" {
-  lifts = plan(job_text(), [412.5, 478, 621])
-  expect lifts.map(lift => "{lift.pane.name} {lift.reach} {lift.margin()}")
+  planned = plan(job_text(), [412.5, 478, 621])
+  expect planned.map(lift => "{lift.pane.name} {lift.reach} {lift.margin()}")
     == ["P3 10.817 77.5", "P2 7.500 337.0", "P1 6.000 794.0"]
   expect before LoadCell.read(_, _) {
     LoadCell.tare.calls.size == LoadCell.read.calls.size + 1 and last LoadCell.tare returned :ok(_)
@@ -26,8 +26,8 @@ test "a lift may use all of the capacity" {
 }
 
 test "a lift's rigging is the heavier of its listed rigging and its tare" {
-  lifts = plan(job_text(), [410, 480, 620], tares: [60.1, 84.9, -5])
-  expect lifts.map(lift => "{lift.rigging} {lift.margin()}")
+  planned = plan(job_text(), [410, 480, 620], tares: [60.1, 84.9, -5])
+  expect planned.map(lift => "{lift.rigging} {lift.margin()}")
     == ["60.1 79.9", "85.0 335.0", "85.0 795.0"]
 }
 
@@ -43,8 +43,8 @@ test "a pane that measures too heavy stops the job at once" {
 }
 
 test "a pane that measures under half starts again, even if its tare is over the capacity" {
-  lifts = plan(job_text(), [412.5, 0.1, 478, 621], tares: [60, 1000, 85, 85])
-  expect lifts.map(lift => "{lift.pane.name} {lift.margin()}")
+  planned = plan(job_text(), [412.5, 0.1, 478, 621], tares: [60, 1000, 85, 85])
+  expect planned.map(lift => "{lift.pane.name} {lift.margin()}")
     == ["P3 77.5", "P2 337.0", "P1 794.0"]
   expect Crew.tell.calls.size == 1
 }
@@ -78,8 +78,8 @@ fn outcome_of(trials: [Trial], kept: Book) -> (List<Lift>, Text) {
   set_tares(trials.map(trial => trial.tare))
   set_readings(trials.map(trial => trial.weight))
   session = Session.open(grants.readable("testdata/steady"), 2000)
-  lifts = plan_lifts(Job.parse(job_text()), session, kept: kept) catch e { return ([], "{e}") }
-  (lifts, "")
+  planned = plan_lifts(Job.parse(job_text()), session, kept: kept) catch e { return ([], "{e}") }
+  (planned, "")
 }
 
 test "kept weighings give just what they would in one run" (p3: Trial, p2: Trial, p1: Trial) {
