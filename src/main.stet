@@ -12,6 +12,7 @@ import ./book { Book }
 import ./book_checks { first_overload, has_too_heavy, is_kept_in }
 import ./book_file
 import ./crew { Crew }
+import ./ending
 import ./follower { Follower, Relays }
 import ./job { Job }
 import ./lifts { Lift }
@@ -275,8 +276,8 @@ fn run(options: Options, receiver: cli.File) {
       LoadCell = Follower { folder: receiver.path() } {
     plan_lifts(job, session, options.book?.path(), kept, options.late) catch e {
       problem: Problem = match e {
-        order.Deadlock(_) | lifts.Overload(_) | weighing.AboveRange(_) => :unsafe_job
-        weighing.Stopped(_) | book_file.NotSaved(_) | watch.Unreadable(_) => :unfinished
+        order.Deadlock(_) | lifts.Overload(_) | ending.AboveRange(_) => :unsafe_job
+        ending.Stopped(_) | book_file.NotSaved(_) | watch.Unreadable(_) => :unfinished
       }
 
       fail Failure { problem, message: "{e}" }

@@ -3,6 +3,7 @@ import ./book { Book }
 import ./book_checks { first_overload, has_too_heavy, progress_in }
 import ./book_file { save_weighing }
 import ./crew { Crew }
+import ./ending { AboveRange, Trouble, end_with_heavy_pane, end_with_trouble }
 import ./job { Job }
 import ./lifts {
   Lift, Overload, can_carry, check_measured, check_on_paper, is_from, is_within_chart,
@@ -11,8 +12,8 @@ import ./lifts {
 import ./load_cell { LoadCell, Session }
 import ./order { holds_up_no_free_pane, keeps_access, sequence }
 import ./pane { Pane, Weighing }
-import ./watch { Unreadable, Watch, tell_to_set_down }
-import ./weighing { AboveRange, weigh }
+import ./watch { Watch }
+import ./weighing { weigh }
 
 spec fn keeps_margin(lift: Lift, weighing: Weighing) -> Bool {
   0 <= lift.margin() <= lift.capacity - (weighing.tare + weighing.weight)
@@ -146,8 +147,10 @@ pub fn plan_lifts(
   for at, pane in panes {
     invariant planned.map(lift => lift.pane) == panes[..at]
 
-    weighing = kept.weighing_of(pane, job.cell_range) else weigh_and_save(job, session, pane, watch)
-    planned.push(check_measured(job, pane, weighing))
+    planned.push(match kept.weighing_of(pane, job.cell_range) {
+      some(weighing) => check_measured(job, pane, weighing)
+      none => weigh_and_save(job, session, pane, watch)
+    })
   }
 
   planned
@@ -159,38 +162,23 @@ fn count_left(job: Job, panes: [Pane], book: Book) -> Int {
   panes.count(pane => book.weighing_of(pane, job.cell_range) is none)
 }
 
-fn weigh_and_save(job: Job, session: Session, pane: Pane, watch: Watch?) -> Weighing {
-  book = watch else return weigh(session, job.cell_range, pane)
+// A weighing is saved before it's checked, so that the book keeps even one that's too heavy.
+fn weigh_and_save(job: Job, session: Session, pane: Pane, watch: Watch?) -> Lift {
   weighing = weigh(session, job.cell_range, pane, watch) catch AboveRange(above) {
-    end_with_any_overload(book, pane, "{above}")
-    fail above
+    end_with_trouble(watch, pane.name, :above_range(above))
   }
 
-  // The pane is on the hook, so nothing that's wrong with the book may hide that it's too heavy.
-  found = save_weighing(book.path, job, pane, weighing) catch not_saved {
-    _ = check_measured(job, pane, weighing) catch e { Crew.tell("Set it down: {e}.") }
-    end_with_any_overload(book, pane, "{not_saved}")
-    fail not_saved
+  trouble = if watch is some(watched) { save(watched, pane, weighing) } else { none }
+  lift = check_measured(job, pane, weighing) catch overload {
+    end_with_heavy_pane(watch, overload, trouble)
   }
 
-  if first_overload(job, book.panes, found) is some(overload) {
-    _ = check_measured(job, pane, weighing) catch e { Crew.tell("Set it down: {e}.") }
-    tell_to_set_down(pane.name)
-    fail overload
-  }
-
-  _ = check_measured(job, pane, weighing) catch e {
-    tell_to_set_down(pane.name)
-    fail e
-  }
-
-  weighing
+  if trouble is some(found) { end_with_trouble(watch, pane.name, found) }
+  lift
 }
 
-// An overload in the book outranks the reason that the run was about to end for.
-fn end_with_any_overload(book: Watch, pane: Pane, reason: Str) {
-  overload = (book.find_overload() catch Unreadable(_) { none }) else return
-  Crew.tell("As well as the overload below, {reason}")
-  tell_to_set_down(pane.name)
-  fail overload
+// Returns none if the weighing was saved, in a book that had no overload.
+fn save(watch: Watch, pane: Pane, weighing: Weighing) -> Trouble? {
+  found = save_weighing(watch.path, watch.job, pane, weighing) catch e { return :not_saved(e) }
+  :overload_in_book(try first_overload(watch.job, watch.panes, found))
 }

@@ -3,10 +3,9 @@
 import io
 import ./book_checks { first_overload }
 import ./book_file
-import ./crew { Crew }
 import ./job { Job }
 import ./lifts { Overload }
-import ./pane { Name, Pane }
+import ./pane { Pane }
 
 // `panes` are the job's, in lift order, which decides which of several overloads is named.
 pub data Watch { path: Path, job: Job, panes: List<Pane> }
@@ -27,5 +26,3 @@ pub fn Watch.find_overload(self) -> Overload? {
 
   first_overload(@job, @panes, book)
 }
-
-pub fn tell_to_set_down(pane: Name) { Crew.tell("The run can't go on with {pane}. Set it down.") }

@@ -3,27 +3,12 @@ import tasks
 import ./book_checks { has_too_heavy }
 import ./book_file
 import ./crew { Crew, Request }
+import ./ending { AboveRange, Stopped, check_book }
 import ./lifts { Overload }
 import ./load_cell { Fault, LoadCell, Session }
 import ./pane { Name, Pane, Weighing }
-import ./units { Kg, PositiveWeight }
-import ./watch { Unreadable, Watch, tell_to_set_down }
-
-// The crew ended the run before this pane had been weighed.
-pub data Stopped { pane: Name }
-
-Stopped is Shown {
-  fn text(self) -> Text { "stopped before pane {@pane} was weighed" }
-}
-
-// With this pane raised, the gross load was too much for the cell, and so may be for the crane.
-pub data AboveRange { pane: Name, range: PositiveWeight }
-
-AboveRange is Shown {
-  fn text(self) -> Text {
-    "the load with pane {@pane} is over the cell's range of {@range} kg. Set it down."
-  }
-}
+import ./units { PositiveWeight }
+import ./watch { Unreadable, Watch }
 
 // Something that another attempt may get past, after the remedy if there is one.
 type Setback { reason: Text, needs_restart: Bool = false, remedy: Text? = none }
@@ -102,23 +87,21 @@ fn restart_library() {
   _ = tasks.isolated(() => LoadCell.end_process()) catch _ { return }
 }
 
-// Asks until the crew has done the step or stops. The book may change whenever they're waited for.
-fn is_done(step: Request, watch: Watch?) -> Bool {
+// Asks until the crew has done the step, or the run has to end. The book may change whenever
+// they're waited for, and what it then shows outranks a stop.
+fn ask_until_done(step: Request, watch: Watch?) {
+  (pane, raised): (Name, Name?) = match step {
+    :hang_rigging(name) => (name, none)
+    :raise_pane(name) => (name, name)
+  }
+
   check_book(watch)
   loop {
     answer = Crew.ask(step)
-    if answer is :done { return true }
-    check_book(watch) catch e {
-      if step is :raise_pane(pane) { tell_to_set_down(pane) }
-      fail e
-    }
-
-    if answer is not :unclear { return false }
+    if answer is :done { return }
+    check_book(watch, raised)
+    if answer is not :unclear { fail Stopped { pane } }
   }
-}
-
-fn check_book(watch: Watch?) {
-  if watch?.find_overload() is some(overload) { fail overload }
 }
 
 // This is the last thing that the crew was asked to do, and they said that it's done.
@@ -185,14 +168,14 @@ pub fn weigh_once(session: Session, range: PositiveWeight, pane: Pane, watch: Wa
     LoadCell.tare returned :ok(result.tare) and -range <= result.tare <= range
   }
 
-  if not is_done(:hang_rigging(pane.name), watch) { fail Stopped { pane: pane.name } }
+  ask_until_done(:hang_rigging(pane.name), watch)
   tare = match session.tare(range) {
     :ok(load) => load
     :failed(fault) => fail Setback.of_fault(fault)
     :timed_out | :canceled | :malformed => fail no_answer
   }
 
-  if not is_done(:raise_pane(pane.name), watch) { fail Stopped { pane: pane.name } }
+  ask_until_done(:raise_pane(pane.name), watch)
   weight = match session.read(range) {
     :ok(load) => load
     :failed(:above_range) => fail AboveRange { pane: pane.name, range }
