@@ -30,11 +30,11 @@ pub WillingCrew is Crew {
 
 // Sets the cell's next readings. Any tare that isn't set is the real library's.
 pub fn set_readings(readings: [Kg]) {
-  for reading in readings { LoadCell.read.answer_next(:ok(reading)) }
+  for reading in readings { LoadCell.read.answer_next(:ok(:load(reading))) }
 }
 
 pub fn set_tares(tares: [Kg]) {
-  for tare in tares { LoadCell.tare.answer_next(:ok(tare)) }
+  for tare in tares { LoadCell.tare.answer_next(:ok(:load(tare))) }
 }
 
 // An entry of a book, with the pane's listed figures from the jobs above if it's there.

@@ -2,9 +2,9 @@
 // run's own library while that can get at the receiver, and otherwise a relay.
 import grants
 import tasks
-import ./load_cell { Fault, LoadCell, Session }
+import ./load_cell { Answer, LoadCell, Session }
 import ./receiver { ask_library, find_obstacle }
-import ./relay { Answer, Call, Relay }
+import ./relay { Call, Relay }
 import ./units { PositiveWeight }
 
 // Holds the relay between calls, since each attempt runs in a task of its own.
@@ -31,13 +31,13 @@ pub Follower is LoadCell {
     // A library that can't be started would otherwise look like one that crashed in the tare.
     if ask_library(session, has_plain_file: false) != :no_library {
       answer = session.tare(range)
-      if answer is not :failed(:no_receiver) { return answer }
+      if answer is not :ok(:failed(:no_receiver)) { return answer }
       obstacle = find_obstacle(session, @folder) else return answer
-      if obstacle is not :kept_out { return :failed(obstacle) }
+      if obstacle is not :kept_out { return :ok(:blocked(obstacle)) }
     }
 
     relay = Relay.start(@folder, range) catch obstacle {
-      return if tasks.is_canceled() { :canceled } else { :failed(obstacle) }
+      return if tasks.is_canceled() { :canceled } else { :ok(:blocked(obstacle)) }
     }
 
     tare_by(relay)
@@ -46,26 +46,18 @@ pub Follower is LoadCell {
   // A relay that has tared is always kept, so a reading goes to the library that made its tare.
   fn read(self, session: Session, range: PositiveWeight) -> LoadCell.read {
     relay = Relays.remove() else return session.read(range)
-    match ask(relay, :read) {
-      some(:ok(load)) => :ok(load)
-      some(:failed(fault)) => :failed(fault)
-      none => :canceled
-    }
+    if ask(relay, :read) is some(answer) { :ok(answer) } else { :canceled }
   }
 }
 
 fn tare_by(take relay: Relay) -> LoadCell.tare {
-  match ask(relay, :tare) {
-    some(:ok(load)) => :ok(load)
-    some(:failed(fault)) => :failed(fault)
-    none => :canceled
-  }
+  if ask(relay, :tare) is some(answer) { :ok(answer) } else { :canceled }
 }
 
 // Keeps the relay for the next call, unless a new one might do better. Returns none if time ran
 // out.
 fn ask(take relay: Relay, call: Call) -> Answer? {
-  answer = relay.ask(call) else return if tasks.is_canceled() { none } else { :failed(:crashed) }
+  answer = relay.ask(call) else return if tasks.is_canceled() { none } else { :crashed }
   if not (answer is :failed(fault) and fault.needs_restart) { Relays.keep(relay) }
   answer
 }

@@ -25,19 +25,22 @@ struct Session {
   char folder[];
 };
 
-static StetOutcome fail_with_status(CellStatus status) {
+static Answer failed(Fault fault) { return (Answer){.kind = Answer_failed, .failed = fault}; }
+
+static Answer failed_with_status(CellStatus status) {
   switch (status) {
-    case CELL_NO_RECEIVER: return fail_with_Fault(Fault_no_receiver);
-    case CELL_GARBLED: return fail_with_Fault(Fault_garbled);
-    case CELL_ABOVE_RANGE: return fail_with_Fault(Fault_above_range);
-    case CELL_BELOW_RANGE: return fail_with_Fault(Fault_below_range);
+    case CELL_NO_RECEIVER: return failed(Fault_no_receiver);
+    case CELL_GARBLED: return failed(Fault_garbled);
+    case CELL_ABOVE_RANGE: return failed(Fault_above_range);
+    case CELL_BELOW_RANGE: return failed(Fault_below_range);
     case CELL_OK: break;
   }
   abort();
 }
 
-static Kg round_up(int64_t grams) {
-  return (Kg){.units = grams / GRAMS_PER_UNIT + (grams % GRAMS_PER_UNIT > 0)};
+static Answer load_rounded_up(int64_t grams) {
+  Kg load = {.units = grams / GRAMS_PER_UNIT + (grams % GRAMS_PER_UNIT > 0)};
+  return (Answer){.kind = Answer_load, .load = load};
 }
 
 static Session *load_cell_Session_open(Text receiver, Kg range) {
@@ -73,22 +76,22 @@ static bool load_cell_Session_is_let_in(Session *self, bool has_plain_file) {
   return error != EACCES;
 }
 
-static StetOutcome load_cell_Session_tare(Session *self, Kg range, StetOutcome ok(Kg result)) {
+static Answer load_cell_Session_tare(Session *self, Kg range) {
   (void)range;  // Stet checks the result against it.
 
-  if (atomic_exchange(&self->is_busy, true)) return fail_with_Fault(Fault_busy);
+  if (atomic_exchange(&self->is_busy, true)) return failed(Fault_busy);
   int64_t grams = 0;
   CellStatus status = cell_tare(self->cell, &grams);
   self->is_tared = status == CELL_OK;
   atomic_store(&self->is_busy, false);
 
-  return status == CELL_OK ? ok(round_up(grams)) : fail_with_status(status);
+  return status == CELL_OK ? load_rounded_up(grams) : failed_with_status(status);
 }
 
-static StetOutcome load_cell_Session_read(Session *self, Kg range, StetOutcome ok(Kg result)) {
+static Answer load_cell_Session_read(Session *self, Kg range) {
   (void)range;  // Stet checks the result against it.
 
-  if (atomic_exchange(&self->is_busy, true)) return fail_with_Fault(Fault_busy);
+  if (atomic_exchange(&self->is_busy, true)) return failed(Fault_busy);
   bool was_tared = self->is_tared;
   self->is_tared = false;
   int64_t grams = 0;
@@ -96,9 +99,9 @@ static StetOutcome load_cell_Session_read(Session *self, Kg range, StetOutcome o
   atomic_store(&self->is_busy, false);
 
   // A load is too much for the cell even if a crash has lost the tare.
-  if (!was_tared && status != CELL_ABOVE_RANGE) return fail_with_Fault(Fault_untared);
-  if (status != CELL_OK) return fail_with_status(status);
-  return ok(round_up(grams));
+  if (!was_tared && status != CELL_ABOVE_RANGE) return failed(Fault_untared);
+  if (status != CELL_OK) return failed_with_status(status);
+  return load_rounded_up(grams);
 }
 
 // Unlike exit, this runs none of the library's own cleanup, which could wait for a hung call.

@@ -3,15 +3,15 @@
 
 test "each reading needs a tare of its own, and is measured from it" {
   session = Session.open(grants.readable("testdata/steady"), 2000)
-  expect session.read(2000) == :failed(:untared)
-  expect session.tare(2000) == :ok(85.5)
-  expect session.read(2000) == :ok(0)
-  expect session.read(2000) == :failed(:untared)
+  expect session.read(2000) == :ok(:failed(:untared))
+  expect session.tare(2000) == :ok(:load(85.5))
+  expect session.read(2000) == :ok(:load(0))
+  expect session.read(2000) == :ok(:failed(:untared))
 }
 
 fn tare_problem(session: Session) -> Text {
-  :failed(problem) = session.tare(2000) else return "none"
-  expect session.read(2000) == :failed(:untared)
+  :ok(:failed(problem)) = session.tare(2000) else return "none"
+  expect session.read(2000) == :ok(:failed(:untared))
   problem.message
 }
 
@@ -26,6 +26,6 @@ test "a load that can't be trusted isn't used as the zero" {
 
 test "a load above the range isn't used as the zero, and is reported even with no tare" {
   session = Session.open(grants.readable("testdata/overloaded"), 2000)
-  expect session.tare(2000) == :failed(:above_range)
-  expect session.read(2000) == :failed(:above_range)
+  expect session.tare(2000) == :ok(:failed(:above_range))
+  expect session.read(2000) == :ok(:failed(:above_range))
 }

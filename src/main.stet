@@ -135,9 +135,9 @@ fn check_receiver(session: Session, folder: cli.File) {
   }
 
   // A crash of the library says nothing about the folder, and mustn't end the run.
-  fault = find_obstacle(session, folder.path()) else return
-  if fault is not :no_library and fault.remedy() is some(remedy) {
-    fail Failure { problem: :bad_input, message: "{folder}: {fault.message}. {remedy}" }
+  obstacle = find_obstacle(session, folder.path()) else return
+  if obstacle is not :no_library {
+    fail Failure { problem: :bad_input, message: "{folder}: {obstacle.message}. {obstacle.remedy}" }
   }
 }
 

@@ -282,7 +282,7 @@ test "a weighing that's too heavy is saved, in place of only its own pane's entr
 test "an attempt that's taken again, or is above the range, isn't saved" with scenarios {
   set_tares([60, 85, 85])
   set_readings([412.5, 0.2])
-  LoadCell.read.answer_next(:failed(:above_range))
+  LoadCell.read.answer_next(:ok(:failed(:above_range)))
   on_site(job_text(), () => {
     expect run_command(book_arguments, input: "tare\nweigh\n".repeat(3)).exit_code == 1
     expect_book([entry_text("P3", 60, 412.5)])
@@ -543,8 +543,8 @@ data SteadyCell {}
 SteadyCell is LoadCell {
   forward open, is_let_in, end_process
 
-  fn tare(self, _session: Session, _range: PositiveWeight) -> LoadCell.tare { :ok(40) }
-  fn read(self, _session: Session, _range: PositiveWeight) -> LoadCell.read { :ok(310) }
+  fn tare(self, _session: Session, _range: PositiveWeight) -> LoadCell.tare { :ok(:load(40)) }
+  fn read(self, _session: Session, _range: PositiveWeight) -> LoadCell.read { :ok(:load(310)) }
 }
 
 test "two jobs can be weighed into one book at once" with scenarios, LoadCell = SteadyCell {} {
@@ -833,8 +833,8 @@ fn reply_for(turn: Turn, word: Str) -> Text {
     :done => {}
     :mistyped => return "what\n"
     :stopped => return "stop\n"
-    :garbled => LoadCell.read.answer_next(:failed(:garbled))
-    :above_range => LoadCell.read.answer_next(:failed(:above_range))
+    :garbled => LoadCell.read.answer_next(:ok(:failed(:garbled)))
+    :above_range => LoadCell.read.answer_next(:ok(:failed(:above_range)))
     :too_heavy => set_readings([1500])
     :disk_full => set_disk_fault(:full, optional: true)
   }

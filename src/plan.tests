@@ -17,7 +17,8 @@ test "the panes are weighed in lift order, and the margins come from what was me
   expect planned.map(lift => "{lift.pane.name} {lift.reach} {lift.margin()}")
     == ["P3 10.817 77.5", "P2 7.500 337.0", "P1 6.000 794.0"]
   expect before LoadCell.read(_, _) {
-    LoadCell.tare.calls.size == LoadCell.read.calls.size + 1 and last LoadCell.tare returned :ok(_)
+    LoadCell.tare.calls.size == LoadCell.read.calls.size + 1
+      and last LoadCell.tare returned :ok(:load(_))
   }
 }
 

@@ -4,10 +4,11 @@ import file_details
 import io
 import system
 import tasks
-import ./load_cell { Fault, LoadCell, Session }
+import ./load_cell { LoadCell, Session }
+import ./obstacle { Obstacle }
 
 // Returns none if nothing is in the way, even if the load file is missing or has no good load.
-pub fn find_obstacle(session: Session, folder: Path) -> Fault? {
+pub fn find_obstacle(session: Session, folder: Path) -> Obstacle? {
   kind = io.stat(folder)?.kind catch _ { none }
   if kind != :folder { return :no_folder }
   if system.has_escapes(folder.display()) { return :not_utf8 }
@@ -22,7 +23,7 @@ pub fn find_obstacle(session: Session, folder: Path) -> Fault? {
 }
 
 // Returns what the library itself can tell of an obstacle. If it hangs, that's left to the tare.
-pub fn ask_library(session: Session, has_plain_file: Bool) -> Fault? {
+pub fn ask_library(session: Session, has_plain_file: Bool) -> Obstacle? {
   answer = tasks.isolated(() => session.is_let_in(has_plain_file)) catch _ { return :no_library }
   if answer is :ok(false) { :kept_out } else { none }
 }

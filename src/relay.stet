@@ -9,18 +9,17 @@ import json { Json }
 import net
 import streams
 import system
-import ./load_cell { Fault, LoadCell, Session }
+import ./load_cell { Answer, LoadCell, Session }
+import ./obstacle { Obstacle }
 import ./receiver { find_obstacle }
-import ./units { Kg, PositiveWeight }
+import ./units { PositiveWeight }
 
 pub type Call = tare | read
-pub type Answer = ok(Kg) | failed(Fault)
 
 // The copy's first answer.
-data Greeting { obstacle: Fault? }
+data Greeting { obstacle: Obstacle? }
 
 Call is Json
-Answer is Json
 Greeting is Json
 
 // Dropping a Relay kills its copy, so an answer that comes too late is never seen.
@@ -32,7 +31,7 @@ pub type Relay {
 }
 
 // Fails with whatever keeps the copy from the receiver.
-pub fn Relay.start(folder: Path, range: PositiveWeight) -> Relay fails Fault {
+pub fn Relay.start(folder: Path, range: PositiveWeight) -> Relay fails Obstacle {
   options = exec.Start {
     input: :pipe,
     output: :pipe,
@@ -45,13 +44,13 @@ pub fn Relay.start(folder: Path, range: PositiveWeight) -> Relay fails Fault {
   command: Command =
     "/proc/self/exe --relay --cell={exec.any_argument(folder)} -- {exec.any_argument(folder)}"
   started = exec.start(command, options)
-  :started(child) = take started else fail Fault.no_library
+  :started(child) = take started else fail Obstacle.no_library
   input = Exec.stream(child, :input) else panic("the input is a pipe")
   output = Exec.stream(child, :output) else panic("the output is a pipe")
 
   var relay = Relay { child, input, output, lines: streams.LineReader.new(system.no_limit) }
-  greeting = relay.exchange<Greeting>(json.encode(range)) else fail Fault.no_library
-  if greeting.obstacle is some(fault) { fail fault }
+  greeting = relay.exchange<Greeting>(json.encode(range)) else fail Obstacle.no_library
+  if greeting.obstacle is some(obstacle) { fail obstacle }
   relay
 }
 
@@ -78,21 +77,19 @@ pub fn serve(folder: Path) {
   send(json.encode(Greeting { obstacle: find_obstacle(session, folder) }))
 
   while io.read_stdin_line(system.no_limit) is some(line) {
-    answer: Answer = match json.decode<Call>(line) {
-      :tare => match session.tare(range) {
-        :ok(load) => :ok(load)
-        :failed(fault) => :failed(fault)
-        :timed_out | :canceled | :malformed => return
-      }
-      :read => match session.read(range) {
-        :ok(load) => :ok(load)
-        :failed(fault) => :failed(fault)
-        :timed_out | :canceled | :malformed => return
-      }
-    }
-
+    answer = pass_on(json.decode<Call>(line), session, range) else return
     send(json.encode(answer))
   }
+}
+
+// Returns none if the library gave no usable answer.
+fn pass_on(call: Call, session: Session, range: PositiveWeight) -> Answer? {
+  match call {
+    :tare => if session.tare(range) is :ok(answer) { return answer }
+    :read => if session.read(range) is :ok(answer) { return answer }
+  }
+
+  none
 }
 
 fn send(line: Str) { io.write_stdout("{line}\n") }

@@ -5,19 +5,16 @@ import ./book_file
 import ./crew { Crew, Request }
 import ./ending { AboveRange, Stopped, check_book }
 import ./lifts { Overload }
-import ./load_cell { Fault, LoadCell, Session }
+import ./load_cell { Answer, LoadCell, Session }
 import ./pane { Name, Pane, Weighing }
-import ./units { PositiveWeight }
+import ./units { Kg, PositiveWeight }
 import ./watch { Unreadable, Watch }
 
 // Something that another attempt may get past, after the remedy if there is one.
 type Setback { reason: Text, needs_restart: Bool = false, remedy: Text? = none }
 
-fn Setback.of_fault(fault: Fault) -> Setback {
-  Setback { reason: fault.message, needs_restart: fault.needs_restart, remedy: fault.remedy() }
-}
-
 const no_answer = Setback { reason: "the cell gave no usable answer" }
+const crashed = Setback { reason: "the cell's library crashed, or read outside the cell's range" }
 
 // There's no limit on attempts, since each waits for the crew, who can stop instead.
 pub fn weigh(
@@ -56,7 +53,7 @@ pub fn weigh(
     } catch e {
       match e {
         Setback(found) => found
-        tasks.StopReport(_) => Setback.of_fault(:crashed)
+        tasks.StopReport(_) => crashed
         Stopped(stopped) => fail stopped
         AboveRange(above) => fail above
         Overload(overload) => fail overload
@@ -115,11 +112,11 @@ pub fn weigh_once(session: Session, range: PositiveWeight, pane: Pane, watch: Wa
   claim before LoadCell.tare(_, _) { has_just_done(:hang_rigging(pane.name)) }
   claim before Crew.ask(request) {
     request == :hang_rigging(pane.name)
-      or (request == :raise_pane(pane.name) and last LoadCell.tare returned :ok(_))
+      or (request == :raise_pane(pane.name) and last LoadCell.tare returned :ok(:load(_)))
   }
 
   claim before LoadCell.read(_, _) {
-    last LoadCell.tare returned :ok(_) and has_just_done(:raise_pane(pane.name))
+    last LoadCell.tare returned :ok(:load(_)) and has_just_done(:raise_pane(pane.name))
   }
 
   // Once the crew has been told to raise the pane, this attempt makes no other tare.
@@ -144,7 +141,7 @@ pub fn weigh_once(session: Session, range: PositiveWeight, pane: Pane, watch: Wa
 
   // No reading gets in from beyond either end of the range.
   claim every LoadCell.read(_, _) returned answer {
-    if answer is :ok(load) { -range <= load <= range }
+    if answer is :ok(:load(load)) { -range <= load <= range }
   }
 
   claim (fails Overload) == (Watch.find_overload returned some(_))
@@ -153,35 +150,30 @@ pub fn weigh_once(session: Session, range: PositiveWeight, pane: Pane, watch: Wa
     or fails Unreadable
     or (fails Stopped) == (last Crew.ask returned answer and answer != :done)
   claim if fails Stopped(_) { last Crew.ask returned answer and answer != :unclear }
-  claim (fails AboveRange) == (LoadCell.read returned :failed(:above_range))
+  claim (fails AboveRange) == (LoadCell.read returned :ok(:failed(:above_range)))
 
   // A reading is used just when it's at least half of the listed weight.
-  claim succeeds == (last LoadCell.read returned :ok(load) and load * 2 >= pane.listed_weight)
+  claim succeeds
+    == (last LoadCell.read returned :ok(:load(load)) and load * 2 >= pane.listed_weight)
   claim LoadCell.read.calls.size <= 1
   claim if succeeds {
-    LoadCell.read returned :ok(result.weight) and result.weight <= range
+    LoadCell.read returned :ok(:load(result.weight)) and result.weight <= range
   }
 
   // The tare is the one that the reading was measured from.
   claim LoadCell.tare.calls.size <= 1
   claim if succeeds {
-    LoadCell.tare returned :ok(result.tare) and -range <= result.tare <= range
+    LoadCell.tare returned :ok(:load(result.tare)) and -range <= result.tare <= range
   }
 
   ask_until_done(:hang_rigging(pane.name), watch)
-  tare = match session.tare(range) {
-    :ok(load) => load
-    :failed(fault) => fail Setback.of_fault(fault)
-    :timed_out | :canceled | :malformed => fail no_answer
-  }
+  :ok(tared) = session.tare(range) else fail no_answer
+  tare = load_in(tared)
 
   ask_until_done(:raise_pane(pane.name), watch)
-  weight = match session.read(range) {
-    :ok(load) => load
-    :failed(:above_range) => fail AboveRange { pane: pane.name, range }
-    :failed(fault) => fail Setback.of_fault(fault)
-    :timed_out | :canceled | :malformed => fail no_answer
-  }
+  :ok(reading) = session.read(range) else fail no_answer
+  if reading is :failed(:above_range) { fail AboveRange { pane: pane.name, range } }
+  weight = load_in(reading)
 
   // The pane is still on its stillage, or was already on the hook at the tare.
   if weight * 2 < pane.listed_weight {
@@ -192,4 +184,17 @@ pub fn weigh_once(session: Session, range: PositiveWeight, pane: Pane, watch: Wa
   }
 
   Weighing { tare, weight }
+}
+
+fn load_in(answer: Answer) -> Kg {
+  match answer {
+    :load(load) => load
+    :failed(fault) => fail Setback { reason: fault.message, needs_restart: fault.needs_restart }
+    :blocked(obstacle) => fail Setback {
+      reason: obstacle.message,
+      needs_restart: obstacle.needs_restart,
+      remedy: obstacle.remedy,
+    }
+    :crashed => fail crashed
+  }
 }

@@ -1,5 +1,7 @@
 import grants
 import sim
+import ./load_cell { Fault }
+import ./obstacle { Obstacle }
 import ./pane { Opening }
 import ./site { Point }
 import ./units { Kg }
@@ -44,18 +46,18 @@ Hook is LoadCell {
   fn end_process(self) -> LoadCell.end_process { :ok }
 
   fn tare(edit self, _session: Session, _range: PositiveWeight) -> LoadCell.tare {
-    if @current == :tare_fails { return :failed(:garbled) }
+    if @current == :tare_fails { return :ok(:failed(:garbled)) }
     @zero = @load
-    :ok(@zero)
+    :ok(:load(@zero))
   }
 
   fn read(self, _session: Session, range: PositiveWeight) -> LoadCell.read {
     match @current {
       some(:read_crashes) => panic("the link dropped")
-      some(:read_fails) => :failed(:garbled)
-      some(:read_too_high) => :ok(range + 0.1)
-      some(:read_too_low) => :ok(-range - 0.1)
-      else => :ok(@load - @zero)
+      some(:read_fails) => :ok(:failed(:garbled))
+      some(:read_too_high) => :ok(:load(range + 0.1))
+      some(:read_too_low) => :ok(:load(-range - 0.1))
+      else => :ok(:load(@load - @zero))
     }
   }
 }
@@ -81,9 +83,9 @@ test "whatever goes wrong, each reading follows a tare of its own" (mishaps: Mis
     expect weigh(session, 2000, pane_named("P2")) == weighed
 
     expect Crew.tell.calls.size == mishaps.size
-    expect before LoadCell.read(_, _) { last LoadCell.tare returned :ok(_) }
+    expect before LoadCell.read(_, _) { last LoadCell.tare returned :ok(:load(_)) }
     expect before LoadCell.read(_, _) {
-      after LoadCell.read(_, _) returned _ { LoadCell.tare returned :ok(_) }
+      after LoadCell.read(_, _) returned _ { LoadCell.tare returned :ok(:load(_)) }
     }
   }
 }
@@ -97,7 +99,7 @@ test "the guard stops a reading just past either end of the range" {
 }
 
 test "the guard passes a reading at either end of the range" with Crew, LoadCell = Hook {} {
-  LoadCell.read.answer_next(:ok(-620))
+  LoadCell.read.answer_next(:ok(:load(-620)))
   expect weigh(open_session(), 620, pane_named("P1")) == weighed
   expect Crew.tell.calls.map(call => call.args.message) == [
     "P1 wasn't weighed: the cell read -620.0 kg, which is under half of the listed 620.0 kg. "
@@ -107,8 +109,8 @@ test "the guard passes a reading at either end of the range" with Crew, LoadCell
 
 test "the least weight that's used is half of the listed one" with Crew, LoadCell = Hook {} {
   (listed, least): (PositiveWeight, Kg) = each((410, 205), (410.1, 205.1), (0.1, 0.1))
-  LoadCell.read.answer_next(:ok(least - 0.1))
-  LoadCell.read.answer_next(:ok(least))
+  LoadCell.read.answer_next(:ok(:load(least - 0.1)))
+  LoadCell.read.answer_next(:ok(:load(least)))
   expect weigh(open_session(), 2000, pane_named("P1", listed)).weight == least
 }
 
@@ -118,8 +120,8 @@ data FixedTare { load: Kg }
 FixedTare is LoadCell {
   forward open, is_let_in, end_process
 
-  fn tare(self, _session: Session, _range: PositiveWeight) -> LoadCell.tare { :ok(@load) }
-  fn read(self, _session: Session, _range: PositiveWeight) -> LoadCell.read { :ok(620) }
+  fn tare(self, _session: Session, _range: PositiveWeight) -> LoadCell.tare { :ok(:load(@load)) }
+  fn read(self, _session: Session, _range: PositiveWeight) -> LoadCell.read { :ok(:load(620)) }
 }
 
 test "the guard stops a tare just past either end of the range" with Crew = Hook {} {
@@ -149,26 +151,29 @@ test "the cell isn't read after a tare that never answered" with Crew, LoadCell 
   LoadCell.tare.answer_next(each(:timed_out, :malformed))
   expect weigh(open_session(), 2000, pane_named("P1")) == weighed
   expect LoadCell.read.calls.size == 1
-  expect before LoadCell.read(_, _) { last LoadCell.tare returned :ok(_) }
+  expect before LoadCell.read(_, _) { last LoadCell.tare returned :ok(:load(_)) }
 }
 
-test "the library is restarted only for a fault that may last" with Crew, LoadCell = Hook {} {
-  fault = each(Fault.all)
+test "the library is restarted only for a setback that may last" with Crew, LoadCell = Hook {} {
+  faults = Fault.all.map(fault => Answer.failed(fault))
+  obstacles = Obstacle.all.map(obstacle => Answer.blocked(obstacle))
+  answer = each(faults + obstacles + [Answer.crashed])
 
   // A load above the range is only tried again at the tare.
-  if each(false, true) or fault == :above_range {
-    LoadCell.tare.answer_next(:failed(fault))
+  if each(false, true) or answer == :failed(:above_range) {
+    LoadCell.tare.answer_next(:ok(answer))
   } else {
-    LoadCell.read.answer_next(:failed(fault))
+    LoadCell.read.answer_next(:ok(answer))
   }
 
   expect weigh(open_session(), 2000, pane_named("P1")) == weighed
-  may_last = fault is :busy | :no_receiver | :no_folder | :kept_out | :no_library
+  may_last =
+    answer is :failed(:busy | :no_receiver) | :blocked(:no_folder | :kept_out | :no_library)
   expect LoadCell.end_process.calls.size == if may_last { 1 } else { 0 }
 }
 
 test "the crew is told when trying again won't help, and what will" with Crew, LoadCell = Hook {} {
-  LoadCell.tare.answer_next(:failed(:link_out))
+  LoadCell.tare.answer_next(:ok(:blocked(:link_out)))
   expect weigh(open_session(), 2000, pane_named("P1")) == weighed
   expect Crew.tell.calls.map(call => call.args.message) == [
     "P1 wasn't weighed: the receiver's load file is a link out of its folder. Set it down. "
@@ -179,7 +184,7 @@ test "the crew is told when trying again won't help, and what will" with Crew, L
 }
 
 test "a reading above the range is never tried again" with Crew, LoadCell = Hook {} {
-  LoadCell.read.answer_next(:failed(:above_range))
+  LoadCell.read.answer_next(:ok(:failed(:above_range)))
   expect weigh(open_session(), 700, pane_named("P1")) fails AboveRange { pane: "P1", range: 700 }
   expect Crew.ask.calls.size == 2 and Crew.tell never called
 }
