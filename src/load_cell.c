@@ -55,6 +55,8 @@ static Session *load_cell_Session_open(Text receiver, Kg range) {
   return self;
 }
 
+static void load_cell_Session_ping(Session *self) { (void)self; }
+
 // Returns 0, or the reason why this name in the receiver's folder can't be opened.
 static int try_to_open(const Session *self, const char *name) {
   size_t size = strlen(self->folder) + strlen(name) + sizeof "/";

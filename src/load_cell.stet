@@ -33,6 +33,9 @@ pub port LoadCell {
   // `receiver` is the radio receiver's folder, and `range` is the most that the cell can measure.
   Session.open(receiver: grants.Readable, range: PositiveWeight) -> Session
 
+  // Does nothing. But like any call, it starts the library again after a crash, or else panics.
+  Session.ping(self) within 10s
+
   // Whether the library may open the receiver's load file, or else its folder. It reads no load.
   // Opening a pipe could hang, so the file is only tried if `has_plain_file`.
   Session.is_let_in(self, has_plain_file: Bool) within 10s -> Bool

@@ -541,7 +541,7 @@ fn one_pane_job(name: Str) -> Text {
 data SteadyCell {}
 
 SteadyCell is LoadCell {
-  forward open, is_let_in, end_process
+  forward open, ping, is_let_in, end_process
 
   fn tare(self, _session: Session, _range: PositiveWeight) -> LoadCell.tare { :ok(:load(40)) }
   fn read(self, _session: Session, _range: PositiveWeight) -> LoadCell.read { :ok(:load(310)) }

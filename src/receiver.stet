@@ -19,13 +19,17 @@ pub fn find_obstacle(session: Session, folder: Path) -> Obstacle? {
     none
   }
 
-  ask_library(session, has_plain_file: load_kind == :file)
+  // If the library hangs, that's left to the tare.
+  is_let_in = tasks.isolated(() => session.is_let_in(has_plain_file: load_kind == :file)) catch _ {
+    return :no_library
+  }
+
+  if is_let_in is :ok(false) { :kept_out } else { none }
 }
 
-// Returns what the library itself can tell of an obstacle. If it hangs, that's left to the tare.
-pub fn ask_library(session: Session, has_plain_file: Bool) -> Obstacle? {
-  answer = tasks.isolated(() => session.is_let_in(has_plain_file)) catch _ { return :no_library }
-  if answer is :ok(false) { :kept_out } else { none }
+pub fn can_start_library(session: Session) -> Bool {
+  _ = tasks.isolated(() => session.ping()) catch _ { return false }
+  true
 }
 
 fn is_link(path: Path) -> Bool {

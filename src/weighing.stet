@@ -192,7 +192,7 @@ fn load_in(answer: Answer) -> Kg {
     :failed(fault) => fail Setback { reason: fault.message, needs_restart: fault.needs_restart }
     :blocked(obstacle) => fail Setback {
       reason: obstacle.message,
-      needs_restart: obstacle.needs_restart,
+      needs_restart: obstacle.needs_restart(),
       remedy: obstacle.remedy,
     }
     :crashed => fail crashed

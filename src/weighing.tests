@@ -42,6 +42,7 @@ Hook is Crew {
 Hook is LoadCell {
   forward open
 
+  fn ping(self, _session: Session) -> LoadCell.ping { :ok }
   fn is_let_in(self, _session: Session, _has_plain_file: Bool) -> LoadCell.is_let_in { :ok(true) }
   fn end_process(self) -> LoadCell.end_process { :ok }
 
@@ -118,7 +119,7 @@ test "the least weight that's used is half of the listed one" with Crew, LoadCel
 data FixedTare { load: Kg }
 
 FixedTare is LoadCell {
-  forward open, is_let_in, end_process
+  forward open, ping, is_let_in, end_process
 
   fn tare(self, _session: Session, _range: PositiveWeight) -> LoadCell.tare { :ok(:load(@load)) }
   fn read(self, _session: Session, _range: PositiveWeight) -> LoadCell.read { :ok(:load(620)) }
