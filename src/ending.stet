@@ -42,6 +42,8 @@ pub fn check_book(watch: Watch?, raised: Name? = none) {
 }
 
 pub fn end_with_trouble(watch: Watch?, raised: Name, trouble: Trouble) -> never {
+  claim if fails NotSaved(_) { trouble is :not_saved(_) }
+
   overload = match trouble {
     :overload_in_book(found) => found
     :above_range(above) => find_outranking(watch, "{above}") else fail above

@@ -111,8 +111,7 @@ pub fn plan_lifts(
 
   claim if fails book_file.NotSaved(_) { save_weighing failed _ }
   claim after save_weighing(_, _, _, _) failed _ {
-    fails book_file.NotSaved
-      or (last Watch.find_overload returned some(overload) and fails Overload(overload))
+    fails book_file.NotSaved or (fails Overload and Watch.find_overload returned some(_))
   }
 
   // An overload that a save finds ends the plan.
