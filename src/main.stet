@@ -338,11 +338,17 @@ fn show_status(options: Options) -> u8 {
   }
 }
 
+spec fn is_relay() -> Bool { last cli.read<Options> returned options and options.relay }
+
 fn main() -> u8 {
-  // Once the command line is accepted, 0 means that the whole order or status was printed. Only a
-  // status is printed with any other code.
-  claim relay.serve called
-    or cli.read<Options> failed _
+  // Only --relay makes this a relay, and nothing but this function serves as one.
+  claim before relay.serve(_) { is_relay() }
+  claim relay.serve.calls.size <= 1
+
+  // Once any other command line is accepted, 0 means that the whole order or status was printed.
+  // Only a status is printed with any other code.
+  claim cli.read<Options> failed _
+    or (is_relay() and relay.serve called)
     or (result == 0) == (io.write_stdout returned _ and show_status never returned 1)
   claim if io.write_stdout failed _ { result == 3 }
 
