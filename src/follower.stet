@@ -22,7 +22,7 @@ pub Follower is LoadCell {
   forward ping, is_let_in, end_process
 
   // A grant that was passed on from here couldn't be traced to the command line.
-  fn open(self, _receiver: grants.Readable, _range: PositiveWeight) -> Session {
+  fn open(self, _folder: grants.Readable, _range: PositiveWeight) -> Session {
     panic("the session is opened before the cell is followed")
   }
 

@@ -43,15 +43,15 @@ static Answer load_rounded_up(int64_t grams) {
   return (Answer){.kind = Answer_load, .load = load};
 }
 
-static Session *load_cell_Session_open(Text receiver, Kg range) {
-  Session *self = malloc(sizeof *self + receiver.size + 1);
-  Cell *cell = cell_open(receiver.data, range.units * GRAMS_PER_UNIT);
+static Session *load_cell_Session_open(Text folder, Kg range) {
+  Session *self = malloc(sizeof *self + folder.size + 1);
+  Cell *cell = cell_open(folder.data, range.units * GRAMS_PER_UNIT);
   if (!self || !cell) abort();
 
   self->cell = cell;
   self->is_tared = false;
   atomic_init(&self->is_busy, false);
-  memcpy(self->folder, receiver.data, receiver.size + 1);
+  memcpy(self->folder, folder.data, folder.size + 1);
   return self;
 }
 

@@ -30,8 +30,8 @@ Answer is Json { load as "ok" }
 
 // `tare` and `read` panic if the library crashes, as it can when the radio link drops.
 pub port LoadCell {
-  // `receiver` is the radio receiver's folder, and `range` is the most that the cell can measure.
-  Session.open(receiver: grants.Readable, range: PositiveWeight) -> Session
+  // `folder` is the radio receiver's, and `range` is the most that the cell can measure.
+  Session.open(folder: grants.Readable, range: PositiveWeight) -> Session
 
   // Does nothing. But like any call, it starts the library again after a crash, or else panics.
   Session.ping(self) within 10s

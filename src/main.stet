@@ -13,6 +13,7 @@ import ./book_checks { first_overload, has_too_heavy, is_kept_in }
 import ./book_file
 import ./crew { Crew }
 import ./ending
+import ./failure { Failure, Problem, bad_book, bad_input, unfinished, unsafe_job }
 import ./follower { Follower, Relays }
 import ./job { Job }
 import ./lifts { Lift }
@@ -54,34 +55,26 @@ claim never uses Stdout except [run, show_status, cli.read, cli.report, relay.se
 // Orders the lifts of glass panes, weighing each on the crane's load cell.
 data Options {
   job: cli.File,      // the job, in JSON
-  cell: cli.File?,    // the folder of the load cell's radio receiver
+  folder: cli.File?,  // the folder of the load cell's radio receiver
   book: cli.File?,    // the weighings that are kept between runs, in JSON
   again: List<Text>,  // remove this pane from the book, and weigh it again
   late: List<Text>,   // move this pane back in the lift order, for this run
   status: Bool,       // list how far the weighing has got, in place of --cell
   relay: Bool,        // only for a run's own use, to reach a cell that has moved
 }
-  where status or cell is not none, "--cell is needed",
-    not status or cell is none, "--status can't be used with --cell",
+  where status or folder is not none, "--cell is needed",
+    not status or folder is none, "--status can't be used with --cell",
     not status or again.is_empty(), "--status can't be used with --again",
     again.is_empty() or book is not none, "--again needs --book",
     not relay or (not status and book is none), "--relay is only for a run's own use"
 
 Options is cli.Cli {
   job as "JOB",
-  cell as "--cell FOLDER",
+  folder as "--cell FOLDER",
   book as "--book FILE",
   again as "--again PANE",
   late as "--late PANE"
 }
-
-table Problem | exit_code: u8 {
-  unsafe_job  | 1
-  bad_input   | 2
-  unfinished  | 3
-}
-
-data Failure { problem: Problem, message: Text }
 
 fn read_job(file: cli.File) -> Job {
   claim if succeeds {
@@ -90,14 +83,14 @@ fn read_job(file: cli.File) -> Job {
     }
   }
 
-  source = io.read(file.path()) catch e { fail Failure { problem: :bad_input, message: "{e}" } }
-  Job.parse(source) catch e { fail Failure { problem: :bad_input, message: "{file}: {e}" } }
+  source = io.read(file.path()) catch e { fail bad_input("{e}") }
+  Job.parse(source) catch e { fail bad_input("{file}: {e}") }
 }
 
-// A pipe can't be read twice, and opening one again could wait forever.
-fn is_plain_file(file: cli.File) -> Bool {
-  found = io.stat(file.path()) catch e { fail Failure { problem: :bad_input, message: "{e}" } }
-  found is none or found?.kind == :file
+// Whether something other than a plain file is there, such as a pipe.
+fn is_special_file(file: cli.File) -> Bool {
+  found = io.stat(file.path()) catch e { fail bad_input("{e}") }
+  found is some(stat) and stat.kind != :file
 }
 
 // The engineer may have changed the job while the crew was weighing.
@@ -113,42 +106,30 @@ fn check_job_again(file: cli.File, job: Job) {
     found = io.stat(file.path()) else return
     found.kind is :file and Job.parse(io.read(file.path())) == job
   } catch e {
-    fail Failure {
-      problem: :unfinished,
-      message: "the job {file} changed during this run, and can't be used now: {e}",
-    }
+    fail unfinished("the job {file} changed during this run, and can't be used now: {e}")
   }
 
   if not is_same {
-    fail Failure {
-      problem: :unfinished,
-      message: "the job {file} changed during this run, so run it again",
-    }
+    fail unfinished("the job {file} changed during this run, so run it again")
   }
 }
 
 // A folder that can't be read would otherwise only show once the crew had hung the first rigging.
-fn check_receiver(session: Session, folder: cli.File) {
-  found = io.stat(folder.path()) catch e { fail Failure { problem: :bad_input, message: "{e}" } }
-  if found?.kind != :folder {
-    fail Failure { problem: :bad_input, message: "{folder}: no such folder" }
-  }
+fn check_folder(session: Session, folder: cli.File) {
+  found = io.stat(folder.path()) catch e { fail bad_input("{e}") }
+  if found?.kind != :folder { fail bad_input("{folder}: no such folder") }
 
   // A crash of the library says nothing about the folder, and mustn't end the run.
   obstacle = find_obstacle(session, folder.path()) else return
   if obstacle is not :no_library {
-    fail Failure { problem: :bad_input, message: "{folder}: {obstacle.message}. {obstacle.remedy}" }
+    fail bad_input("{folder}: {obstacle.message}. {obstacle.remedy}")
   }
-}
-
-fn bad_book(file: cli.File, reason: Str) -> Failure {
-  Failure { problem: :bad_input, message: "the book {file} can't be used: {reason}" }
 }
 
 fn check_names(option: Str, names: [Text], job: Job) {
   for name in names {
     if not job.panes.any(pane => pane.name == name) {
-      fail Failure { problem: :bad_input, message: "{option} {name}: the job has no such pane" }
+      fail bad_input("{option} {name}: the job has no such pane")
     }
   }
 }
@@ -163,10 +144,7 @@ fn prepare_book(file: cli.File, again: [Text]) -> Book {
   if again.is_empty() { return kept }
 
   book_file.remove_entries(file.path(), again) catch e {
-    fail Failure {
-      problem: :unfinished,
-      message: "the book may still hold {again.join(", ")}: {e}",
-    }
+    fail unfinished("the book may still hold {again.join(", ")}: {e}")
   }
 
   kept.forget(again)
@@ -183,11 +161,11 @@ fn check_book_again(file: cli.File, job: Job, planned: [Lift]) -> Book {
   }
 
   book = book_file.read_book(file.path()) catch e {
-    fail Failure { problem: :unfinished, message: "the book {file} can no longer be read: {e}" }
+    fail unfinished("the book {file} can no longer be read: {e}")
   }
 
   if first_overload(job, planned.map(lift => lift.pane), book) is some(overload) {
-    fail Failure { problem: :unsafe_job, message: "{overload}" }
+    fail unsafe_job("{overload}")
   }
 
   book
@@ -199,14 +177,13 @@ fn check_still_kept(book: Book, job: Job, planned: [Lift]) {
   claim succeeds == every lift in planned { is_kept_in(book, lift, job.cell_range) }
 
   if planned.first_where(lift => not is_kept_in(book, lift, job.cell_range)) is some(lift) {
-    fail Failure {
-      problem: :unfinished,
-      message: "pane {lift.pane.name}'s entry in the book changed during this run, so run it again",
-    }
+    fail unfinished(
+      "pane {lift.pane.name}'s entry in the book changed during this run, so run it again"
+    )
   }
 }
 
-fn run(options: Options, receiver: cli.File) {
+fn run(options: Options, folder: cli.File) {
   // The library checks the gross load, which only it can see, against the job's range.
   claim before LoadCell.open(_, range) { last read_job returned job and range == job.cell_range }
 
@@ -241,7 +218,7 @@ fn run(options: Options, receiver: cli.File) {
 
   // Unless it came from a pipe, that job's file was checked against it after the last prompt.
   claim before io.write_stdout(_) {
-    is_plain_file(options.job) returned false or after plan_lifts(job, _, _, _, _) returned _ {
+    is_special_file(options.job) returned true or after plan_lifts(job, _, _, _, _) returned _ {
       any check_job_again(file, checked) returned _ {
         file == options.job and identical(checked, job)
       }
@@ -260,36 +237,34 @@ fn run(options: Options, receiver: cli.File) {
   claim succeeds == (io.write_stdout returned _)
   claim if io.write_stdout failed _ { fails Failure { problem: :unfinished, .. } }
 
-  is_job_in_file = is_plain_file(options.job)
+  // A pipe can't be read twice, and opening one again could wait forever.
+  can_read_job_again = not is_special_file(options.job)
   job = read_job(options.job)
-  session = reopen.after_crash(() => {
-    Session.open(grants.readable(receiver.path()), job.cell_range)
-  })
+  session =
+    reopen.after_crash(() => { Session.open(grants.readable(folder.path()), job.cell_range) })
 
-  check_receiver(session, receiver)
+  check_folder(session, folder)
   check_names("--again", options.again, job)
   check_names("--late", options.late, job)
   kept = if options.book is some(file) { prepare_book(file, options.again) } else { Book.empty() }
 
   planned = with Crew = crew.Terminal {},
       Relays = follower.Slot {},
-      LoadCell = Follower { folder: receiver.path() } {
+      LoadCell = Follower { folder: folder.path() } {
     plan_lifts(job, session, options.book?.path(), kept, options.late) catch e {
-      problem: Problem = match e {
-        order.Deadlock(_) | lifts.Overload(_) | ending.AboveRange(_) => :unsafe_job
-        ending.Stopped(_) | book_file.NotSaved(_) | watch.Unreadable(_) => :unfinished
+      fail match e {
+        order.Deadlock(_) | lifts.Overload(_) | ending.AboveRange(_) => unsafe_job("{e}")
+        ending.Stopped(_) | book_file.NotSaved(_) | watch.Unreadable(_) => unfinished("{e}")
       }
-
-      fail Failure { problem, message: "{e}" }
     }
   }
 
   latest = if options.book is some(file) { check_book_again(file, job, planned) } else { none }
-  if is_job_in_file { check_job_again(options.job, job) }
+  if can_read_job_again { check_job_again(options.job, job) }
   if latest is some(book) { check_still_kept(book, job, planned) }
 
   io.write_stdout(format_lifts(planned)) catch e {
-    fail Failure { problem: :unfinished, message: "the lift order wasn't printed in full: {e}" }
+    fail unfinished("the lift order wasn't printed in full: {e}")
   }
 }
 
@@ -323,12 +298,10 @@ fn show_status(options: Options) -> u8 {
     Book.empty()
   }
 
-  statuses = survey(job, kept, options.late) catch e {
-    fail Failure { problem: :unsafe_job, message: "{e}" }
-  }
+  statuses = survey(job, kept, options.late) catch e { fail unsafe_job("{e}") }
 
   io.write_stdout(format_status(statuses)) catch e {
-    fail Failure { problem: :unfinished, message: "the status wasn't printed in full: {e}" }
+    fail unfinished("the status wasn't printed in full: {e}")
   }
 
   if statuses.any(status => status.progress is :too_heavy) {
@@ -354,15 +327,15 @@ fn main() -> u8 {
 
   options = cli.read<Options>("glazing") catch e { return cli.report(e) }
   {
-    receiver = options.cell else return show_status(options)
+    folder = options.folder else return show_status(options)
     if options.relay {
-      relay.serve(receiver.path()) catch e { fail Failure { problem: :unfinished, message: "{e}" } }
+      relay.serve(folder.path()) catch e { fail unfinished("{e}") }
     } else {
-      run(options, receiver)
+      run(options, folder)
     }
 
     0
-  } catch failure {
-    io.report(failure.problem.exit_code, "glazing: {system.unquoted_line(failure.message)}")
+  } catch e {
+    io.report(e.problem.exit_code, "glazing: {system.unquoted_line(e.message)}")
   }
 }
