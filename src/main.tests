@@ -3,9 +3,11 @@ import server/scenarios {
   CommandResult, HostProcess, becomes_true, read_file, remove_file, run_command, set_disk_fault,
   start_command, write_file,
 }
+import ./book { Book }
 import ./examples {
   book_text, entry_text, four_pane_job, job_text, job_text_with, set_readings, set_tares,
 }
+import ./load_cell { Session }
 import ./units { Kg, PositiveWeight }
 
 const arguments = "job.json --cell testdata/steady"

@@ -1,7 +1,6 @@
-// Lays out the lift order, or how far the weighing has got, for printing.
+// Lays out the lift order for printing.
 import unicode
 import ./lifts { Lift }
-import ./status { PaneStatus }
 
 const tolerance_percent = 5
 
@@ -81,14 +80,4 @@ fn has_heavy_rigging(lift: Lift) -> Bool {
 fn rigging_warning(lift: Lift) -> Text {
   pane = lift.pane
   "Check {pane.name}: its rigging measured {lift.rigging} kg, but is listed at {pane.rigging} kg.\n"
-}
-
-pub fn format_status(statuses: [PaneStatus]) -> Text {
-  var text = ""
-  for at, status in statuses {
-    pane = status.pane
-    text.add("{at + 1}. {pane.name} for {pane.opening.name}: {status.progress.words}\n")
-  }
-
-  text
 }
