@@ -12,11 +12,16 @@ pub fn job_text_with(original: Str, changed: Str) -> Text {
   job_text().replace(original, changed)
 }
 
+// The example with a fourth opening, W4, that no pane is for.
+pub fn job_with_spare_opening() -> Text {
+  job_text_with(`"openings": [`, `"openings": [{ "name": "W4", "x_m": -8, "y_m": 6 },`)
+}
+
 // The example with a fourth pane, P4, and with P2 as the only pane that blocks an opening, W3.
 pub fn four_pane_job() -> Text {
   pane = `{ "name": "P4", "opening": "W4", "weight_kg": 500, "rigging_kg": 85 }`
-  job_text_with(`["W2"]`, "[]")
-    .replace(`"openings": [`, `"openings": [{ "name": "W4", "x_m": -8, "y_m": 6 },`)
+  job_with_spare_opening()
+    .replace(`["W2"]`, "[]")
     .replace(`"rigging_kg": 60 }`, `"rigging_kg": 60 }, ` + pane)
 }
 

@@ -5,7 +5,8 @@ import server/scenarios {
 }
 import ./book { Book }
 import ./examples {
-  book_text, entry_text, four_pane_job, job_text, job_text_with, set_readings, set_tares,
+  book_text, entry_text, four_pane_job, job_text, job_text_with, job_with_spare_opening,
+  set_readings, set_tares,
 }
 import ./load_cell { Session }
 import ./units { Kg, PositiveWeight }
@@ -98,8 +99,7 @@ test "a pane that blocks its own opening is explained before any prompt" with sc
 }
 
 test "a block of an opening with no pane is explained before any prompt" with scenarios {
-  text = job_text_with(`["W3"]`, `["W4"]`)
-    .replace(`"openings": [`, `"openings": [{ "name": "W4", "x_m": 1, "y_m": 1 },`)
+  text = job_with_spare_opening().replace(`["W3"]`, `["W4"]`)
   expect_refusal(text, 1, "pane P2 blocks opening W4, which no pane is for")
 }
 
@@ -250,8 +250,9 @@ fn expect_book(entries: [Text]) {
   expect Book.parse(read_file("book.json") else "") == Book.parse(book_text(entries))
 }
 
-fn wait_for_prompt(process: HostProcess, pane: Str) {
-  expect becomes_true(1s, () => process.stderr().contains("{pane}: hang"))
+// `prompt` is how it starts, such as "P3: hang" or "P3: raise".
+fn wait_for(process: HostProcess, prompt: Str) {
+  expect becomes_true(1s, () => process.stderr().contains(prompt))
 }
 
 test "a missing book is created before any prompt, and has each weight by the next" with scenarios {
@@ -259,11 +260,11 @@ test "a missing book is created before any prompt, and has each weight by the ne
   set_readings([412.5])
   on_site(job_text(), () => {
     process = start_command(book_arguments)
-    wait_for_prompt(process, "P3")
+    wait_for(process, "P3: hang")
     expect_book([])
 
     process.type_text("tare\nweigh\n")
-    wait_for_prompt(process, "P2")
+    wait_for(process, "P2: hang")
     expect_book([entry_text("P3", 60, 412.5)])
 
     process.type_text("stop\n")
@@ -295,7 +296,7 @@ test "a weighing that can't be saved ends the run, and names its pane" with scen
   set_readings([412.5])
   with_book([], () => {
     process = start_command(book_arguments)
-    wait_for_prompt(process, "P3")
+    wait_for(process, "P3: hang")
     match each(0..3) {
       0 => set_disk_fault(:full)
       1 => remove_file("book.json")
@@ -352,7 +353,7 @@ test "a run asks only for the panes that an interrupted one left" with scenarios
   on_site(job_text(), () => {
     process = start_command(book_arguments)
     process.type_text("tare\nweigh\n")
-    wait_for_prompt(process, "P2")
+    wait_for(process, "P2: hang")
     match each(0..3) {
       0 => process.type_text("stop\n")
       1 => process.signal(:kill)
@@ -403,7 +404,7 @@ test "the first kept weighing that's too heavy ends the run before any prompt" w
   })
 }
 
-test "so does a kept load that's over the job's range" with scenarios {
+test "a kept load that's over the job's range ends the run before any prompt" with scenarios {
   with_book([entry_text("P1", 85, 621)], job_text_with("2000", "705"), () => {
     expect run_command(book_arguments) == CommandResult {
       exit_code: 1,
@@ -501,7 +502,7 @@ test "a run doesn't use or restore a weight that another has removed meanwhile" 
   set_readings([621])
   with_book([entry_text("P3", 60, 412.5), entry_text("P2", 85, 478)], () => {
     process = start_command(book_arguments)
-    wait_for_prompt(process, "P1")
+    wait_for(process, "P1: hang")
     expect run_command("{book_arguments} --again P2").exit_code == 3
 
     process.type_text("tare\nweigh\n")
@@ -512,13 +513,13 @@ test "a run doesn't use or restore a weight that another has removed meanwhile" 
   })
 }
 
-test "nor does it use one that another has replaced" with scenarios {
+test "a run doesn't use a weight that another has replaced meanwhile" with scenarios {
   (tare, weight): (Kg, Kg) = each((85, 478.1), (85.1, 478))
   set_tares([tare, 85])
   set_readings([weight, 621])
   with_book([entry_text("P3", 60, 412.5), entry_text("P2", 85, 478)], () => {
     process = start_command(book_arguments)
-    wait_for_prompt(process, "P1")
+    wait_for(process, "P1: hang")
     expect run_command("{book_arguments} --again P2", input: "tare\nweigh\n").exit_code == 3
 
     process.type_text("tare\nweigh\n")
@@ -766,10 +767,6 @@ test "any late panes leave the figures alone, and the status has the run's order
   })
 }
 
-fn wait_to_raise(process: HostProcess, pane: Str) {
-  expect becomes_true(1s, () => process.stderr().contains("{pane}: raise"))
-}
-
 // Gives the last replies, and returns all that the run says from then on.
 fn expect_no_order(process: HostProcess, replies: Str, exit_code: Int) -> Text {
   said = process.stderr()
@@ -789,7 +786,7 @@ test "no pane is raised once another run has saved an overload" with scenarios {
   set_readings([412.5, 915])
   on_site(job_text(), () => {
     process = start_command(book_arguments)
-    wait_for_prompt(process, "P3")
+    wait_for(process, "P3: hang")
     expect run_command(book_arguments, input: "tare\nweigh\n".repeat(2)).exit_code == 1
 
     expect expect_no_order(process, "tare\nweigh\n".repeat(3), 1) == p2_overload
@@ -803,7 +800,7 @@ test "the pane on the hook doesn't replace its own overload" with scenarios {
   on_site(job_text(), () => {
     process = start_command(book_arguments)
     process.type_text("tare\n")
-    wait_to_raise(process, "P3")
+    wait_for(process, "P3: raise")
     expect run_command(book_arguments, input: "tare\nweigh\n").exit_code == 1
 
     expect expect_no_order(process, "weigh\n", 1)
@@ -818,7 +815,7 @@ test "an overload of an earlier pane ends the run, once the last one is saved" w
   on_site(job_text(), () => {
     process = start_command(book_arguments)
     process.type_text("tare\nweigh\n".repeat(2) + "tare\n")
-    wait_to_raise(process, "P1")
+    wait_for(process, "P1: raise")
     expect run_command("{book_arguments} --again P3", input: "tare\nweigh\n").exit_code == 1
 
     expect expect_no_order(process, "weigh\n", 1)
@@ -852,10 +849,10 @@ test "whenever an overload is saved, and whatever happens next, the run ends wit
   on_site(job_text(), () => {
     process = start_command(book_arguments)
     process.type_text("tare\nweigh\n".repeat(done))
-    wait_for_prompt(process, panes[done])
+    wait_for(process, "{panes[done]}: hang")
     if is_raised {
       process.type_text("tare\n")
-      wait_to_raise(process, panes[done])
+      wait_for(process, "{panes[done]}: raise")
     }
 
     var entries = [entry_text(heavy, 85, 1600)]
@@ -886,7 +883,7 @@ test "a run that saves an overload itself has the pane set down" with scenarios 
 test "no pane is raised while the book can't be read" with scenarios {
   on_site(job_text(), () => {
     process = start_command(book_arguments)
-    wait_for_prompt(process, "P3")
+    wait_for(process, "P3: hang")
     remove_file("book.json")
     write_file("book.json/other", "")
     expect expect_no_order(process, "tare\nweigh\n", 3)
@@ -902,7 +899,7 @@ fn change_after_p3(command: Str, change: fn()) -> HostProcess {
   set_readings([412.5, 478, 621])
   process = start_command(command)
   process.type_text("tare\nweigh\n")
-  wait_for_prompt(process, "P2")
+  wait_for(process, "P2: hang")
   change()
   process
 }
@@ -922,11 +919,6 @@ test "no order is printed for where the crane used to be" with scenarios {
   })
 }
 
-// The example, with an opening that no pane is for.
-fn job_with_spare_opening() -> Text {
-  job_text_with(`"openings": [`, `"openings": [{ "name": "W0", "x_m": 1, "y_m": 1 },`)
-}
-
 test "no order is printed once any figure or name in the job has changed" with scenarios {
   text = job_with_spare_opening()
   at = each(List.filled_by(text.size, index => index).filter(index => text[index].is_digit()))
@@ -941,7 +933,7 @@ test "no order is printed once any figure or name in the job has changed" with s
   })
 }
 
-test "nor once its panes have changed, or it's no longer a job" with scenarios {
+test "no order is printed once the job's panes have changed, or it isn't valid" with scenarios {
   lines = job_text().lines()
   changed = each(
     four_pane_job(),
@@ -1063,7 +1055,7 @@ test "a raised pane is set down for another's overload, and all else that's wron
   on_site(job_text(), () => {
     process = start_command(book_arguments)
     process.type_text("tare\n")
-    wait_to_raise(process, "P3")
+    wait_for(process, "P3: raise")
     write_file("book.json", book_text([entry_text("P2", 85, 915)]))
     if is_disk_full { set_disk_fault(:full) }
 
