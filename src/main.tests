@@ -1,19 +1,24 @@
-// These tests run the real main on a simulated machine, with the cell's readings set beforehand.
+// These tests, and those in scenes/, run the real main on a simulated machine, with the cell's
+// readings set beforehand. This file has the tests of the command line.
 import server/scenarios {
-  CommandResult, HostProcess, becomes_true, read_file, remove_file, run_command, set_disk_fault,
-  start_command, write_file,
+  CommandResult, HostProcess, read_file, remove_file, run_command, set_disk_fault, start_command,
+  write_file,
 }
-import ./book { Book }
 import ./examples {
   book_text, entry_text, four_pane_job, job_text, job_text_with, job_with_spare_opening,
   set_readings, set_tares,
 }
-import ./load_cell { Session }
-import ./units { Kg, PositiveWeight }
+import ./units { Kg }
+import ./scenes/helpers {
+  SteadyCell, example_order, expect_book, expect_no_order, full_book, headings, p3_overload,
+  prompts_for, run_job, status_lines, tare_prompt, wait_for, weigh_prompt, with_book,
+}
 
-const arguments = "job.json --cell testdata/steady"
+pub const arguments = "job.json --cell testdata/steady"
+pub const book_arguments = "job.json --cell testdata/steady --book book.json"
+pub const status_arguments = "job.json --status --book book.json"
 
-fn on_site(text: Str, steps: fn()) {
+pub fn on_site(text: Str, steps: fn()) {
   scenarios.run(
     main,
     autostart: false,
@@ -21,13 +26,6 @@ fn on_site(text: Str, steps: fn()) {
     () => steps(),
   )
 }
-
-fn run_job(text: Str, replies: Str, check: fn(CommandResult)) {
-  on_site(text, () => check(run_command(arguments, input: replies)))
-}
-
-const tare_prompt = "P3: hang its rigging on the hook, with no pane. Then type tare, or stop.\n"
-const weigh_prompt = "P3: raise it just clear of the stillage. Then type weigh, or stop.\n"
 
 test "a whole job is weighed and printed" with scenarios {
   set_tares([60, 85, 85])
@@ -152,19 +150,6 @@ test "a mistake in the command, or a missing job or receiver, is refused" with s
   })
 }
 
-const status_arguments = "job.json --status --book book.json"
-
-fn status_lines(p3: Str, p2: Str, p1: Str) -> Text {
-  "1. P3 for W3: {p3}\n2. P2 for W2: {p2}\n3. P1 for W1: {p1}\n"
-}
-
-fn with_book(entries: [Text], text: Str = job_text(), steps: fn()) {
-  on_site(text, () => {
-    write_file("book.json", book_text(entries))
-    steps()
-  })
-}
-
 test "every pane is still to weigh if there's no book" with scenarios {
   on_site(job_text(), () => {
     expect run_command(each("job.json --status", status_arguments))
@@ -242,17 +227,6 @@ test "options that don't go together are refused" with scenarios {
     expect run_command(command)
       == CommandResult { exit_code: 2, stderr: "glazing: {message} (see --help)\n" }
   })
-}
-
-const book_arguments = "job.json --cell testdata/steady --book book.json"
-
-fn expect_book(entries: [Text]) {
-  expect Book.parse(read_file("book.json") else "") == Book.parse(book_text(entries))
-}
-
-// `prompt` is how it starts, such as "P3: hang" or "P3: raise".
-fn wait_for(process: HostProcess, prompt: Str) {
-  expect becomes_true(1s, () => process.stderr().contains(prompt))
 }
 
 test "a missing book is created before any prompt, and has each weight by the next" with scenarios {
@@ -336,17 +310,6 @@ test "a book that can't be created or read is refused before any prompt" with sc
   })
 }
 
-const headings = "Lift  Pane  Opening  Reach m  Capacity kg  Measured kg  Rigging kg  Margin kg\n"
-
-const example_order = headings
-  + "   1  P3    W3        10.817        550.0        412.5        60.0       77.5\n"
-  + "   2  P2    W2         7.500        900.0        478.0        85.0      337.0\n"
-  + "   3  P1    W1         6.000       1500.0        621.0        85.0      794.0\n"
-
-fn prompts_for(panes: [Str]) -> Text {
-  panes.map(pane => (tare_prompt + weigh_prompt).replace("P3", pane)).join("")
-}
-
 test "a run asks only for the panes that an interrupted one left" with scenarios {
   set_tares([60, 85, 85])
   set_readings([412.5, 478, 621])
@@ -366,16 +329,6 @@ test "a run asks only for the panes that an interrupted one left" with scenarios
       stderr: "2 panes left to weigh.\n" + prompts_for(["P2", "P1"]),
     }
   })
-}
-
-// The entries are out of order, and one isn't for this job.
-fn full_book() -> List<Text> {
-  [
-    entry_text("P1", -0.3, 660),
-    entry_text("P9", 40, 301),
-    entry_text("P3", 60, 412.5),
-    entry_text("P2", 100.1, 478),
-  ]
 }
 
 test "with no pane left, the order is printed without a prompt" with scenarios {
@@ -540,16 +493,6 @@ fn one_pane_job(name: Str) -> Text {
   "{name}.json --cell testdata/steady --book book.json"
 }
 
-// The cell gives the same figures however often the commands are tried.
-data SteadyCell {}
-
-SteadyCell is LoadCell {
-  forward open, ping, is_let_in, end_process
-
-  fn tare(self, _session: Session, _range: PositiveWeight) -> LoadCell.tare { :ok(:load(40)) }
-  fn read(self, _session: Session, _range: PositiveWeight) -> LoadCell.read { :ok(:load(310)) }
-}
-
 test "two jobs can be weighed into one book at once" with scenarios, LoadCell = SteadyCell {} {
   on_site(job_text(), () => {
     if each(false, true) { write_file("book.json", book_text(full_book())) }
@@ -628,158 +571,8 @@ test "no fault makes a run that has changed the book exit with 2" with scenarios
   })
 }
 
-test "the status lists late panes behind the panes that can go without them" with scenarios {
-  (late, order): (Str, List<Int>) = each(
-    ("--late P1", [3, 2, 4, 1]),
-    ("--late P4 --late P1 --late P4", [3, 2, 1, 4]),
-    ("--late P3", [1, 4, 3, 2]),  // P2 is on site, but would shut the crew out of W3.
-  )
-  on_site(four_pane_job(), () => {
-    var lines = ""
-    for at, number in order { lines.add("{at + 1}. P{number} for W{number}: to weigh\n") }
-    expect run_command("job.json --status {late}") == CommandResult { stdout: lines }
-  })
-}
-
-test "a late pane keeps its entry, and moves back even though it's been weighed" with scenarios {
-  with_book([entry_text("P2", 85, 478), entry_text("P4", 85, 820)], four_pane_job(), () => {
-    expect run_command("{status_arguments} --late P2") == CommandResult {
-      exit_code: 1,
-      stdout: "1. P1 for W1: to weigh\n2. P3 for W3: to weigh\n"
-        + "3. P4 for W4: too heavy\n4. P2 for W2: weighed\n",
-    }
-  })
-}
-
-fn four_entries() -> List<Text> {
-  [
-    entry_text("P1", 85, 660),
-    entry_text("P2", 85, 478),
-    entry_text("P3", 60, 412.5),
-    entry_text("P4", 95, 501),
-  ]
-}
-
-const p1_warning = "Check P1: it measured 660.0 kg, but is listed at 620.0 kg.\n"
-const p4_warning = "Check P4: its rigging measured 95.0 kg, but is listed at 85.0 kg.\n"
-
-const order_with_p1_late = headings
-  + "   1  P3    W3        10.817        550.0        412.5        60.0       77.5\n"
-  + "   2  P2    W2         7.500        900.0        478.0        85.0      337.0\n"
-  + "   3  P4    W4        10.000        900.0        501.0        95.0      304.0\n"
-  + "   4  P1    W1         6.000       1500.0        660.0        85.0      755.0\n"
-  + p4_warning
-  + p1_warning
-
-test "a late pane is asked for last, and is weighed like any other" with scenarios {
-  set_tares([60, 85, 95, 85])
-  set_readings([412.5, 478, 501, 660])
-  on_site(four_pane_job(), () => {
-    expect run_command("{arguments} --late P1", input: "tare\nweigh\n".repeat(4))
-      == CommandResult { stdout: order_with_p1_late, stderr: prompts_for(["P3", "P2", "P4", "P1"]) }
-  })
-}
-
-test "a pane is only late for one run" with scenarios {
-  with_book(four_entries(), four_pane_job(), () => {
-    expect run_command("{book_arguments} --late P1")
-      == CommandResult { stdout: order_with_p1_late, stderr: "0 panes left to weigh.\n" }
-    expect read_file("book.json") == book_text(four_entries())
-
-    expect run_command(book_arguments) == CommandResult {
-      stdout: headings
-        + "   1  P1    W1         6.000       1500.0        660.0        85.0      755.0\n"
-        + "   2  P3    W3        10.817        550.0        412.5        60.0       77.5\n"
-        + "   3  P2    W2         7.500        900.0        478.0        85.0      337.0\n"
-        + "   4  P4    W4        10.000        900.0        501.0        95.0      304.0\n"
-        + p1_warning
-        + p4_warning,
-      stderr: "0 panes left to weigh.\n",
-    }
-  })
-}
-
-test "a pane can be both late and weighed again" with scenarios {
-  with_book(four_entries(), four_pane_job(), () => {
-    outcome = run_command("{book_arguments} --again P1 --again P4 --late P1", input: "stop\n")
-    expect outcome == CommandResult {
-      exit_code: 3,
-      stderr: "2 panes left to weigh.\n"
-        + tare_prompt.replace("P3", "P4")
-        + "glazing: stopped before pane P4 was weighed\n",
-    }
-
-    expect_book(four_entries()[1..3])
-  })
-}
-
-test "of two kept weighings that are too heavy, the late pane's isn't named" with scenarios {
-  with_book([entry_text("P1", 85, 1420), entry_text("P4", 85, 820)], four_pane_job(), () => {
-    expect run_command("{book_arguments} --late P1") == CommandResult {
-      exit_code: 1,
-      stderr: "glazing: pane P4's measured weight plus rigging is 905.0 kg, "
-        + "but the capacity at 10.000 m is 900.0 kg\n",
-    }
-  })
-}
-
-test "a late pane is checked on paper before any prompt, but after the others" with scenarios {
-  (p1, p4, message) = each(
-    ("1420", "500", "P1's listed weight plus rigging is 1505.0 kg, but the capacity"),
-    ("1420", "820", "P4's listed weight plus rigging is 905.0 kg, but the capacity"),
-    ("1920", "1930", "P4's listed weight plus rigging is 2015.0 kg, but the cell's range"),
-  )
-  on_site(four_pane_job().replace("620", p1).replace(": 500", ": {p4}"), () => {
-    outcome = run_command(each(arguments, "job.json --status") + " --late P1")
-    expect outcome.exit_code == 1 and outcome.stdout == ""
-    expect outcome.stderr.starts_with("glazing: pane {message}")
-  })
-}
-
-test "a late name that isn't exactly a pane's is refused" with scenarios {
-  name = each("W1", "p1", "P")
-  on_site(four_pane_job(), () => {
-    expect run_command(each(arguments, "job.json --status") + " --late P2 --late {name}")
-      == CommandResult {
-        exit_code: 2,
-        stderr: "glazing: --late {name}: the job has no such pane\n",
-      }
-  })
-}
-
-// The four rows of the table, without their lift numbers.
-fn rows_of(outcome: CommandResult) -> List<Text> {
-  outcome.stdout.lines()[1..5].map(line => line.words().list()[1..].join(" "))
-}
-
-test "any late panes leave the figures alone, and the status has the run's order" with scenarios {
-  var late = ""
-  for pane in ["P1", "P2", "P3", "P4"] {
-    if each(false, true) { late.add(" --late {pane}") }
-  }
-
-  with_book(four_entries(), four_pane_job(), () => {
-    rows = rows_of(run_command(book_arguments + late))
-    expect rows.sorted() == rows_of(run_command(book_arguments)).sorted()
-
-    statuses = run_command(status_arguments + late).stdout
-    expect statuses.lines().map(line => line.words().get(1)) == rows.map(row => row.words().first())
-  })
-}
-
-// Gives the last replies, and returns all that the run says from then on.
-fn expect_no_order(process: HostProcess, replies: Str, exit_code: Int) -> Text {
-  said = process.stderr()
-  process.type_text(replies)
-  expect process.wait_for_exit(1s) == exit_code and process.stdout() == ""
-  process.stderr().trim_prefix(said)
-}
-
 const p2_overload = "glazing: pane P2's measured weight plus rigging is 1000.0 kg, "
   + "but the capacity at 7.500 m is 900.0 kg\n"
-
-const p3_overload = "glazing: pane P3's measured weight plus rigging is 660.0 kg, "
-  + "but the capacity at 10.817 m is 550.0 kg\n"
 
 test "no pane is raised once another run has saved an overload" with scenarios {
   set_tares([60, 85, 60])
