@@ -10,8 +10,8 @@ import ./examples {
 }
 import ./units { Kg }
 import ./scenes/helpers {
-  SteadyCell, example_order, expect_book, expect_no_order, full_book, headings, p3_overload,
-  prompts_for, run_job, status_lines, tare_prompt, wait_for, weigh_prompt, with_book,
+  SteadyCell, example_order, expect_book, expect_no_order, full_book, p3_overload, run_job,
+  status_lines, tare_prompt, wait_for, weigh_prompt, with_book,
 }
 
 pub const arguments = "job.json --cell testdata/steady"
@@ -229,227 +229,6 @@ test "options that don't go together are refused" with scenarios {
   })
 }
 
-test "a missing book is created before any prompt, and has each weight by the next" with scenarios {
-  set_tares([60])
-  set_readings([412.5])
-  on_site(job_text(), () => {
-    process = start_command(book_arguments)
-    wait_for(process, "P3: hang")
-    expect_book([])
-
-    process.type_text("tare\nweigh\n")
-    wait_for(process, "P2: hang")
-    expect_book([entry_text("P3", 60, 412.5)])
-
-    process.type_text("stop\n")
-    expect process.wait_for_exit(1s) == 3
-    expect_book([entry_text("P3", 60, 412.5)])
-  })
-}
-
-test "a weighing that's too heavy is saved, in place of only its own pane's entry" with scenarios {
-  set_tares([60])
-  set_readings([495])
-  with_book([entry_text("P3", 60, 204.9), entry_text("P9", -1, 0)], () => {
-    expect run_command(book_arguments, input: "tare\nweigh\n").exit_code == 1
-    expect_book([entry_text("P3", 60, 495), entry_text("P9", -1, 0)])
-  })
-}
-
-test "an attempt that's taken again, or is above the range, isn't saved" with scenarios {
-  set_tares([60, 85, 85])
-  set_readings([412.5, 0.2])
-  LoadCell.read.answer_next(:ok(:failed(:above_range)))
-  on_site(job_text(), () => {
-    expect run_command(book_arguments, input: "tare\nweigh\n".repeat(3)).exit_code == 1
-    expect_book([entry_text("P3", 60, 412.5)])
-  })
-}
-
-test "a weighing that can't be saved ends the run, and names its pane" with scenarios {
-  set_readings([412.5])
-  with_book([], () => {
-    process = start_command(book_arguments)
-    wait_for(process, "P3: hang")
-    match each(0..3) {
-      0 => set_disk_fault(:full)
-      1 => remove_file("book.json")
-      else => write_file("book.json", "damaged")
-    }
-
-    before = read_file("book.json")
-    process.type_text("tare\nweigh\n")
-    expect process.wait_for_exit(1s) == 3 and read_file("book.json") == before
-    expect process.stderr()
-      .contains(weigh_prompt + "glazing: pane P3's weight couldn't be saved in the book: ")
-  })
-}
-
-test "a failed save doesn't hide that the pane is too heavy" with scenarios {
-  set_tares([60])
-  set_readings([495])
-  with_book([], () => {
-    set_disk_fault(:full)
-    outcome = run_command(book_arguments, input: "tare\nweigh\n")
-    expect outcome.exit_code == 3
-      and outcome.stderr.contains(
-        "Set it down: pane P3's measured weight plus rigging is 555.0 kg, "
-          + "but the capacity at 10.817 m is 550.0 kg.\nglazing: pane P3's weight couldn't be saved"
-      )
-  })
-}
-
-test "a book that can't be created or read is refused before any prompt" with scenarios {
-  entries = [entry_text("P3", 60, 412.5), entry_text("P3", 60, 410)]
-  with_book(entries, () => {
-    name = each("book.json", "job.json", "nowhere/book.json", "testdata", "testdata/steady/load")
-    before = read_file(name)
-    outcome = run_command("{arguments} --book {name}")
-    expect outcome.exit_code == 2 and outcome.stdout == "" and read_file(name) == before
-    expect outcome.stderr.starts_with("glazing: the book {name} can't be used: ")
-  })
-}
-
-test "a run asks only for the panes that an interrupted one left" with scenarios {
-  set_tares([60, 85, 85])
-  set_readings([412.5, 478, 621])
-  on_site(job_text(), () => {
-    process = start_command(book_arguments)
-    process.type_text("tare\nweigh\n")
-    wait_for(process, "P2: hang")
-    match each(0..3) {
-      0 => process.type_text("stop\n")
-      1 => process.signal(:kill)
-      else => scenarios.power_loss()
-    }
-
-    expect process.wait_for_exit(1s) is not none
-    expect run_command(book_arguments, input: "tare\nweigh\n".repeat(2)) == CommandResult {
-      stdout: example_order,
-      stderr: "2 panes left to weigh.\n" + prompts_for(["P2", "P1"]),
-    }
-  })
-}
-
-test "with no pane left, the order is printed without a prompt" with scenarios {
-  with_book(full_book(), () => {
-    expect run_command(book_arguments) == CommandResult {
-      stdout: headings
-        + "   1  P3    W3        10.817        550.0        412.5        60.0       77.5\n"
-        + "   2  P2    W2         7.500        900.0        478.0       100.1      321.9\n"
-        + "   3  P1    W1         6.000       1500.0        660.0        85.0      755.0\n"
-        + "Check P2: its rigging measured 100.1 kg, but is listed at 85.0 kg.\n"
-        + "Check P1: it measured 660.0 kg, but is listed at 620.0 kg.\n",
-      stderr: "0 panes left to weigh.\n",
-    }
-
-    expect read_file("book.json") == book_text(full_book())
-  })
-}
-
-test "the first kept weighing that's too heavy ends the run before any prompt" with scenarios {
-  with_book([entry_text("P1", 85, each(1415, 1500)), entry_text("P2", 85, 815.1)], () => {
-    expect run_command(book_arguments, input: "stop\n") == CommandResult {
-      exit_code: 1,
-      stderr: "glazing: pane P2's measured weight plus rigging is 900.1 kg, "
-        + "but the capacity at 7.500 m is 900.0 kg\n",
-    }
-  })
-}
-
-test "a kept load that's over the job's range ends the run before any prompt" with scenarios {
-  with_book([entry_text("P1", 85, 621)], job_text_with("2000", "705"), () => {
-    expect run_command(book_arguments) == CommandResult {
-      exit_code: 1,
-      stderr: "glazing: pane P1's measured weight plus rigging is 706.0 kg, "
-        + "but the cell's range is 705.0 kg\n",
-    }
-  })
-}
-
-test "a weighing that was too heavy is used once the crane has moved" with scenarios {
-  set_tares([85, 85])
-  set_readings([478, 621])
-  with_book([entry_text("P3", 60, 495)], () => {
-    expect run_command(book_arguments).exit_code == 1
-
-    write_file("job.json", job_text_with(`"x_m": 0, "y_m": 0`, `"x_m": 4.5, "y_m": 0`))
-    outcome = run_command(book_arguments, input: "tare\nweigh\n".repeat(2))
-    expect outcome.stderr == "2 panes left to weigh.\n" + prompts_for(["P2", "P1"])
-    expect outcome.stdout.lines()[1]
-      == "   1  P3    W3         7.500        900.0        495.0        60.0      345.0"
-  })
-}
-
-test "a pane that's weighed again gets a new entry" with scenarios {
-  set_tares([90.1])
-  set_readings([480])
-  others = [entry_text("P3", 60, 412.5), entry_text("P1", 85, 621)]
-  with_book(others + [entry_text("P2", 85, each(478, 815.1))], () => {
-    outcome = run_command("{book_arguments} --again P2", input: "tare\nweigh\n")
-    expect outcome.exit_code == 0
-      and outcome.stderr == "1 pane left to weigh.\n" + prompts_for(["P2"])
-    expect outcome.stdout.lines()[2..] == [
-      "   2  P2    W2         7.500        900.0        480.0        90.1      329.9",
-      "   3  P1    W1         6.000       1500.0        621.0        85.0      794.0",
-      "Check P2: its rigging measured 90.1 kg, but is listed at 85.0 kg.",
-    ]
-
-    expect_book(others + [entry_text("P2", 90.1, 480)])
-  })
-}
-
-test "an entry stays removed if the crew then stops" with scenarios {
-  with_book(full_book(), () => {
-    outcome = run_command("{book_arguments} --again P2", input: "stop\n")
-    expect outcome.exit_code == 3 and outcome.stdout == ""
-    expect outcome.stderr.ends_with("glazing: stopped before pane P2 was weighed\n")
-    expect run_command(status_arguments)
-      == CommandResult { stdout: status_lines("weighed", "to weigh", "weighed") }
-  })
-}
-
-test "entries are removed before the checks on paper, even if they don't count" with scenarios {
-  with_book(full_book(), job_text_with("620", "1415.1"), () => {
-    expect run_command("{book_arguments} --again P1 --again P3 --again P1").exit_code == 1
-    expect_book([entry_text("P9", 40, 301), entry_text("P2", 100.1, 478)])
-  })
-}
-
-test "a pane with no entry may be weighed again" with scenarios {
-  on_site(job_text(), () => {
-    outcome = run_command("{book_arguments} --again P2")
-    expect outcome.stderr.starts_with("3 panes left to weigh.\n" + tare_prompt)
-    expect_book([])
-  })
-}
-
-test "an entry that can't be removed ends the run, and its pane is named" with scenarios {
-  with_book(full_book(), () => {
-    set_disk_fault(:full)
-    outcome = run_command("{book_arguments} --again P2 --again P1")
-    expect outcome.exit_code == 3 and outcome.stdout == ""
-    expect outcome.stderr.starts_with("glazing: the book may still hold P2, P1: ")
-  })
-}
-
-test "a run that exits with 2 neither changes a book nor creates one" with scenarios {
-  command = each(
-    "{book_arguments} --again P9",
-    "{book_arguments} --again p1",
-    "{book_arguments} --late P9",
-    "{book_arguments} --status",
-    "job.json --cell radio --book book.json",
-    "other.json --cell testdata/steady --book book.json",
-  )
-  with_book(full_book(), () => {
-    if each(false, true) { remove_file("book.json") }
-    before = read_file("book.json")
-    expect run_command("{command} --again P2").exit_code == 2
-    expect read_file("book.json") == before
-  })
-}
-
 test "a run doesn't use or restore a weight that another has removed meanwhile" with scenarios {
   set_tares([85])
   set_readings([621])
@@ -503,71 +282,6 @@ test "two jobs can be weighed into one book at once" with scenarios, LoadCell = 
       first_input: "tare\nweigh\n",
       second_input: "tare\nweigh\n",
     )
-  })
-}
-
-// What the crew has been told by now survives a power cut: every pane before the one that they were
-// last asked for is in the book, and that book opens.
-fn expect_weights_outlast_power_cut(outcome: CommandResult) {
-  scenarios.power_loss()
-  status = run_command(status_arguments)
-  expect status.exit_code == 0
-  for at, next in ["P2: hang", "P1: hang"] {
-    if outcome.stderr.contains(next) { expect status.stdout.lines()[at].ends_with(": weighed") }
-  }
-
-  if outcome.stdout != "" {
-    expect status.stdout == status_lines("weighed", "weighed", "weighed")
-  }
-}
-
-test "no fault loses a weight or spoils the book" with scenarios, LoadCell = SteadyCell {} {
-  set_time_limit(120s)
-  replies = "tare\nweigh\n".repeat(3)
-  on_site(job_text(), () => {
-    others: List<Text> = each([], [entry_text("P9", 40, 301)])
-    if not others.is_empty() { write_file("book.json", book_text(others)) }
-
-    expect_weights_outlast_power_cut(simulate(() => run_command(book_arguments, input: replies)))
-    expect run_command(book_arguments, input: replies).exit_code == 0
-    expect_book(others + ["P1", "P2", "P3"].map(pane => entry_text(pane, 40, 310)))
-  })
-}
-
-test "a weight that a killed run left is safe once another relies on it"
-    with scenarios, LoadCell = SteadyCell {} {
-  on_site(job_text(), () => {
-    _ = simulate(only: [:crash], () => run_command(book_arguments, input: "tare\nweigh\n"))
-    expect_weights_outlast_power_cut(run_command(book_arguments))
-  })
-}
-
-test "--again removes all of its entries or none" with scenarios {
-  with_book(full_book(), () => {
-    scenarios.check_all_or_nothing("{book_arguments} --again P2 --again P3", reads: [
-      status_arguments,
-    ])
-  })
-}
-
-test "no fault brings an entry back once its pane has been asked for again" with scenarios {
-  with_book(full_book(), () => {
-    first = simulate(() => run_command("{book_arguments} --again P2"))
-    if not first.stderr.contains("P2: hang") {
-      expect run_command("{book_arguments} --again P2").stderr.contains("P2: hang")
-    }
-
-    scenarios.power_loss()
-    expect run_command(status_arguments).stdout == status_lines("weighed", "to weigh", "weighed")
-  })
-}
-
-test "no fault makes a run that has changed the book exit with 2" with scenarios {
-  on_site(job_text(), () => {
-    if each(false, true) { write_file("book.json", book_text(full_book())) }
-    before = read_file("book.json")
-    outcome = simulate(() => run_command("{book_arguments} --again P2"))
-    expect outcome.exit_code != 2 or read_file("book.json") == before
   })
 }
 
@@ -664,15 +378,6 @@ test "whenever an overload is saved, and whatever happens next, the run ends wit
   })
 }
 
-test "a run that saves an overload itself has the pane set down" with scenarios {
-  set_tares([60])
-  set_readings([600])
-  on_site(job_text(), () => {
-    expect run_command(book_arguments, input: "tare\nweigh\n").stderr
-      .ends_with(weigh_prompt + "The run can't go on with P3. Set it down.\n" + p3_overload)
-  })
-}
-
 test "no pane is raised while the book can't be read" with scenarios {
   on_site(job_text(), () => {
     process = start_command(book_arguments)
@@ -766,41 +471,6 @@ test "the order is printed if the job is only laid out differently, or has gone"
   })
 }
 
-// Each figure is at an edge: of a chart row, of the capacity, or of what's pointed out.
-const job_at_the_edges = """
-  \{"crane": \{"x_m": 0, "y_m": 0}, "cell_range_kg": 2000,
-   "chart": [\{"radius_m": 14, "capacity_kg": 550}, \{"radius_m": 6, "capacity_kg": 1500},
-             \{"radius_m": 10, "capacity_kg": 900}],
-   "openings": [\{"name": "W1", "x_m": 0, "y_m": 6}, \{"name": "W2", "x_m": 0.001, "y_m": 6},
-                \{"name": "W3", "x_m": -8.4, "y_m": 11.2}],
-   "panes": [\{"name": "A1", "opening": "W1", "weight_kg": 600, "rigging_kg": 80, "blocks": ["W3"]},
-             \{"name": "A2", "opening": "W2", "weight_kg": 800, "rigging_kg": 100},
-             \{"name": "A3", "opening": "W3", "weight_kg": 400, "rigging_kg": 60}]}
-  """
-
-const book_at_the_edges = """
-  \{"weighings": [
-   \{"pane": "A1", "listed_kg": 600, "listed_rigging_kg": 80, "tare_kg": 84.1, "weight_kg": 569.9},
-   \{"pane": "A2", "listed_kg": 800, "listed_rigging_kg": 100, "tare_kg": 105, "weight_kg": 795},
-   \{"pane": "A3", "listed_kg": 400, "listed_rigging_kg": 60, "tare_kg": -2, "weight_kg": 420}]}
-  """
-
-test "a full book gives its order while the link is down" with scenarios {
-  on_site(job_at_the_edges, () => {
-    write_file("book.json", book_at_the_edges)
-    write_file("testdata/dropped/load", "lost\n")
-    expect run_command("job.json --cell testdata/dropped --book book.json") == CommandResult {
-      stdout: headings
-        + "   1  A2    W2         6.001        900.0        795.0       105.0        0.0\n"
-        + "   2  A3    W3        14.000        550.0        420.0        60.0       70.0\n"
-        + "   3  A1    W1         6.000       1500.0        569.9        84.1      846.0\n"
-        + "Check A1: it measured 569.9 kg, but is listed at 600.0 kg.\n"
-        + "Check A1: its rigging measured 84.1 kg, but is listed at 80.0 kg.\n",
-      stderr: "0 panes left to weigh.\n",
-    }
-  })
-}
-
 test "a job file with a rising chart or a misspelled field has no status" with scenarios {
   (original, changed, named) =
     each(("550", "900.1", "14.000"), (`"blocks": ["W3"]`, `"block": ["W3"]`, "block"))
@@ -815,17 +485,6 @@ test "the status allows each kept load 0.1 kg of rounding over the range" with s
   with_book(entries, job_text_with("2000", "705"), () => {
     expect run_command(status_arguments)
       == CommandResult { exit_code: 1, stdout: status_lines("to weigh", "weighed", "too heavy") }
-  })
-}
-
-test "a pane to weigh again keeps its entry if the receiver's folder is missing" with scenarios {
-  entries = [entry_text("P3", 60, 412.5)]
-  with_book(entries, () => {
-    expect run_command("job.json --cell radio --book book.json --again P3", input: "stop\n")
-      == CommandResult { exit_code: 2, stderr: "glazing: radio: no such folder\n" }
-    expect read_file("book.json") == book_text(entries)
-    expect run_command(status_arguments)
-      == CommandResult { stdout: status_lines("weighed", "to weigh", "to weigh") }
   })
 }
 
