@@ -6,13 +6,12 @@ from harness import ONE_LIFT, one_pane
 
 
 def from_a_pipe():
-    run = one_pane()
-    run.stop()
-    job = run.folder / "job.json"
+    site = one_pane()
+    job = site.folder / "job.json"
     text = job.read_text()
     job.unlink()
     os.mkfifo(job)
-    run.start()
+    run = site.start()
     job.write_text(text)
     return run, job
 
@@ -34,16 +33,16 @@ def a_job_from_a_pipe_is_read_only_once():
 
 
 def a_job_may_be_moved_and_linked_to():
-    run = one_pane()
-    job = run.folder / "job.json"
+    run = one_pane().start()
+    job = run.site.folder / "job.json"
     weigh(run, lambda: job.symlink_to(job.rename(job.with_name("moved.json")).name))
     assert run.rows() == [ONE_LIFT]
 
 
 def a_job_that_becomes_something_else_has_changed():
     for make in [os.mkfifo, os.mkdir, lambda job: job.symlink_to(os.devnull)]:
-        run = one_pane()
-        job = run.folder / "job.json"
+        run = one_pane().start()
+        job = run.site.folder / "job.json"
         weigh(run, lambda: (job.unlink(), make(job)))
         output, errors = run.process.communicate(timeout=60)
         assert (run.process.returncode, output) == (3, ""), errors

@@ -8,11 +8,11 @@ import shutil
 from decimal import ROUND_CEILING, Decimal
 from pathlib import Path
 
-from harness import CHART, CRASHED, ONE_LIFT, Run, one_pane
+from harness import CHART, CRASHED, ONE_LIFT, Site, one_pane
 
 
 def one_session_survives_every_mishap():
-    run = one_pane()
+    run = one_pane().start()
     for _ in range(12):
         run.reply("tare", "lost")
         run.expect_setback(CRASHED)
@@ -43,23 +43,23 @@ def one_session_survives_every_mishap():
 
 
 def a_receiver_may_make_its_folder_again_after_a_dropped_link():
-    run = one_pane()
+    run = one_pane().start()
     run.reply("tare", "lost")
     run.expect_setback(CRASHED)
 
-    shutil.rmtree(run.load_file.parent)
+    shutil.rmtree(run.site.load_file.parent)
     run.expect_prompt("tare")
     run.type("tare")
     run.expect_setback("the receiver's load file can't be opened")
 
-    run.load_file.parent.mkdir()
+    run.site.load_file.parent.mkdir()
     run.reply("tare", 85)
     run.reply("weigh", 705)
     assert run.rows() == [ONE_LIFT]
 
 
 def a_load_with_anything_after_it_is_never_used():
-    run = one_pane()
+    run = one_pane().start()
     for padding, later in itertools.product(range(130), ["705", "lost"]):
         for stale in ["0" * padding + "185\n", "185" + "\n" * (padding + 1),
                       "0" * padding + "185\r\n"]:
@@ -73,7 +73,7 @@ def a_load_with_anything_after_it_is_never_used():
 
 
 def the_range_is_the_jobs_own():
-    run = one_pane(cell_range=705)
+    run = one_pane(cell_range=705).start()
     for zero, gross, reason in [
         # The guard stops a difference beyond the range. The library stops such a gross load, even
         # once it has been opened again after a crash.
@@ -91,7 +91,7 @@ def the_range_is_the_jobs_own():
     run.reply("weigh", 705)
     assert run.rows() == [ONE_LIFT]
 
-    run = one_pane(cell_range=705)
+    run = one_pane(cell_range=705).start()
     run.reply("tare", "lost")
     run.expect_setback(CRASHED)
     run.reply("tare", 705.001)
@@ -106,9 +106,9 @@ def loads_go_to_the_nearest_gram_and_figures_round_up():
     grosses = ["704.9994", "705", "705.0004", "705.0006", "705.0014", "705.099", "+705.1",
                "705.1996"]
     pairs = list(itertools.product(zeros, grosses))
-    run = Run([{"name": f"W{n}", "x_m": 3, "y_m": 1} for n in range(len(pairs))],
-              [{"name": f"P{n}", "opening": f"W{n}", "weight_kg": 620, "rigging_kg": 85}
-               for n in range(len(pairs))])
+    run = Site([{"name": f"W{n}", "x_m": 3, "y_m": 1} for n in range(len(pairs))],
+               [{"name": f"P{n}", "opening": f"W{n}", "weight_kg": 620, "rigging_kg": 85}
+                for n in range(len(pairs))]).start()
     for zero, gross in pairs:
         run.reply("tare", zero)
         run.reply("weigh", gross)
@@ -122,14 +122,14 @@ def loads_go_to_the_nearest_gram_and_figures_round_up():
 
 
 def the_library_leaves_no_file_open():
-    run = one_pane()
+    run = one_pane().start()
     run.reply("tare", 85)
     run.expect_prompt("weigh")
     [library] = run.library_processes()
     for handle in Path(f"/proc/{library}/fd").iterdir():
-        assert handle.resolve() != run.load_file.resolve()
+        assert handle.resolve() != run.site.load_file.resolve()
 
-    run.load_file.write_text("705\n")
+    run.site.load_file.write_text("705\n")
     run.type("weigh")
     assert run.rows() == [ONE_LIFT]
 
@@ -139,7 +139,7 @@ def an_order_that_is_lost_exits_with_3():
     os.close(reader)
     with open(writer, "w") as closed_pipe, open(os.devnull) as read_only:
         for output in [closed_pipe, read_only]:
-            run = one_pane(output=output)
+            run = one_pane().start(output=output)
             run.reply("tare", 85)
             run.reply("weigh", 705)
             run.wait_for("glazing: the lift order wasn't printed in full")
@@ -148,7 +148,7 @@ def an_order_that_is_lost_exits_with_3():
 
 def replies_that_cannot_be_read_end_the_run():
     with open(os.devnull, "w") as write_only:
-        run = one_pane(replies=write_only)
+        run = one_pane().start(replies=write_only)
     run.wait_for("The reply couldn't be read")
     assert run.process.stderr.readline() == "glazing: stopped before pane P was weighed\n"
     assert run.process.wait(timeout=60) == 3
@@ -166,7 +166,7 @@ def a_large_facade_keeps_every_rule(count):
     unset = {pane["name"]: pane for pane in panes}
     places = {opening["name"]: opening for opening in openings}
 
-    run = Run(openings, panes)
+    run = Site(openings, panes).start()
     measured = {}
     while len(measured) < count:
         zero = rng.randint(-20, 170)

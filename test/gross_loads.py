@@ -4,7 +4,7 @@ import itertools
 import random
 from decimal import Decimal
 
-from harness import Run
+from harness import Site
 
 OUT_OF_RANGE = "the load is outside the cell's range"
 ABOVE_RANGE = "glazing: the load with pane P3 is over the cell's range of 2000.0 kg. Set it down."
@@ -16,13 +16,13 @@ BAD_LOADS = ["-2000.001", "-" + "9" * 61, "lost", "21.0.0", "2100 kg", "2100\n47
 
 def example_pane():
     """P3 of example/job.json. The capacity at its reach is 550 kg."""
-    return Run([{"name": "W3", "x_m": 12, "y_m": 2}],
-               [{"name": "P3", "opening": "W3", "weight_kg": 410, "rigging_kg": 60}],
-               chart=[(6, 1500), (10, 900), (14, 550)])
+    return Site([{"name": "W3", "x_m": 12, "y_m": 2}],
+                [{"name": "P3", "opening": "W3", "weight_kg": 410, "rigging_kg": 60}],
+                chart=[(6, 1500), (10, 900), (14, 550)])
 
 
 def heavy_rigging_counts_against_the_chart():
-    run = example_pane()
+    run = example_pane().start()
     run.reply("tare", 150)
     run.reply("weigh", 560)
     assert run.refusal() == ("glazing: pane P3's measured weight plus rigging is 560.0 kg, "
@@ -30,7 +30,7 @@ def heavy_rigging_counts_against_the_chart():
 
 
 def heavy_rigging_is_shown_and_pointed_out():
-    run = example_pane()
+    run = example_pane().start()
     run.reply("tare", 100.01)
     run.reply("weigh", 510.01)
     assert run.lines() == [
@@ -40,7 +40,7 @@ def heavy_rigging_is_shown_and_pointed_out():
 
 
 def a_pane_that_was_never_raised_starts_again():
-    run = example_pane()
+    run = example_pane().start()
     for tare, gross, measured in [
         (60, 60.2, "0.2"),
         (600, 600.1, "0.1"),  # The pane was tared too. This load is also over the capacity.
@@ -60,7 +60,7 @@ def a_pane_that_was_never_raised_starts_again():
 
 
 def a_weight_that_rounds_up_to_half_is_accepted():
-    run = example_pane()
+    run = example_pane().start()
     run.reply("tare", 60)
     run.reply("weigh", 264.901)
     assert run.rows()[0][5] == "205.0"
@@ -68,7 +68,7 @@ def a_weight_that_rounds_up_to_half_is_accepted():
 
 def a_load_above_the_range_ends_the_run():
     for load in [2100, 2000.001]:
-        run = example_pane()
+        run = example_pane().start()
         run.reply("tare", 60)
         run.reply("weigh", -2100)
         run.expect_setback(OUT_OF_RANGE)
@@ -79,23 +79,22 @@ def a_load_above_the_range_ends_the_run():
 
 def any_load_above_the_range_does_so_whatever_the_tare_was():
     for tare, load in itertools.product([-2000, 0, 60, 1999.9, 2000], HIGH_LOADS):
-        run = example_pane()
+        run = example_pane().start()
         run.reply("tare", tare)
         run.reply("weigh", load)
         assert run.refusal() == ABOVE_RANGE, (tare, load)
 
 
 def a_tare_above_the_range_is_taken_again():
-    run = example_pane()
+    run = example_pane().start()
     run.reply("tare", 2100)
     run.expect_setback(OUT_OF_RANGE)
     run.expect_prompt("tare")
-    output, errors = run.process.communicate("stop\n", timeout=60)
-    assert (run.process.returncode, output) == (3, ""), errors
+    run.stop()
 
 
 def nothing_else_at_the_cell_ends_the_run():
-    run = example_pane()
+    run = example_pane().start()
     for load in HIGH_LOADS + BAD_LOADS:
         run.reply("tare", load)
         run.expect_setback("start again")
@@ -124,7 +123,7 @@ def no_margin_is_more_than_the_gross_load_leaves(count):
     for _ in range(count):
         tare = rng.choice([grams(-100_000, 300_000), grams(59_800, 60_200), grams(-200, 200)])
         gross = rng.choice([tare + grams(205_000, 520_000), grams(549_700, 550_100)])
-        run = example_pane()
+        run = example_pane().start()
         run.reply("tare", tare)
         run.reply("weigh", gross)
         output, errors = run.process.communicate(timeout=60)

@@ -13,31 +13,39 @@ CRASHED = "the cell's library crashed, or read outside the cell's range"
 ONE_LIFT = ["1", "P", "W", "5.000", "1900.0", "620.0", "85.0", "1195.0"]
 
 
-class Run:
-    def __init__(self, openings, panes, chart=CHART, cell_range=2000, replies=PIPE, output=PIPE,
-                 options=()):
-        self.folder = folder = Path(tempfile.mkdtemp(dir="."))
-        (folder / "job.json").write_text(json.dumps({
+class Site:
+    """A new folder, with a job file and a receiver's folder that has no load yet."""
+
+    def __init__(self, openings, panes, chart=CHART, cell_range=2000):
+        self.folder = Path(tempfile.mkdtemp(dir=".")).resolve()
+        (self.folder / "job.json").write_text(json.dumps({
             "crane": {"x_m": 3, "y_m": -4},
             "chart": [{"radius_m": radius, "capacity_kg": kg} for radius, kg in chart],
             "cell_range_kg": cell_range,
             "openings": openings,
             "panes": panes,
         }))
-        self.load_file = folder / "receiver/load"
+        self.load_file = self.folder / "receiver/load"
         self.load_file.parent.mkdir()
-        self.start(*options, replies=replies, output=output)
 
     def start(self, *options, replies=PIPE, output=PIPE, program=None, cell="receiver", env=None):
-        """Starts the program, or starts it again in the same folder."""
-        self.process = Popen(
+        return Run(self, Popen(
             [program or os.environ["PROGRAM"], "job.json", "--cell", cell, *options],
             cwd=self.folder, env=env, stdin=replies, stdout=output, stderr=PIPE, text=True,
-            errors="replace", bufsize=1)
+            errors="replace", bufsize=1))
+
+
+class Run:
+    """The program, while it runs at a site."""
+
+    def __init__(self, site, process):
+        self.site = site
+        self.process = process
 
     def stop(self):
-        _, errors = self.process.communicate("stop\n", timeout=60)
-        assert self.process.returncode == 3, errors
+        """Stops at the prompt that's showing, and expects no order."""
+        output, errors = self.process.communicate("stop\n", timeout=60)
+        assert (self.process.returncode, output) == (3, ""), errors
 
     def wait_for(self, *phrases):
         """Returns the next line that has one of these, skipping others such as a crash report."""
@@ -49,7 +57,7 @@ class Run:
     def reply(self, word, load):
         """Answers the next prompt with this on the cell, and returns the pane that it was for."""
         pane = self.expect_prompt(word)
-        self.load_file.write_text(f"{load}\n")
+        self.site.load_file.write_text(f"{load}\n")
         self.type(word)
         return pane
 
@@ -103,6 +111,7 @@ def has_reader(pipe):
     return True
 
 
-def one_pane(**options):
-    return Run([{"name": "W", "x_m": 3, "y_m": 1}],
-               [{"name": "P", "opening": "W", "weight_kg": 620, "rigging_kg": 85}], **options)
+def one_pane(cell_range=2000):
+    return Site([{"name": "W", "x_m": 3, "y_m": 1}],
+                [{"name": "P", "opening": "W", "weight_kg": 620, "rigging_kg": 85}],
+                cell_range=cell_range)

@@ -12,13 +12,13 @@ BUSY = "the cell is still busy with an earlier call"
 def hang(run, word):
     """Answers the next prompt and lets its call time out. Returns the pipe that it's waiting on."""
     run.expect_prompt(word)
-    run.load_file.unlink(missing_ok=True)
-    os.mkfifo(run.load_file)
+    run.site.load_file.unlink(missing_ok=True)
+    os.mkfifo(run.site.load_file)
     start = time.monotonic()
     run.type(word)
     run.expect_setback("the cell gave no usable answer")
     assert time.monotonic() - start >= 9.9, "the cell is allowed 10 seconds"
-    return run.load_file.rename(run.load_file.with_name("pipe"))
+    return run.site.load_file.rename(run.site.load_file.with_name("pipe"))
 
 
 def weigh_once_free(run, meanwhile=(BUSY,)):
@@ -30,20 +30,20 @@ def weigh_once_free(run, meanwhile=(BUSY,)):
             break
 
     assert "Then type weigh," in line, line
-    run.load_file.write_text("705\n")
+    run.site.load_file.write_text("705\n")
     run.type("weigh")
     assert run.rows() == [ONE_LIFT]
 
 
 def a_late_tare_is_never_the_zero():
-    run = one_pane()
+    run = one_pane().start()
     pipe = hang(run, "tare")
     pipe.write_text("400\n")  # As if half of the pane were on the hook by now.
     weigh_once_free(run)
 
 
 def a_late_reading_is_never_the_weight():
-    run = one_pane()
+    run = one_pane().start()
     run.reply("tare", 85)
     pipe = hang(run, "weigh")
     pipe.write_text("400\n")
@@ -51,14 +51,14 @@ def a_late_reading_is_never_the_weight():
 
 
 def a_hang_that_ends_in_a_crash_leaves_the_session_working():
-    run = one_pane()
+    run = one_pane().start()
     pipe = hang(run, "tare")
     pipe.write_text("lost\n")
     weigh_once_free(run, meanwhile=[BUSY, CRASHED])  # A tare may be under way as it crashes.
 
 
 def a_call_that_never_ends_costs_one_more_tare(word):
-    run = one_pane()
+    run = one_pane().start()
     if word == "weigh":
         run.reply("tare", 85)
     pipe = hang(run, word)
@@ -74,10 +74,9 @@ def a_call_that_never_ends_costs_one_more_tare(word):
 
 
 def the_crew_can_stop_during_a_hang():
-    run = one_pane()
+    run = one_pane().start()
     hang(run, "tare")
-    output, errors = run.process.communicate("stop\n", timeout=60)
-    assert (run.process.returncode, output) == (3, ""), errors
+    run.stop()
 
 
 # Each waits out the real time limit, so they run side by side.

@@ -5,7 +5,7 @@ import os
 import random
 import subprocess
 
-from harness import CRASHED, Run
+from harness import CRASHED, Site
 
 BOOK = ["--book", "book.json"]
 P3_ENTRY = {"pane": "P3", "listed_kg": 410.0, "listed_rigging_kg": 60.0,
@@ -18,7 +18,7 @@ def example_job(cell_range=2000):
     panes = [{"name": "P1", "opening": "W1", "weight_kg": 620, "rigging_kg": 85, "blocks": ["W2"]},
              {"name": "P2", "opening": "W2", "weight_kg": 480, "rigging_kg": 85, "blocks": ["W3"]},
              {"name": "P3", "opening": "W3", "weight_kg": 410, "rigging_kg": 60}]
-    return Run(openings, panes, [(6, 1500), (10, 900), (14, 550)], cell_range, options=BOOK)
+    return Site(openings, panes, [(6, 1500), (10, 900), (14, 550)], cell_range)
 
 
 def weigh(run, pane, tare, gross):
@@ -26,19 +26,20 @@ def weigh(run, pane, tare, gross):
     run.reply("weigh", gross)
 
 
-def entries(run):
-    return json.loads((run.folder / "book.json").read_text())["weighings"]
+def entries(site):
+    return json.loads((site.folder / "book.json").read_text())["weighings"]
 
 
-def status(run):
-    done = subprocess.run([os.environ["PROGRAM"], "job.json", "--status", *BOOK], cwd=run.folder,
+def status(site):
+    done = subprocess.run([os.environ["PROGRAM"], "job.json", "--status", *BOOK], cwd=site.folder,
                           capture_output=True, text=True, timeout=60)
     return done.returncode, [line.split(": ")[1] for line in done.stdout.splitlines()]
 
 
 def a_job_is_finished_after_a_stop_or_a_kill_and_a_pane_is_weighed_again():
     for is_killed in [False, True]:
-        run = example_job()
+        site = example_job()
+        run = site.start(*BOOK)
         weigh(run, "P3", 60, 472.5)
         assert run.expect_prompt("tare") == "P2"
         if is_killed:
@@ -46,9 +47,9 @@ def a_job_is_finished_after_a_stop_or_a_kill_and_a_pane_is_weighed_again():
         else:
             run.type("stop")
         assert run.process.wait(timeout=60) == (-9 if is_killed else 3)
-        assert entries(run) == [P3_ENTRY]
+        assert entries(site) == [P3_ENTRY]
 
-        run.start(*BOOK)
+        run = site.start(*BOOK)
         weigh(run, "P2", 85, "lost")
         run.expect_setback(CRASHED)
         weigh(run, "P2", 85, 563)
@@ -59,70 +60,72 @@ def a_job_is_finished_after_a_stop_or_a_kill_and_a_pane_is_weighed_again():
             "   3  P1    W1         6.000       1500.0        621.0        85.0      794.0",
         ]
 
-    run.start(*BOOK, "--again", "P2")
+    run = site.start(*BOOK, "--again", "P2")
     weigh(run, "P2", 90.01, 570.01)
     lines = run.lines()
     assert lines[1].split()[5:] == ["480.0", "90.1", "329.9"]
     assert lines[3:] == ["Check P2: its rigging measured 90.1 kg, but is listed at 85.0 kg."]
-    assert {entry["pane"]: (entry["tare_kg"], entry["weight_kg"]) for entry in entries(run)} == {
+    assert {entry["pane"]: (entry["tare_kg"], entry["weight_kg"]) for entry in entries(site)} == {
         "P1": (85, 621), "P2": (90.1, 480), "P3": (60, 412.5)}
 
 
 def a_pane_that_is_too_heavy_is_kept_until_the_crane_moves():
-    run = example_job()
+    site = example_job()
+    run = site.start(*BOOK)
     weigh(run, "P3", 60, 555)
     refusal = run.refusal()
-    assert entries(run) == [P3_ENTRY | {"weight_kg": 495}]
-    assert status(run) == (1, ["too heavy", "to weigh", "to weigh"])
+    assert entries(site) == [P3_ENTRY | {"weight_kg": 495}]
+    assert status(site) == (1, ["too heavy", "to weigh", "to weigh"])
 
-    run.start(*BOOK)
+    run = site.start(*BOOK)
     assert run.refusal() == refusal
 
-    job = json.loads((run.folder / "job.json").read_text())
+    job = json.loads((site.folder / "job.json").read_text())
     job["crane"]["x_m"] += 4.5
-    (run.folder / "job.json").write_text(json.dumps(job))
-    run.start(*BOOK)
+    (site.folder / "job.json").write_text(json.dumps(job))
+    run = site.start(*BOOK)
     weigh(run, "P2", 85, 563)
     weigh(run, "P1", 85, 706)
     assert run.rows()[0] == ["1", "P3", "W3", "7.500", "900.0", "495.0", "60.0", "345.0"]
 
 
 def an_overload_ends_every_run_that_shares_its_book():
-    run = example_job()
-    run.expect_prompt("tare")
-    waiting = run.process
+    site = example_job()
+    waiting = site.start(*BOOK)
+    waiting.expect_prompt("tare")
 
-    run.start(*BOOK)
+    run = site.start(*BOOK)
     weigh(run, "P3", 60, 472.5)
     weigh(run, "P2", 85, 1000)
     refusal = run.refusal()
 
-    run.process = waiting
-    run.load_file.write_text("60\n")
-    run.type("tare")
-    assert run.refusal() == refusal
-    assert [entry["weight_kg"] for entry in entries(run)] == [412.5, 915]
+    site.load_file.write_text("60\n")
+    waiting.type("tare")
+    assert waiting.refusal() == refusal
+    assert [entry["weight_kg"] for entry in entries(site)] == [412.5, 915]
 
 
 def a_failed_attempt_is_not_kept():
-    run = example_job()
+    site = example_job()
+    run = site.start(*BOOK)
     weigh(run, "P3", 60, 472.5)
     weigh(run, "P2", 85, 85.2)
     run.expect_setback("under half")
     weigh(run, "P2", 85, 2100)
     assert "over the cell's range" in run.refusal()
-    assert entries(run) == [P3_ENTRY]
+    assert entries(site) == [P3_ENTRY]
 
 
 def a_load_at_the_range_is_still_used_once_its_figures_are_rounded_up():
-    run = example_job(cell_range=705)
+    site = example_job(cell_range=705)
+    run = site.start(*BOOK)
     weigh(run, "P3", -0.3, 410)
     weigh(run, "P2", 85, 563)
     weigh(run, "P1", 84.999, 705)
     lines = run.lines()
-    assert (entries(run)[2]["tare_kg"], entries(run)[2]["weight_kg"]) == (85, 620.1)
+    assert (entries(site)[2]["tare_kg"], entries(site)[2]["weight_kg"]) == (85, 620.1)
 
-    run.start(*BOOK)
+    run = site.start(*BOOK)
     assert run.lines() == lines
 
 
@@ -140,24 +143,25 @@ def a_large_facade_gives_the_same_order_in_one_run_or_many(count):
     def weigh_next(run):
         pane = run.expect_prompt("tare")
         tare, gross = grams[pane]
-        run.load_file.write_text(f"{tare / 1000}\n")
+        run.site.load_file.write_text(f"{tare / 1000}\n")
         run.type("tare")
         run.reply("weigh", gross / 1000)
 
-    one_run = Run(openings, panes)
+    one_run = Site(openings, panes).start()
     for _ in range(count):
         weigh_next(one_run)
     lines = one_run.lines()
 
-    run = Run(openings, panes, options=BOOK)
+    site = Site(openings, panes)
+    run = site.start(*BOOK)
     for done in range(1, count + 1):
         weigh_next(run)
         if done % 70 == 0 and done < count:
             run.expect_prompt("tare")
             run.process.kill()
             run.process.wait(timeout=60)
-            assert status(run) == (0, ["weighed"] * done + ["to weigh"] * (count - done))
-            run.start(*BOOK)
+            assert status(site) == (0, ["weighed"] * done + ["to weigh"] * (count - done))
+            run = site.start(*BOOK)
             assert run.wait_for("left") == f"{count - done:,} panes left to weigh.\n"
     assert run.lines() == lines
 

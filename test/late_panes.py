@@ -4,13 +4,13 @@ import os
 import random
 import subprocess
 
-from harness import Run
+from harness import Site
 
 BOOK = ["--book", "book.json"]
 
 
-def status_order(run, options):
-    done = subprocess.run([os.environ["PROGRAM"], "job.json", "--status", *options], cwd=run.folder,
+def status_order(site, options):
+    done = subprocess.run([os.environ["PROGRAM"], "job.json", "--status", *options], cwd=site.folder,
                           capture_output=True, text=True, timeout=60, check=True)
     return [line.split()[1] for line in done.stdout.splitlines()]
 
@@ -40,15 +40,15 @@ def the_crew_weighs_all_that_it_can_and_finishes_once_the_rest_have_come(count):
     rng.shuffle(panes)
 
     options = BOOK + [word for name in sorted(late) for word in ["--late", name]]
-    run = Run(openings, panes, options=options)
-    order = status_order(run, options)
+    site = Site(openings, panes)
+    run = site.start(*options)
+    order = status_order(site, options)
     assert set(order[:len(ready)]) == ready
     weigh(run, order[:len(ready)])
     assert run.expect_prompt("tare") in late
-    run.type("stop")
-    assert run.process.wait(timeout=60) == 3
+    run.stop()
 
-    run.start(*options)
+    run = site.start(*options)
     weigh(run, order[len(ready):])
     rows = run.rows()
     assert [row[:2] for row in rows] == [[str(n), name] for n, name in enumerate(order, 1)]
@@ -59,9 +59,9 @@ def the_crew_weighs_all_that_it_can_and_finishes_once_the_rest_have_come(count):
         filled.add(opening)
     assert not unset
 
-    run.start(*BOOK)
+    run = site.start(*BOOK)
     usual_rows = run.rows()
-    assert [row[1] for row in usual_rows] == status_order(run, []) != order
+    assert [row[1] for row in usual_rows] == status_order(site, []) != order
     assert sorted(row[1:] for row in usual_rows) == sorted(row[1:] for row in rows)
 
 

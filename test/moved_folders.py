@@ -9,7 +9,7 @@ from concurrent.futures import ThreadPoolExecutor
 from contextlib import suppress
 from pathlib import Path
 
-from harness import CRASHED, Run, has_reader
+from harness import CRASHED, Site, has_reader
 
 # A file that one thread is still copying can't be run, so each run links to this copy.
 BUILT = Path(os.environ["PROGRAM"])
@@ -17,19 +17,17 @@ shutil.copytree(f"{BUILT}.foreign", f"installed/{BUILT.name}.foreign")
 shutil.copy(BUILT, "installed")
 
 
-def after_the_first_pane(cell=lambda run: "link"):
+def after_the_first_pane(cell=lambda site: "link"):
     """Returns a run that has weighed P, with a copy of the program and a link to its receiver."""
-    run = Run([{"name": name, "x_m": 3, "y_m": 1} for name in ["W", "X"]],
-              [{"name": "P", "opening": "W", "weight_kg": 400, "rigging_kg": 85},
-               {"name": "Q", "opening": "X", "weight_kg": 620, "rigging_kg": 85}])
-    run.stop()
-    run.folder = run.folder.resolve()
-    run.programs = run.folder.with_suffix(".bin")
-    shutil.copytree("installed", run.programs, copy_function=os.link)
-    (run.folder / "link").symlink_to("receiver")
-    run.load_file = run.folder / "link/load"
+    site = Site([{"name": name, "x_m": 3, "y_m": 1} for name in ["W", "X"]],
+               [{"name": "P", "opening": "W", "weight_kg": 400, "rigging_kg": 85},
+                {"name": "Q", "opening": "X", "weight_kg": 620, "rigging_kg": 85}])
+    site.programs = site.folder.with_suffix(".bin")
+    shutil.copytree("installed", site.programs, copy_function=os.link)
+    (site.folder / "link").symlink_to("receiver")
+    site.load_file = site.folder / "link/load"
 
-    run.start(program=run.programs / BUILT.name, cell=cell(run))
+    run = site.start(program=site.programs / BUILT.name, cell=cell(site))
     run.reply("tare", 85)
     run.reply("weigh", 485)
     assert run.expect_prompt("tare") == "Q"
@@ -39,7 +37,7 @@ def after_the_first_pane(cell=lambda run: "link"):
 def attempt(run, tare=85, gross=705):
     """Answers the prompt that's showing, and returns why Q wasn't weighed, if it wasn't."""
     for word, load in [("tare", tare), ("weigh", gross)]:
-        run.load_file.write_text(f"{load}\n")
+        run.site.load_file.write_text(f"{load}\n")
         run.type(word)
         for line in run.process.stderr:
             if "wasn't weighed" in line:
@@ -75,26 +73,26 @@ def library_killed(run):
 
 
 def point_link(run, folder):
-    (run.folder / "link").unlink()
-    (run.folder / "link").symlink_to(folder)
+    (run.site.folder / "link").unlink()
+    (run.site.folder / "link").symlink_to(folder)
 
 
 def link_pointed_elsewhere(run):
-    point_link(run, Path(tempfile.mkdtemp(dir=run.folder)).name)
+    point_link(run, Path(tempfile.mkdtemp(dir=run.site.folder)).name)
 
 
 def folder_replaced_by_a_link(run):
-    folder = (run.folder / "link").resolve()
+    folder = (run.site.folder / "link").resolve()
     folder.symlink_to(folder.rename(f"{folder}-moved").name)
 
 
 def site_renamed(run):
-    run.folder = run.folder.rename(f"{run.folder}2")
-    run.load_file = run.folder / "link/load"
+    run.site.folder = run.site.folder.rename(f"{run.site.folder}2")
+    run.site.load_file = run.site.folder / "link/load"
 
 
 def program_renamed(run):
-    run.programs = run.programs.rename(f"{run.programs}2")
+    run.site.programs = run.site.programs.rename(f"{run.site.programs}2")
 
 
 def the_job_is_finished_after(events):
@@ -113,11 +111,11 @@ def expect_to_be_told(run, reason, remedy):
 
 
 def a_full_path_that_leads_nowhere_is_explained():
-    run = after_the_first_pane(cell=lambda run: run.folder / "link")
-    old_name = run.folder
+    run = after_the_first_pane(cell=lambda site: site.folder / "link")
+    old_name = run.site.folder
     site_renamed(run)
     expect_to_be_told(run, "no such folder", "leave a link to it at its old name")
-    old_name.symlink_to(run.folder)
+    old_name.symlink_to(run.site.folder)
     expect_to_finish(run, "a full path")
 
 
@@ -132,16 +130,16 @@ def a_move_to_where_the_library_is_kept_out_is_explained():
 
 def a_load_file_that_becomes_a_link_out_is_explained():
     run = after_the_first_pane()
-    run.load_file.unlink()
-    run.load_file.symlink_to("../elsewhere")
+    run.site.load_file.unlink()
+    run.site.load_file.symlink_to("../elsewhere")
     expect_to_be_told(run, "is a link out of", "inside the folder")
-    run.load_file.unlink()
+    run.site.load_file.unlink()
     expect_to_finish(run, "a link out")
 
 
 def a_program_that_is_parted_from_its_library_is_explained():
     run = after_the_first_pane()
-    [library] = run.programs.glob("*.foreign")
+    [library] = run.site.programs.glob("*.foreign")
     moved = library.rename(library.with_name("moved"))
     link_dropped(run)
     expect_to_be_told(run, "can't be started", ".foreign folder back")
@@ -151,8 +149,8 @@ def a_program_that_is_parted_from_its_library_is_explained():
 
 def a_move_after_the_program_is_installed_again_is_explained():
     run = after_the_first_pane()
-    (run.programs / BUILT.name).unlink()
-    shutil.copy(BUILT, run.programs)
+    (run.site.programs / BUILT.name).unlink()
+    shutil.copy(BUILT, run.site.programs)
     link_pointed_elsewhere(run)
     expect_to_be_told(run, "can't be started", "the receiver too if it has moved")
     point_link(run, "receiver")
@@ -162,11 +160,11 @@ def a_move_after_the_program_is_installed_again_is_explained():
 def a_late_answer_is_never_used_after_a_move():
     run = after_the_first_pane()
     link_pointed_elsewhere(run)
-    os.mkfifo(run.load_file)
+    os.mkfifo(run.site.load_file)
     run.type("tare")
     run.expect_setback("the cell gave no usable answer")
     run.expect_prompt("tare")
-    pipe = run.load_file.rename(run.load_file.with_name("pipe"))
+    pipe = run.site.load_file.rename(run.site.load_file.with_name("pipe"))
     expect_to_finish(run, "a hang")
     assert not has_reader(pipe), "the hung call outlived the run"
 
@@ -174,7 +172,7 @@ def a_late_answer_is_never_used_after_a_move():
 def a_load_above_the_range_still_ends_the_run_after_a_move():
     run = after_the_first_pane()
     link_pointed_elsewhere(run)
-    run.load_file.write_text("85\n")
+    run.site.load_file.write_text("85\n")
     run.type("tare")
     run.reply("weigh", 2000.001)
     assert "over the cell's range of 2000.0 kg" in run.refusal()

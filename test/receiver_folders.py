@@ -12,36 +12,31 @@ NOT_UTF8 = "isn't UTF-8"
 LINK_OUT = "is a link out of"
 
 
-def new_site():
-    run = one_pane()
-    run.stop()
-    return run, run.folder.resolve()
-
-
-def start(run, site, cell):
-    run.start("--book", "book.json", cell=cell, env=os.environ | {"HOME": str(site / "users/me")})
+def start(site, cell):
+    home = site.folder / "users/me"
+    return site.start("--book", "book.json", cell=cell, env=os.environ | {"HOME": str(home)})
 
 
 def expect_refusal(run, reason):
     output, errors = run.process.communicate(timeout=60)
     assert (run.process.returncode, output) == (2, ""), errors
     assert reason in errors.splitlines()[-1] and "Then type" not in errors, errors
-    assert not (run.folder / "book.json").exists()
+    assert not (run.site.folder / "book.json").exists()
 
 
 def a_folder_that_the_library_cannot_read_is_refused(shared_memory):
     for name, reason in [("users/me", KEPT_OUT), (os.fsdecode(b"rx\xff"), NOT_UTF8),
                          (shared_memory, KEPT_OUT)]:
-        run, site = new_site()
-        (site / name).mkdir(parents=True, exist_ok=True)
-        (site / name / "load").write_text("85\n")
-        start(run, site, name)
+        site = one_pane()
+        (site.folder / name).mkdir(parents=True, exist_ok=True)
+        (site.folder / name / "load").write_text("85\n")
+        run = start(site, name)
         expect_refusal(run, reason)
 
-    run, site = new_site()
-    (site / "elsewhere").write_text("85\n")
-    run.load_file.symlink_to("../elsewhere")
-    start(run, site, "receiver")
+    site = one_pane()
+    (site.folder / "elsewhere").write_text("85\n")
+    site.load_file.symlink_to("../elsewhere")
+    run = start(site, "receiver")
     expect_refusal(run, LINK_OUT)
 
 
@@ -61,8 +56,8 @@ def linked_within_by_full_path(folder, _site):
 
 
 def linked_out(folder, site):
-    (folder / "load").symlink_to(site / "elsewhere")
-    return site / "elsewhere"
+    (folder / "load").symlink_to(site.folder / "elsewhere")
+    return site.folder / "elsewhere"
 
 
 def any_folder_is_read_or_refused(shared_memory):
@@ -71,30 +66,31 @@ def any_folder_is_read_or_refused(shared_memory):
     for name, spelling, make_file, load in itertools.product(
             usable + others, ["relative", "full", "linked"],
             [plain, linked_within, linked_within_by_full_path, linked_out], [None, "lost", "85"]):
-        run, site = new_site()
-        (site / "users/me").mkdir(parents=True)
-        folder = Path(tempfile.mkdtemp(dir=name)) if name == shared_memory else site / name
+        site = one_pane()
+        (site.folder / "users/me").mkdir(parents=True)
+        folder = Path(tempfile.mkdtemp(dir=name)) if name == shared_memory else site.folder / name
         folder.mkdir(exist_ok=True)
         load_file = make_file(folder, site)
         if load:
             load_file.write_text(f"{load}\n")
 
-        (site / "link").symlink_to(folder)
-        relative = "./" + os.path.relpath(folder, site)
-        start(run, site, {"relative": relative, "full": folder, "linked": "link"}[spelling])
+        (site.folder / "link").symlink_to(folder)
+        relative = "./" + os.path.relpath(folder, site.folder)
+        run = start(site, {"relative": relative, "full": folder, "linked": "link"}[spelling])
         case = (name, spelling, make_file.__name__, load)
         said = ""
         for line in run.process.stderr:
             said = line
             if "left to weigh" in line:
-                run.load_file = load_file
+                site.load_file = load_file
                 run.reply("tare", 85)
                 run.reply("weigh", 705)
                 assert run.rows() == [ONE_LIFT], case
                 break
         else:
             assert name in others or make_file == linked_out, (case, said)
-            assert run.process.wait(timeout=60) == 2 and not (site / "book.json").exists(), case
+            assert run.process.wait(timeout=60) == 2, case
+            assert not (site.folder / "book.json").exists(), case
             assert any(reason in said for reason in [KEPT_OUT, NOT_UTF8, LINK_OUT]), (case, said)
 
 

@@ -10,7 +10,7 @@ import signal
 from concurrent.futures import ThreadPoolExecutor
 from contextlib import suppress
 
-from harness import Run
+from harness import Site
 
 RIGHT_LOAD = {"tare": 85, "weigh": 705}
 
@@ -18,7 +18,7 @@ RIGHT_LOAD = {"tare": 85, "weigh": 705}
 # Each of these is a state that the cell may be in as the crew answers a prompt.
 def working(run, load):
     no_file(run, load)
-    run.load_file.write_text(f"{load}\n")
+    run.site.load_file.write_text(f"{load}\n")
 
 
 def link_lost(run, _load):
@@ -30,13 +30,13 @@ def garbled(run, _load):
 
 
 def no_file(run, _load):
-    run.load_file.parent.mkdir(exist_ok=True)
-    run.load_file.unlink(missing_ok=True)
+    run.site.load_file.parent.mkdir(exist_ok=True)
+    run.site.load_file.unlink(missing_ok=True)
 
 
 def no_folder(run, _load):
-    if run.load_file.parent.exists():
-        shutil.rmtree(run.load_file.parent)
+    if run.site.load_file.parent.exists():
+        shutil.rmtree(run.site.load_file.parent)
 
 
 def new_folder(run, load):
@@ -53,13 +53,13 @@ def crashed_between_calls(run, load):
 
 def hung_for_good(run, load):
     no_file(run, load)
-    os.mkfifo(run.load_file)
+    os.mkfifo(run.site.load_file)
 
 
 def the_job_is_finished_after(states):
-    run = Run([{"name": name, "x_m": 3, "y_m": 1} for name in ["W", "X"]],
-              [{"name": "P", "opening": "W", "weight_kg": 400, "rigging_kg": 85},
-               {"name": "Q", "opening": "X", "weight_kg": 620, "rigging_kg": 85}])
+    run = Site([{"name": name, "x_m": 3, "y_m": 1} for name in ["W", "X"]],
+               [{"name": "P", "opening": "W", "weight_kg": 400, "rigging_kg": 85},
+                {"name": "Q", "opening": "X", "weight_kg": 620, "rigging_kg": 85}]).start()
     run.reply("tare", 85)
     run.reply("weigh", 485)
 
