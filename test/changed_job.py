@@ -16,26 +16,25 @@ def from_a_pipe():
     return run, job
 
 
-def weigh(run, meanwhile):
-    run.reply("tare", 85)
-    meanwhile()
-    run.reply("weigh", 705)
-
-
 def a_job_from_a_pipe_is_read_only_once():
     run, _ = from_a_pipe()
-    weigh(run, lambda: None)
+    run.weigh("P", 85, 705)
     assert run.rows() == [ONE_LIFT]
 
     run, job = from_a_pipe()
-    weigh(run, lambda: (job.unlink(), job.write_text("{}")))
+    run.reply("tare", 85)
+    job.unlink()
+    job.write_text("{}")
+    run.reply("weigh", 705)
     assert run.rows() == [ONE_LIFT]
 
 
 def a_job_may_be_moved_and_linked_to():
     run = one_pane().start()
     job = run.site.folder / "job.json"
-    weigh(run, lambda: job.symlink_to(job.rename(job.with_name("moved.json")).name))
+    run.reply("tare", 85)
+    job.symlink_to(job.rename(job.with_name("moved.json")).name)
+    run.reply("weigh", 705)
     assert run.rows() == [ONE_LIFT]
 
 
@@ -43,7 +42,10 @@ def a_job_that_becomes_something_else_has_changed():
     for make in [os.mkfifo, os.mkdir, lambda job: job.symlink_to(os.devnull)]:
         run = one_pane().start()
         job = run.site.folder / "job.json"
-        weigh(run, lambda: (job.unlink(), make(job)))
+        run.reply("tare", 85)
+        job.unlink()
+        make(job)
+        run.reply("weigh", 705)
         output, errors = run.process.communicate(timeout=60)
         assert (run.process.returncode, output) == (3, ""), errors
         assert "the job job.json changed" in errors, errors

@@ -8,7 +8,7 @@ import shutil
 from decimal import ROUND_CEILING, Decimal
 from pathlib import Path
 
-from harness import CHART, CRASHED, ONE_LIFT, Site, one_pane
+from harness import CHART, CRASHED, ONE_LIFT, Site, one_pane, random_facade
 
 
 def one_session_survives_every_mishap():
@@ -33,12 +33,10 @@ def one_session_survives_every_mishap():
         (85, 85, "the cell read 0.0 kg"),
         (85, 84.75, "the cell read -0.2 kg"),
     ]:
-        run.reply("tare", zero)
-        run.reply("weigh", gross)
+        run.weigh("P", zero, gross)
         run.expect_setback(reason)
 
-    run.reply("tare", "85.1\r")
-    run.reply("weigh", 705.101)  # The extra gram rounds the weight up.
+    run.weigh("P", "85.1\r", 705.101)  # The extra gram rounds the weight up.
     assert run.rows() == [["1", "P", "W", "5.000", "1900.0", "620.1", "85.1", "1194.8"]]
 
 
@@ -53,8 +51,7 @@ def a_receiver_may_make_its_folder_again_after_a_dropped_link():
     run.expect_setback("the receiver's load file can't be opened")
 
     run.site.load_file.parent.mkdir()
-    run.reply("tare", 85)
-    run.reply("weigh", 705)
+    run.weigh("P", 85, 705)
     assert run.rows() == [ONE_LIFT]
 
 
@@ -63,12 +60,10 @@ def a_load_with_anything_after_it_is_never_used():
     for padding, later in itertools.product(range(130), ["705", "lost"]):
         for stale in ["0" * padding + "185\n", "185" + "\n" * (padding + 1),
                       "0" * padding + "185\r\n"]:
-            run.reply("tare", 85)
-            run.reply("weigh", stale + later)
+            run.weigh("P", 85, stale + later)
             run.expect_setback("garbled")
 
-    run.reply("tare", 85)
-    run.reply("weigh", "705".zfill(62))  # The longest line that the library takes.
+    run.weigh("P", 85, "705".zfill(62))  # The longest line that the library takes.
     assert run.rows() == [ONE_LIFT]
 
 
@@ -83,12 +78,10 @@ def the_range_is_the_jobs_own():
         (85, "lost", CRASHED),
         (-85, -705.001, "the load is outside the cell's range"),
     ]:
-        run.reply("tare", zero)
-        run.reply("weigh", gross)
+        run.weigh("P", zero, gross)
         run.expect_setback(reason)
 
-    run.reply("tare", 85)
-    run.reply("weigh", 705)
+    run.weigh("P", 85, 705)
     assert run.rows() == [ONE_LIFT]
 
     run = one_pane(cell_range=705).start()
@@ -96,8 +89,7 @@ def the_range_is_the_jobs_own():
     run.expect_setback(CRASHED)
     run.reply("tare", 705.001)
     run.expect_setback("the load is outside the cell's range")
-    run.reply("tare", 85)
-    run.reply("weigh", 705.001)
+    run.weigh("P", 85, 705.001)
     assert "over the cell's range of 705.0 kg" in run.refusal()
 
 
@@ -109,9 +101,8 @@ def loads_go_to_the_nearest_gram_and_figures_round_up():
     run = Site([{"name": f"W{n}", "x_m": 3, "y_m": 1} for n in range(len(pairs))],
                [{"name": f"P{n}", "opening": f"W{n}", "weight_kg": 620, "rigging_kg": 85}
                 for n in range(len(pairs))]).start()
-    for zero, gross in pairs:
-        run.reply("tare", zero)
-        run.reply("weigh", gross)
+    for n, (zero, gross) in enumerate(pairs):
+        run.weigh(f"P{n}", zero, gross)
 
     rows = run.rows()
     for n, (zero, gross) in enumerate(pairs):
@@ -140,8 +131,7 @@ def an_order_that_is_lost_exits_with_3():
     with open(writer, "w") as closed_pipe, open(os.devnull) as read_only:
         for output in [closed_pipe, read_only]:
             run = one_pane().start(output=output)
-            run.reply("tare", 85)
-            run.reply("weigh", 705)
+            run.weigh("P", 85, 705)
             run.wait_for("glazing: the lift order wasn't printed in full")
             assert run.process.wait(timeout=60) == 3
 
@@ -156,12 +146,8 @@ def replies_that_cannot_be_read_end_the_run():
 
 def a_large_facade_keeps_every_rule(count):
     rng = random.Random(1)
-    openings = [{"name": f"W{n}", "x_m": rng.randint(-40, 40), "y_m": rng.randint(0, 30)}
-                for n in range(count)]
-    panes = [{"name": f"P{n}", "opening": f"W{n}", "weight_kg": rng.randint(300, 700),
-              "rigging_kg": rng.randint(0, 150),
-              "blocks": [f"W{other}" for other in rng.sample(range(n), min(n, 3))]}
-             for n in range(count)]
+    openings, panes = random_facade(rng, count, most_blocks=3, listed=lambda: {
+        "weight_kg": rng.randint(300, 700), "rigging_kg": rng.randint(0, 150)})
     rng.shuffle(panes)
     unset = {pane["name"]: pane for pane in panes}
     places = {opening["name"]: opening for opening in openings}
@@ -191,7 +177,8 @@ def a_large_facade_keeps_every_rule(count):
         capacity = max(kg for radius, kg in CHART if radius >= distance)
         weight, rigging = measured[name]
         assert [float(number) for number in numbers] == [
-            math.ceil(distance * 1000) / 1000, capacity, weight, rigging, capacity - weight - rigging]
+            math.ceil(distance * 1000) / 1000, capacity, weight, rigging,
+            capacity - weight - rigging]
         if rigging * 100 > pane["rigging_kg"] * 105:
             warnings.append(f"Check {name}: its rigging measured {rigging}.0 kg, "
                             f"but is listed at {pane['rigging_kg']}.0 kg.")

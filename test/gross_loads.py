@@ -23,16 +23,14 @@ def example_pane():
 
 def heavy_rigging_counts_against_the_chart():
     run = example_pane().start()
-    run.reply("tare", 150)
-    run.reply("weigh", 560)
+    run.weigh("P3", 150, 560)
     assert run.refusal() == ("glazing: pane P3's measured weight plus rigging is 560.0 kg, "
                              "but the capacity at 10.817 m is 550.0 kg")
 
 
 def heavy_rigging_is_shown_and_pointed_out():
     run = example_pane().start()
-    run.reply("tare", 100.01)
-    run.reply("weigh", 510.01)
+    run.weigh("P3", 100.01, 510.01)
     assert run.lines() == [
         "   1  P3    W3        10.817        550.0        410.0       100.1       39.9",
         "Check P3: its rigging measured 100.1 kg, but is listed at 60.0 kg.",
@@ -46,13 +44,11 @@ def a_pane_that_was_never_raised_starts_again():
         (600, 600.1, "0.1"),  # The pane was tared too. This load is also over the capacity.
         (140, 344.9, "204.9"),
     ]:
-        run.reply("tare", tare)
-        run.reply("weigh", gross)
+        run.weigh("P3", tare, gross)
         run.expect_setback(f"P3 wasn't weighed: the cell read {measured} kg, which is under half "
                            "of the listed 410.0 kg. Set it down and start again.")
 
-    run.reply("tare", 55)
-    run.reply("weigh", 260)
+    run.weigh("P3", 55, 260)
     assert run.lines() == [
         "   1  P3    W3        10.817        550.0        205.0        60.0      285.0",
         "Check P3: it measured 205.0 kg, but is listed at 410.0 kg.",
@@ -61,27 +57,23 @@ def a_pane_that_was_never_raised_starts_again():
 
 def a_weight_that_rounds_up_to_half_is_accepted():
     run = example_pane().start()
-    run.reply("tare", 60)
-    run.reply("weigh", 264.901)
+    run.weigh("P3", 60, 264.901)
     assert run.rows()[0][5] == "205.0"
 
 
 def a_load_above_the_range_ends_the_run():
     for load in [2100, 2000.001]:
         run = example_pane().start()
-        run.reply("tare", 60)
-        run.reply("weigh", -2100)
+        run.weigh("P3", 60, -2100)
         run.expect_setback(OUT_OF_RANGE)
-        run.reply("tare", 60)
-        run.reply("weigh", load)
+        run.weigh("P3", 60, load)
         assert run.refusal() == ABOVE_RANGE
 
 
 def any_load_above_the_range_does_so_whatever_the_tare_was():
     for tare, load in itertools.product([-2000, 0, 60, 1999.9, 2000], HIGH_LOADS):
         run = example_pane().start()
-        run.reply("tare", tare)
-        run.reply("weigh", load)
+        run.weigh("P3", tare, load)
         assert run.refusal() == ABOVE_RANGE, (tare, load)
 
 
@@ -100,17 +92,14 @@ def nothing_else_at_the_cell_ends_the_run():
         run.expect_setback("start again")
 
     for load in BAD_LOADS:
-        run.reply("tare", 60)
-        run.reply("weigh", load)
+        run.weigh("P3", 60, load)
         run.expect_setback("start again")
 
     # The range itself is still a reading, here of a pane that's too light.
-    run.reply("tare", 2000)
-    run.reply("weigh", 2000)
+    run.weigh("P3", 2000, 2000)
     run.expect_setback("the cell read 0.0 kg")
 
-    run.reply("tare", 60)
-    run.reply("weigh", 470)
+    run.weigh("P3", 60, 470)
     assert run.rows() == [["1", "P3", "W3", "10.817", "550.0", "410.0", "60.0", "80.0"]]
 
 
@@ -124,8 +113,7 @@ def no_margin_is_more_than_the_gross_load_leaves(count):
         tare = rng.choice([grams(-100_000, 300_000), grams(59_800, 60_200), grams(-200, 200)])
         gross = rng.choice([tare + grams(205_000, 520_000), grams(549_700, 550_100)])
         run = example_pane().start()
-        run.reply("tare", tare)
-        run.reply("weigh", gross)
+        run.weigh("P3", tare, gross)
         output, errors = run.process.communicate(timeout=60)
 
         # Rigging that weighs light still counts as listed. Two figures are each rounded up.

@@ -2,10 +2,14 @@
 import errno
 import json
 import os
+import signal
+import subprocess
 import tempfile
+from contextlib import suppress
 from pathlib import Path
 from subprocess import PIPE, Popen
 
+BOOK = ["--book", "book.json"]
 CHART = [(10, 1900), (20, 1500), (35, 1100), (60, 900)]
 CRASHED = "the cell's library crashed, or read outside the cell's range"
 
@@ -34,6 +38,13 @@ class Site:
             cwd=self.folder, env=env, stdin=replies, stdout=output, stderr=PIPE, text=True,
             errors="replace", bufsize=1))
 
+    def status(self, *options):
+        """Returns the exit code of --status, and each pane's name and progress, in lift order."""
+        done = subprocess.run([os.environ["PROGRAM"], "job.json", "--status", *options],
+                              cwd=self.folder, capture_output=True, text=True, timeout=60)
+        lines = done.stdout.splitlines()
+        return done.returncode, [(line.split()[1], line.split(": ")[1]) for line in lines]
+
 
 class Run:
     """The program, while it runs at a site."""
@@ -61,6 +72,11 @@ class Run:
         self.type(word)
         return pane
 
+    def weigh(self, pane, tare, gross):
+        """Makes one attempt, which has to be for this pane, with these loads on the cell."""
+        assert self.reply("tare", tare) == pane
+        assert self.reply("weigh", gross) == pane
+
     def type(self, word):
         self.process.stdin.write(f"{word}\n")
 
@@ -76,6 +92,11 @@ class Run:
     def library_processes(self):
         """Returns the id of the process that this run has the C library in, if it has one now."""
         return [child for helper in children(self.process.pid) for child in children(helper)]
+
+    def kill_library(self):
+        for process_id in self.library_processes():
+            with suppress(ProcessLookupError):  # It may have just crashed by itself.
+                os.kill(process_id, signal.SIGKILL)
 
     def lines(self):
         """Expects an order with no further prompt, and returns all that's below its headings."""
@@ -115,3 +136,20 @@ def one_pane(cell_range=2000):
     return Site([{"name": "W", "x_m": 3, "y_m": 1}],
                 [{"name": "P", "opening": "W", "weight_kg": 620, "rigging_kg": 85}],
                 cell_range=cell_range)
+
+
+def two_panes():
+    """P weighs 400 kg and goes first, and Q weighs 620 kg. Each has 85 kg of rigging."""
+    return Site([{"name": name, "x_m": 3, "y_m": 1} for name in ["W", "X"]],
+                [{"name": "P", "opening": "W", "weight_kg": 400, "rigging_kg": 85},
+                 {"name": "Q", "opening": "X", "weight_kg": 620, "rigging_kg": 85}])
+
+
+def random_facade(rng, count, most_blocks, listed=lambda: {"weight_kg": 500, "rigging_kg": 80}):
+    """Returns openings and panes. Until they're shuffled, a pane only blocks earlier openings."""
+    openings = [{"name": f"W{n}", "x_m": rng.randint(-40, 40), "y_m": rng.randint(0, 30)}
+                for n in range(count)]
+    panes = [{"name": f"P{n}", "opening": f"W{n}", **listed(),
+              "blocks": [f"W{other}" for other in rng.sample(range(n), min(n, most_blocks))]}
+             for n in range(count)]
+    return openings, panes

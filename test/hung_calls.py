@@ -68,8 +68,7 @@ def a_call_that_never_ends_costs_one_more_tare(word):
     run.expect_setback(BUSY)
     assert not has_reader(pipe), "the hung call could still answer"
 
-    run.reply("tare", 85)
-    run.reply("weigh", 705)
+    run.weigh("P", 85, 705)
     assert run.rows() == [ONE_LIFT]
 
 

@@ -1,13 +1,10 @@
 #!/usr/bin/env python3
 """Weighs a job over several runs of the built program, with a real book and the real C library."""
 import json
-import os
 import random
-import subprocess
 
-from harness import CRASHED, Site
+from harness import BOOK, CRASHED, Site, random_facade
 
-BOOK = ["--book", "book.json"]
 P3_ENTRY = {"pane": "P3", "listed_kg": 410.0, "listed_rigging_kg": 60.0,
             "tare_kg": 60.0, "weight_kg": 412.5}
 
@@ -21,26 +18,15 @@ def example_job(cell_range=2000):
     return Site(openings, panes, [(6, 1500), (10, 900), (14, 550)], cell_range)
 
 
-def weigh(run, pane, tare, gross):
-    assert run.reply("tare", tare) == pane
-    run.reply("weigh", gross)
-
-
 def entries(site):
     return json.loads((site.folder / "book.json").read_text())["weighings"]
-
-
-def status(site):
-    done = subprocess.run([os.environ["PROGRAM"], "job.json", "--status", *BOOK], cwd=site.folder,
-                          capture_output=True, text=True, timeout=60)
-    return done.returncode, [line.split(": ")[1] for line in done.stdout.splitlines()]
 
 
 def a_job_is_finished_after_a_stop_or_a_kill_and_a_pane_is_weighed_again():
     for is_killed in [False, True]:
         site = example_job()
         run = site.start(*BOOK)
-        weigh(run, "P3", 60, 472.5)
+        run.weigh("P3", 60, 472.5)
         assert run.expect_prompt("tare") == "P2"
         if is_killed:
             run.process.kill()
@@ -50,10 +36,10 @@ def a_job_is_finished_after_a_stop_or_a_kill_and_a_pane_is_weighed_again():
         assert entries(site) == [P3_ENTRY]
 
         run = site.start(*BOOK)
-        weigh(run, "P2", 85, "lost")
+        run.weigh("P2", 85, "lost")
         run.expect_setback(CRASHED)
-        weigh(run, "P2", 85, 563)
-        weigh(run, "P1", 85, 706)
+        run.weigh("P2", 85, 563)
+        run.weigh("P1", 85, 706)
         assert run.lines() == [
             "   1  P3    W3        10.817        550.0        412.5        60.0       77.5",
             "   2  P2    W2         7.500        900.0        478.0        85.0      337.0",
@@ -61,7 +47,7 @@ def a_job_is_finished_after_a_stop_or_a_kill_and_a_pane_is_weighed_again():
         ]
 
     run = site.start(*BOOK, "--again", "P2")
-    weigh(run, "P2", 90.01, 570.01)
+    run.weigh("P2", 90.01, 570.01)
     lines = run.lines()
     assert lines[1].split()[5:] == ["480.0", "90.1", "329.9"]
     assert lines[3:] == ["Check P2: its rigging measured 90.1 kg, but is listed at 85.0 kg."]
@@ -72,10 +58,10 @@ def a_job_is_finished_after_a_stop_or_a_kill_and_a_pane_is_weighed_again():
 def a_pane_that_is_too_heavy_is_kept_until_the_crane_moves():
     site = example_job()
     run = site.start(*BOOK)
-    weigh(run, "P3", 60, 555)
+    run.weigh("P3", 60, 555)
     refusal = run.refusal()
     assert entries(site) == [P3_ENTRY | {"weight_kg": 495}]
-    assert status(site) == (1, ["too heavy", "to weigh", "to weigh"])
+    assert site.status(*BOOK) == (1, [("P3", "too heavy"), ("P2", "to weigh"), ("P1", "to weigh")])
 
     run = site.start(*BOOK)
     assert run.refusal() == refusal
@@ -84,8 +70,8 @@ def a_pane_that_is_too_heavy_is_kept_until_the_crane_moves():
     job["crane"]["x_m"] += 4.5
     (site.folder / "job.json").write_text(json.dumps(job))
     run = site.start(*BOOK)
-    weigh(run, "P2", 85, 563)
-    weigh(run, "P1", 85, 706)
+    run.weigh("P2", 85, 563)
+    run.weigh("P1", 85, 706)
     assert run.rows()[0] == ["1", "P3", "W3", "7.500", "900.0", "495.0", "60.0", "345.0"]
 
 
@@ -95,8 +81,8 @@ def an_overload_ends_every_run_that_shares_its_book():
     waiting.expect_prompt("tare")
 
     run = site.start(*BOOK)
-    weigh(run, "P3", 60, 472.5)
-    weigh(run, "P2", 85, 1000)
+    run.weigh("P3", 60, 472.5)
+    run.weigh("P2", 85, 1000)
     refusal = run.refusal()
 
     site.load_file.write_text("60\n")
@@ -108,10 +94,10 @@ def an_overload_ends_every_run_that_shares_its_book():
 def a_failed_attempt_is_not_kept():
     site = example_job()
     run = site.start(*BOOK)
-    weigh(run, "P3", 60, 472.5)
-    weigh(run, "P2", 85, 85.2)
+    run.weigh("P3", 60, 472.5)
+    run.weigh("P2", 85, 85.2)
     run.expect_setback("under half")
-    weigh(run, "P2", 85, 2100)
+    run.weigh("P2", 85, 2100)
     assert "over the cell's range" in run.refusal()
     assert entries(site) == [P3_ENTRY]
 
@@ -119,9 +105,9 @@ def a_failed_attempt_is_not_kept():
 def a_load_at_the_range_is_still_used_once_its_figures_are_rounded_up():
     site = example_job(cell_range=705)
     run = site.start(*BOOK)
-    weigh(run, "P3", -0.3, 410)
-    weigh(run, "P2", 85, 563)
-    weigh(run, "P1", 84.999, 705)
+    run.weigh("P3", -0.3, 410)
+    run.weigh("P2", 85, 563)
+    run.weigh("P1", 84.999, 705)
     lines = run.lines()
     assert (entries(site)[2]["tare_kg"], entries(site)[2]["weight_kg"]) == (85, 620.1)
 
@@ -131,11 +117,7 @@ def a_load_at_the_range_is_still_used_once_its_figures_are_rounded_up():
 
 def a_large_facade_gives_the_same_order_in_one_run_or_many(count):
     rng = random.Random(1)
-    openings = [{"name": f"W{n}", "x_m": rng.randint(-40, 40), "y_m": rng.randint(0, 30)}
-                for n in range(count)]
-    panes = [{"name": f"P{n}", "opening": f"W{n}", "weight_kg": 500, "rigging_kg": 80,
-              "blocks": [f"W{other}" for other in rng.sample(range(n), min(n, 3))]}
-             for n in range(count)]
+    openings, panes = random_facade(rng, count, most_blocks=3)
     rng.shuffle(panes)
     grams = {pane["name"]: (rng.randint(-20_000, 170_000), rng.randint(450_000, 700_000))
              for pane in panes}
@@ -151,6 +133,7 @@ def a_large_facade_gives_the_same_order_in_one_run_or_many(count):
     for _ in range(count):
         weigh_next(one_run)
     lines = one_run.lines()
+    order = [line.split()[1] for line in lines[:count]]
 
     site = Site(openings, panes)
     run = site.start(*BOOK)
@@ -160,7 +143,8 @@ def a_large_facade_gives_the_same_order_in_one_run_or_many(count):
             run.expect_prompt("tare")
             run.process.kill()
             run.process.wait(timeout=60)
-            assert status(site) == (0, ["weighed"] * done + ["to weigh"] * (count - done))
+            progress = ["weighed"] * done + ["to weigh"] * (count - done)
+            assert site.status(*BOOK) == (0, list(zip(order, progress)))
             run = site.start(*BOOK)
             assert run.wait_for("left") == f"{count - done:,} panes left to weigh.\n"
     assert run.lines() == lines

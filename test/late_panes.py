@@ -1,33 +1,23 @@
 #!/usr/bin/env python3
 """Weighs a large facade with the built program while some of its panes haven't been delivered."""
-import os
 import random
-import subprocess
 
-from harness import Site
-
-BOOK = ["--book", "book.json"]
+from harness import BOOK, Site, random_facade
 
 
 def status_order(site, options):
-    done = subprocess.run([os.environ["PROGRAM"], "job.json", "--status", *options], cwd=site.folder,
-                          capture_output=True, text=True, timeout=60, check=True)
-    return [line.split()[1] for line in done.stdout.splitlines()]
+    exit_code, statuses = site.status(*options)
+    assert exit_code == 0
+    return [name for name, _ in statuses]
 
 
-def weigh(run, names):
-    for name in names:
-        assert run.reply("tare", 80) == name
-        run.reply("weigh", 570 + int(name[1:]) % 20)
+def gross_load(name):
+    return 570 + int(name[1:]) % 20
 
 
 def the_crew_weighs_all_that_it_can_and_finishes_once_the_rest_have_come(count):
     rng = random.Random(1)
-    openings = [{"name": f"W{n}", "x_m": rng.randint(-40, 40), "y_m": rng.randint(0, 30)}
-                for n in range(count)]
-    panes = [{"name": f"P{n}", "opening": f"W{n}", "weight_kg": 500, "rigging_kg": 80,
-              "blocks": [f"W{other}" for other in rng.sample(range(n), min(n, 2))]}
-             for n in range(count)]
+    openings, panes = random_facade(rng, count, most_blocks=2)
     late = {pane["name"] for pane in rng.sample(panes, count // 20)}
 
     # Until the shuffle, a pane only blocks the openings of those before it.
@@ -44,12 +34,14 @@ def the_crew_weighs_all_that_it_can_and_finishes_once_the_rest_have_come(count):
     run = site.start(*options)
     order = status_order(site, options)
     assert set(order[:len(ready)]) == ready
-    weigh(run, order[:len(ready)])
+    for name in order[:len(ready)]:
+        run.weigh(name, 80, gross_load(name))
     assert run.expect_prompt("tare") in late
     run.stop()
 
     run = site.start(*options)
-    weigh(run, order[len(ready):])
+    for name in order[len(ready):]:
+        run.weigh(name, 80, gross_load(name))
     rows = run.rows()
     assert [row[:2] for row in rows] == [[str(n), name] for n, name in enumerate(order, 1)]
 

@@ -3,13 +3,11 @@
 import itertools
 import os
 import shutil
-import signal
 import tempfile
 from concurrent.futures import ThreadPoolExecutor
-from contextlib import suppress
 from pathlib import Path
 
-from harness import CRASHED, Site, has_reader
+from harness import CRASHED, has_reader, two_panes
 
 # A file that one thread is still copying can't be run, so each run links to this copy.
 BUILT = Path(os.environ["PROGRAM"])
@@ -19,17 +17,14 @@ shutil.copy(BUILT, "installed")
 
 def after_the_first_pane(cell=lambda site: "link"):
     """Returns a run that has weighed P, with a copy of the program and a link to its receiver."""
-    site = Site([{"name": name, "x_m": 3, "y_m": 1} for name in ["W", "X"]],
-               [{"name": "P", "opening": "W", "weight_kg": 400, "rigging_kg": 85},
-                {"name": "Q", "opening": "X", "weight_kg": 620, "rigging_kg": 85}])
+    site = two_panes()
     site.programs = site.folder.with_suffix(".bin")
     shutil.copytree("installed", site.programs, copy_function=os.link)
     (site.folder / "link").symlink_to("receiver")
     site.load_file = site.folder / "link/load"
 
     run = site.start(program=site.programs / BUILT.name, cell=cell(site))
-    run.reply("tare", 85)
-    run.reply("weigh", 485)
+    run.weigh("P", 85, 485)
     assert run.expect_prompt("tare") == "Q"
     return run
 
@@ -67,9 +62,7 @@ def line_garbled(run):
 
 
 def library_killed(run):
-    for process_id in run.library_processes():
-        with suppress(ProcessLookupError):  # It may have just crashed by itself.
-            os.kill(process_id, signal.SIGKILL)
+    run.kill_library()
 
 
 def point_link(run, folder):

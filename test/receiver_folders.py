@@ -5,7 +5,7 @@ import os
 import tempfile
 from pathlib import Path
 
-from harness import ONE_LIFT, one_pane
+from harness import BOOK, ONE_LIFT, one_pane
 
 KEPT_OUT = "the cell's library isn't allowed into"
 NOT_UTF8 = "isn't UTF-8"
@@ -14,7 +14,7 @@ LINK_OUT = "is a link out of"
 
 def start(site, cell):
     home = site.folder / "users/me"
-    return site.start("--book", "book.json", cell=cell, env=os.environ | {"HOME": str(home)})
+    return site.start(*BOOK, cell=cell, env=os.environ | {"HOME": str(home)})
 
 
 def expect_refusal(run, reason):
@@ -83,8 +83,7 @@ def any_folder_is_read_or_refused(shared_memory):
             said = line
             if "left to weigh" in line:
                 site.load_file = load_file
-                run.reply("tare", 85)
-                run.reply("weigh", 705)
+                run.weigh("P", 85, 705)
                 assert run.rows() == [ONE_LIFT], case
                 break
         else:

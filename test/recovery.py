@@ -6,11 +6,9 @@ That takes at most one more failed attempt, and no earlier weight is lost.
 import itertools
 import os
 import shutil
-import signal
 from concurrent.futures import ThreadPoolExecutor
-from contextlib import suppress
 
-from harness import Site
+from harness import two_panes
 
 RIGHT_LOAD = {"tare": 85, "weigh": 705}
 
@@ -46,9 +44,7 @@ def new_folder(run, load):
 
 def crashed_between_calls(run, load):
     working(run, load)
-    for process_id in run.library_processes():
-        with suppress(ProcessLookupError):  # It may have just crashed by itself.
-            os.kill(process_id, signal.SIGKILL)
+    run.kill_library()
 
 
 def hung_for_good(run, load):
@@ -57,11 +53,8 @@ def hung_for_good(run, load):
 
 
 def the_job_is_finished_after(states):
-    run = Site([{"name": name, "x_m": 3, "y_m": 1} for name in ["W", "X"]],
-               [{"name": "P", "opening": "W", "weight_kg": 400, "rigging_kg": 85},
-                {"name": "Q", "opening": "X", "weight_kg": 620, "rigging_kg": 85}]).start()
-    run.reply("tare", 85)
-    run.reply("weigh", 485)
+    run = two_panes().start()
+    run.weigh("P", 85, 485)
 
     names = [state.__name__ for state in states]
     coming = [*states, working, working, working]
