@@ -2,6 +2,13 @@
 # Runs README.md's example through the built program.
 set -eu
 sh "$(dirname "$0")/../example/rehearse.sh" "$PROGRAM" > transcript
+head -n 4 transcript > prompts
+diff - prompts <<'END'
+P3: hang its rigging on the hook, with no pane. Then type tare, or stop.
+> tare (the cell shows 60)
+P3: raise it just clear of the stillage. Then type weigh, or stop.
+> weigh (the cell shows 472.5)
+END
 grep -q "^P2 wasn't weighed: the cell's library crashed" transcript
 tail -n 4 transcript > order
 diff - order <<'END'
